@@ -1,0 +1,111 @@
+// The text file that describes a network. It has a line for each site and each region, in any
+// order, and a # begins a comment:
+//
+//     site NAME LIMIT
+//     region NAME DEMAND SITE...
+import system
+import ./network { Network, Rate, Region, Site, SiteId }
+
+pub data Invalid { line_number: Int?, reason: Text }
+
+pub Invalid is Shown {
+  fn text(self) -> LogLine {
+    reason = system.unquoted_line(@reason)
+    if @line_number is some(number) { "line {number}: {reason}" } else { reason }
+  }
+}
+
+type Line { number: Int, words: List<Str> }
+
+fn Line.invalid(self, take reason: Text) -> Invalid { Invalid { line_number: @number, reason } }
+
+pub fn parse(text: Str) -> Network {
+  var site_lines = List<Line>(), region_lines = List<Line>()
+  for index, content in text.trim_prefix("\u{feff}").lines() {
+    line = Line { number: index + 1, words: content.cut('#').0.words().list() }
+    keyword = line.words.first() else continue
+    if line.words.any(word => word.chars.any(char => char.is_unsafe_to_print())) {
+      fail line.invalid("it has a control character")
+    }
+
+    match keyword {
+      "site" => site_lines.push(line)
+      "region" => region_lines.push(line)
+      else => fail line.invalid("expected site or region, but found {keyword}")
+    }
+  }
+
+  if site_lines.is_empty() {
+    fail Invalid { line_number: none, reason: "there are no sites" }
+  }
+
+  if region_lines.is_empty() {
+    fail Invalid { line_number: none, reason: "there are no regions" }
+  }
+
+  sites = parse_sites(site_lines)
+  regions = parse_regions(region_lines, sites)
+  Network(sites, regions)
+}
+
+fn parse_sites(lines: [Line]) -> List<Site> {
+  var sites = List<Site>(), names = Set<Text>(), total = 0
+  for line in lines {
+    [_, name, number] = line.words else fail line.invalid("expected site NAME LIMIT")
+    if names.has(name) { fail line.invalid("there's already a site named {name}") }
+    names.add(name)
+    sites.push(Site { name, limit: parse_rate(line, number, edit total) })
+  }
+
+  sites
+}
+
+fn parse_regions(lines: [Line], sites: [Site]) -> List<Region> {
+  var site_ids = Map<Text, SiteId>()
+  for id, site in sites { site_ids[site.name] = id }
+
+  var regions = List<Region>(), names = Set<Text>(), total = 0
+  for line in lines {
+    [_, name, number, _, ..] =
+      line.words else fail line.invalid("expected region NAME DEMAND SITE...")
+
+    if names.has(name) { fail line.invalid("there's already a region named {name}") }
+    names.add(name)
+    demand = parse_rate(line, number, edit total)
+    regions.push(Region { name, demand, lane: parse_lane(line, site_ids) })
+  }
+
+  regions
+}
+
+fn parse_lane(line: Line, site_ids: Map<Text, SiteId>) -> List<SiteId> {
+  var lane = List<SiteId>()
+  for name in line.words[3..] {
+    site = site_ids.get(name) else fail line.invalid("there's no site named {name}")
+    if lane.has(site) { fail line.invalid("{name} is in this lane twice") }
+    lane.push(site)
+  }
+
+  lane
+}
+
+// Reads a limit or a demand, and adds it to the total of its kind. Keeping both totals within an
+// Int is what lets the rest of the program add up loads and spare capacity without overflow.
+fn parse_rate(line: Line, word: Str, edit total: Int) -> Rate {
+  if not word.bytes.all(byte => byte.is_digit()) {
+    fail line.invalid("expected a number of queries in plain digits, but found {word}")
+  }
+
+  too_large = line.invalid("{word} takes the total past {Int.max_value().with_commas()}")
+  rate = word.to_int() else fail too_large
+  total = total.checked_add(rate) else fail too_large
+  rate
+}
+
+const sample_bytes: [u8] = embed "../examples/world.lanes"
+
+// The network that's shown when no file is named.
+pub fn sample() -> Network {
+  text = sample_bytes.utf8() else panic("the sample is UTF-8")
+  parse(text) catch _ { panic("the sample is valid") }
+}

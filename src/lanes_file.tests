@@ -1,0 +1,46 @@
+fn refusal(text: Str) -> Text {
+  _ = parse(text) catch problem { return "{problem}" }
+  "accepted"
+}
+
+test "sites and regions may come in any order, among comments and blank lines" {
+  read = parse("\u{feff}# top\r\nregion r 7\tb a#why\r\n\r\n site a 10\nsite b 0 # drained")
+  expect read.sites == [Site { name: "a", limit: 10 }, Site { name: "b", limit: 0 }]
+  expect read.regions == [Region { name: "r", demand: 7, lane: [1, 0] }]
+}
+
+test "a mistake is refused, with its line" {
+  start = "site a 1\nregion r 1 a\n"
+  expect refusal(start + "stie b 1") == "line 3: expected site or region, but found stie"
+  expect refusal(start + each("site b", "site b 1 2")) == "line 3: expected site NAME LIMIT"
+  expect refusal(start + "region s 1") == "line 3: expected region NAME DEMAND SITE..."
+  expect refusal(start + "site a 2") == "line 3: there's already a site named a"
+  expect refusal(start + "region r 2 a") == "line 3: there's already a region named r"
+  expect refusal(start + "region s 1 a A") == "line 3: there's no site named A"
+  expect refusal(start + "region s 1 a a") == "line 3: a is in this lane twice"
+  expect refusal(start + "site \x1b[2J 1") == "line 3: it has a control character"
+  expect refusal("") == "there are no sites"
+  expect refusal("site a 1") == "there are no regions"
+}
+
+test "a number has to be in plain digits" {
+  number = each("-1", "+1", "1.5", "1,000", "9k")
+  expect refusal("site a 1\nregion r {number} a")
+    == "line 2: expected a number of queries in plain digits, but found {number}"
+}
+
+test "the limits and the demands each have to add up within an Int" {
+  largest = "site a 9223372036854775807\nregion r 9223372036854775807 a\n"
+  expect refusal(largest) == "accepted"
+  expect refusal(largest + each("site b 1", "region s 1 a"))
+    == "line 3: 1 takes the total past 9,223,372,036,854,775,807"
+  expect refusal("site a 9223372036854775808\nregion r 1 a").contains("takes the total past")
+}
+
+test "damaged text is read or refused, and never panics" (position: u16, inserted: Text) {
+  text = "site a 10\nsite b 20 # spare\nregion r 5 a b\n"
+  at = Int(position) % text.size
+  _ = refusal("{text[..at]}{inserted}{text[at + 1..]}")
+}
+
+expect sample().sites.size == 12
