@@ -1,0 +1,89 @@
+import random
+import ./lanes_file
+
+const dominoes = """
+  site a 10
+  site b 10
+  site c 15
+  site d 50
+  region one 8 a b c d
+  region two 8 b c d
+  region three 5 c
+  """
+
+test "one loss topples other sites in turn" {
+  plan = lanes_file.parse(dominoes)
+  outage = simulate_loss(plan, 0)
+  expect outage.rounds.map(round => round.loads) == [[0, 16, 5, 0], [0, 0, 21, 0], [0, 0, 0, 16]]
+  expect outage.chain() == [[1], [2]] and outage.toppled_count() == 2
+  expect outage.settled().stranded == 5 and outage.spare(plan.sites) == 34
+}
+
+test "a site at exactly its limit stays up, and one query more topples it" {
+  lanes = "region one 4 a b\nregion two 6 b\nsite a 9\n"
+  expect simulate_loss(lanes_file.parse(lanes + "site b 10"), 0).toppled_count() == 0
+  expect simulate_loss(lanes_file.parse(lanes + "site b 9"), 0).chain() == [[1]]
+}
+
+test "sites that are overloaded in the same round withdraw together" {
+  plan = lanes_file.parse("site a 9\nsite b 1\nsite c 1\nregion one 2 a b c\nregion two 2 a c b")
+  expect simulate_loss(plan, 0).chain() == [[1, 2]]
+}
+
+test "a site that's overloaded already withdraws with no outage at all" {
+  plan = lanes_file.parse("site a 1\nsite b 5\nregion one 2 a b")
+  expect simulate_loss(plan, none).chain() == [[0]]
+}
+
+test "losing the only site strands everything" {
+  plan = lanes_file.parse("site a 5\nregion one 2 a")
+  outage = simulate_loss(plan, 0)
+  expect outage.chain().is_empty() and outage.settled().stranded == 2
+  expect outage.spare(plan.sites) == 0
+}
+
+// The numbers are small, so that loads often land just on or just past a limit.
+fn random_network(edit rng: random.Rng) -> Network {
+  sites = List.filled_by(1 + rng.below(6), id => Site { name: "s{id}", limit: rng.below(14) })
+  regions = List.filled_by(rng.below(9), id => {
+    var lane = List<SiteId>.filled_by(sites.size, site => site)
+    rng.shuffle(edit lane)
+    lane.truncate(rng.below(sites.size + 1))
+    Region { name: "r{id}", demand: rng.below(6), lane }
+  })
+
+  Network(sites, regions)
+}
+
+// A slow model, written from the specification. It crosses failed sites out of the lanes, and
+// returns the chain, the stranded queries and the spare capacity.
+fn model(plan: Network, lost: SiteId?) -> (List<List<SiteId>>, Int, Int) {
+  var alive = List<SiteId>.filled_by(plan.sites.size, site => site).filter(site => lost != site)
+  var regions = copy plan.regions, chain = List<List<SiteId>>()
+  loop {
+    for edit region in regions { region.lane.retain(site => alive.has(site)) }
+    overloaded = alive.filter(site => {
+      regions.filter(region => region.lane.first() == site).sum(region => region.demand)
+        > plan.sites[site].limit
+    })
+
+    if overloaded.is_empty() { break }
+    alive.retain(site => not overloaded.has(site))
+    chain.push(overloaded)
+  }
+
+  stranded = regions.filter(region => region.lane.is_empty()).sum(region => region.demand)
+  served = regions.sum(region => region.demand) - stranded
+  (chain, stranded, alive.sum(site => plan.sites[site].limit) - served)
+}
+
+test "every outage of a random network agrees with a slow model" (seed: u32) {
+  var rng = random.new(seed)
+  plan = random_network(edit rng)
+  for site in 0..=plan.sites.size {
+    lost: SiteId? = if site < plan.sites.size { site } else { none }
+    outage = simulate_loss(plan, lost)
+    expect (outage.chain(), outage.settled().stranded, outage.spare(plan.sites))
+      == model(plan, lost)
+  }
+}
