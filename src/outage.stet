@@ -1,5 +1,7 @@
 // What follows the loss of one site: overloaded sites withdraw, round by round, until none is left
 // above its limit.
+part proofs/lane_order
+
 import ./network { Network, Region, Site, SiteId }
 import ./routing { Traffic, adds_up, follows_lanes, route, survives }
 

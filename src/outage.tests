@@ -87,3 +87,12 @@ test "every outage of a random network agrees with a slow model" (seed: u32) {
       == model(plan, lost)
   }
 }
+
+test "shuffling the regions changes no round" (seed: u32) {
+  var rng = random.new(seed)
+  plan = random_network(edit rng)
+  var shuffled = copy plan.regions
+  rng.shuffle(edit shuffled)
+  lost = rng.below(plan.sites.size)
+  expect simulate_loss(Network(plan.sites, shuffled), lost) == simulate_loss(plan, lost)
+}

@@ -1,0 +1,39 @@
+// The order in which the regions' lanes are listed never affects an outage. The rules leave no
+// choice at any round, and mention the regions only in sums.
+part of outage
+
+pub proof fn lane_order_is_ignored(a: Network, b: Network, lost: SiteId?) {
+  require a.sites == b.sites, is_permutation(a.regions, b.regions)
+  claim simulate_loss(a, lost) == simulate_loss(b, lost)
+
+  first = simulate_loss(a, lost)
+  second = simulate_loss(b, lost)
+  shorter = min(first.rounds.size, second.rounds.size)
+  rounds_agree(first, second, a.sites, a.regions, b.regions, shorter)
+}
+
+proof fn rounds_agree(
+  first: Outage,
+  second: Outage,
+  sites: [Site],
+  a: [Region],
+  b: [Region],
+  count: Int,
+) {
+  require is_permutation(a, b), first.lost == second.lost
+  require follows_rules(first, sites, a), follows_rules(second, sites, b)
+  require 0 <= count <= min(first.rounds.size, second.rounds.size)
+  claim every at in 0..count { first.rounds[at] == second.rounds[at] }
+
+  if count > 0 {
+    rounds_agree(first, second, sites, a, b, count - 1)
+    prove first.rounds[count - 1].is_up == second.rounds[count - 1].is_up
+    traffic_agrees(first.rounds[count - 1], second.rounds[count - 1], a, b)
+  }
+}
+
+proof fn traffic_agrees(first: Traffic, second: Traffic, a: [Region], b: [Region]) {
+  require is_permutation(a, b), first.is_up == second.is_up
+  require follows_lanes(first, a), follows_lanes(second, b)
+  claim first == second
+}
