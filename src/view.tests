@@ -1,9 +1,29 @@
-// A Session runs the view with no terminal.
-import ./lanes_file
+import ./screens { Screen, dominoes, down }
+
+// The words on the screen that are drawn in this style.
+fn words_in(edit screen: Screen, is_wanted: fn(Style) -> Bool) -> List<Text> {
+  runs = screen.frame().runs().flatten()
+  runs.filter(run => is_wanted(run.style)).map(run => copy run.text.trim())
+}
 
 test "the screen lists each region with its demand and its lane" {
-  var app = App(lanes_file.parse("site a 1\nsite b 1\nregion north 1200 b a"))
-  var session = ui.Session.new((40, 10))
-  frame = session.render((edit provider) => with ui.View = edit provider { show(edit app) })
-  expect frame.text().lines().any(line => line.words().list().join(" ").contains("north 1,200 b a"))
+  var screen = Screen(dominoes)
+  text = screen.press("")
+  expect text.contains("north 8 a b c d") and text.contains("west 1,200 d")
+}
+
+test "the screen lists each outage with its chain, what's stranded and what's spare" {
+  var screen = Screen(dominoes)
+  text = screen.press("")
+  expect text.contains("Of 4 outages, 1 would topple other sites and 3 would strand queries")
+  expect text.contains("no outage 0 3,814") and text.contains("a → b → c 5 3,784")
+  expect text.contains("d 1,200 14")
+}
+
+test "the lanes strike out the sites that fail in the selected outage" {
+  var screen = Screen(dominoes)
+  expect words_in(edit screen, style => style.strike).is_empty()
+  _ = screen.press("\t{down}{down}")
+  expect words_in(edit screen, style => style.strike) == ["b", "b"]
+  expect words_in(edit screen, style => style.color == :green) == ["a", "c", "c", "d"]
 }

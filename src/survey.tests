@@ -1,0 +1,27 @@
+import ./lanes_file
+
+fn survey_of(text: Str) -> Survey { Survey(lanes_file.parse(text)) }
+
+test "every site is lost in turn, after the case with no outage" {
+  all = survey_of("site a 9\nsite b 1\nsite c 1\nregion one 2 a b c\nregion two 2 a c b")
+  expect all.outages.map(each => all.chain_text(each)) == ["no outage", "a → b+c", "b", "c"]
+  expect all.verdict() == "Of 3 outages, 1 would topple other sites and 1 would strand queries"
+  expect not all.is_safe()
+}
+
+test "lanes that survive every outage are safe" {
+  all = survey_of("site a 2\nsite b 2\nregion one 2 a b")
+  expect all.is_safe() and all.verdict() == "No single outage topples a site or strands a query"
+}
+
+test "lanes aren't safe if queries are stranded, even though nothing topples" {
+  all = survey_of("site a 2\nregion one 2 a")
+  expect all.verdict() == "Of 1 outage, 0 would topple other sites and 1 would strand queries"
+  expect not all.is_safe()
+}
+
+test "an overload that needs no outage comes before anything else" {
+  all = survey_of("site a 1\nsite b 2\nsite c 2\nregion one 2 a b c")
+  expect all.verdict() == "Sites are overloaded even with no outage" and not all.is_safe()
+  expect all.chain_text(all.outages[0]) == "no outage → a"
+}
