@@ -94,6 +94,15 @@ fn withdrawn(before: [Bool], after: [Bool]) -> List<SiteId> {
   sites
 }
 
+// Why a site is down. Rounds are numbered from 1.
+pub type Failure = lost | withdrawn(round: Int)
+
+// Returns none for a site that survives the outage.
+pub fn Outage.failure_of(self, site: SiteId) -> Failure? {
+  rounds_up = try @rounds.find_where(round => not round.is_up[site])
+  if rounds_up == 0 { :lost } else { :withdrawn(rounds_up) }
+}
+
 pub fn Outage.toppled_count(self) -> Int { @chain().sum(sites => sites.size) }
 
 // What the surviving sites could still take, once the withdrawals have stopped.

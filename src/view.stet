@@ -6,12 +6,17 @@ import ./app { App }
 import ./look
 import ./network { Region }
 import ./routing { serving_site }
+import ./spare_view
 
 pub fn show(edit app: App) {
   headline(app)
-  ui.row(() => {
-    lanes_panel(edit app)
-    outages_panel(edit app)
+  ui.with_size((columns, rows) => {
+    ui.row(() => {
+      lanes_panel(edit app)
+      outages_panel(edit app)
+    })
+
+    spare_view.show(app.survey.value, app.selected_outage(), columns, max_rows: rows / 2)
   })
 
   if ui.is_pressed(:char('q'), help: "quit") { ui.quit() }

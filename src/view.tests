@@ -25,5 +25,15 @@ test "the lanes strike out the sites that fail in the selected outage" {
   expect words_in(edit screen, style => style.strike).is_empty()
   _ = screen.press("\t{down}{down}")
   expect words_in(edit screen, style => style.strike) == ["b", "b"]
-  expect words_in(edit screen, style => style.color == :green) == ["a", "c", "c", "d"]
+  expect words_in(edit screen, style => style.color == :green and style.bold)
+    == ["a", "c", "c", "d"]
+}
+
+test "each site shows what it has spare after the selected outage, or why it's down" {
+  var screen = Screen(dominoes)
+  expect screen.press("").contains("a ━━━━·· 2 b ━━━━·· 2 c ━━···· 10 d ━····· 3,800")
+
+  text = screen.press("\t{down}")
+  expect text.contains("Spare after a → b → c")
+  expect text.contains("a lost b out, round 1 c out, round 2 d ━····· 3,784")
 }
