@@ -4,12 +4,21 @@ import ./network { Network }
 import ./outage { Outage }
 import ./survey { Survey }
 
+pub table Direction | step: Int {
+  earlier           | -1
+  later             | 1
+}
+
+type Move { region: Size, from: Size, to: Size }
+
 pub type App {
   // This is frozen because the whole App is copied for each key.
   pub readonly survey: Frozen<Survey>,
-  // The selected rows.
+  // The selected region, the selected place in its lane, and the selected outage.
   pub readonly region: Size = 0,
+  pub readonly place: Size = 0,
   pub readonly outage: Size = 0,
+  moves: List<Move> = [],
 }
 
 pub fn App.new(take network: Network) -> App { App { survey: Frozen.of(Survey(network)) } }
@@ -18,14 +27,49 @@ pub fn App.network(self) -> read Network { @survey.network }
 
 pub fn App.selected_outage(self) -> read Outage { @survey.outages[@outage] }
 
+fn App.lane_size(self) -> Size { @network().regions[@region].lane.size }
+
+// The cursor keeps its place if the new lane is long enough, and otherwise goes to the last site.
 pub fn App.select_region(edit self, region: Size) {
   require region < @network().regions.size
 
   @region = region
+  @place = min(@place, @lane_size() - 1)
 }
 
 pub fn App.select_outage(edit self, outage: Size) {
   require outage < @survey.outages.size
 
   @outage = outage
+}
+
+// Returns none at that end of the lane.
+fn App.next_place(self, direction: Direction) -> Size? {
+  place = @place + direction.step
+  if 0 <= place < @lane_size() { place } else { none }
+}
+
+pub fn App.move_cursor(edit self, direction: Direction) {
+  @place = @next_place(direction) else return
+}
+
+// Moves the selected site one place along its lane, and tries every outage again.
+pub fn App.move_site(edit self, direction: Direction) {
+  move = Move { region: @region, from: @place, to: @next_place(direction) else return }
+  @apply(move)
+  @moves.push(move)
+}
+
+pub fn App.undo(edit self) {
+  last = @moves.pop() else return
+  @apply(Move { region: last.region, from: last.to, to: last.from })
+}
+
+// The cursor follows the site that moves.
+fn App.apply(edit self, move: Move) {
+  var reordered = copy @network()
+  reordered.swap_in_lane(move.region, move.from, move.to)
+  @survey = Frozen.of(Survey(reordered))
+  @region = move.region
+  @place = move.to
 }

@@ -32,6 +32,17 @@ pub fn show_number(number: Int, style: Style = plain) {
   ui.label(number.with_commas(), style: style, align: :right)
 }
 
+// The line of help at the bottom of a screen: each key, and what it does.
+pub fn show_keys(keys: [(Str, Str)]) {
+  var runs = List<Run>()
+  for (key, action) in keys {
+    runs.push(Run { text: key, style: Style { bold: true } })
+    runs.push(Run { text: " {action}  ", style: muted })
+  }
+
+  ui.styled_text(runs)
+}
+
 // Pads or cuts a name to exactly this many columns.
 pub fn fitted(name: Str, width: Size) -> Text {
   shown = tui.truncate(name, width)

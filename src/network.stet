@@ -27,3 +27,21 @@ pub fn Network.new(take sites: List<Site>, take regions: List<Region>) -> Networ
 pub fn Network.site_names(self, sites: [SiteId]) -> List<Text> {
   sites.map(site => copy @sites[site].name)
 }
+
+// Exchanges two sites in one region's lane.
+pub fn Network.swap_in_lane(edit self, region: Size, first: Size, second: Size) {
+  require region < @regions.size
+  require first < @regions[region].lane.size, second < @regions[region].lane.size
+  claim @regions[region].lane == (old @regions)[region].lane.swapped(first, second)
+
+  // No lane gains, loses or repeats a site, and nothing else changes.
+  claim @sites == old @sites and @regions.size == (old @regions).size
+  claim every at, was in old @regions {
+    is_permutation(@regions[at].lane, was.lane)
+      and @regions[at].name == was.name
+      and @regions[at].demand == was.demand
+      and (at == region or @regions[at].lane == was.lane)
+  }
+
+  @regions[region].lane.swap(first, second)
+}

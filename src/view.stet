@@ -19,8 +19,25 @@ pub fn show(edit app: App) {
     spare_view.show(app.survey.value, app.selected_outage(), columns, max_rows: rows / 2)
   })
 
-  if ui.is_pressed(:char('q'), help: "quit") { ui.quit() }
-  ui.key_help()
+  look.show_keys([
+    ("↑↓", "select"),
+    ("tab", "panel"),
+    ("←→", "site"),
+    ("<>", "move it"),
+    ("u", "undo"),
+    ("q", "quit"),
+  ])
+  handle_keys(edit app)
+}
+
+// These work whichever panel has the focus, so a lane can be reordered while watching one outage.
+fn handle_keys(edit app: App) {
+  if ui.is_pressed(:left) { app.move_cursor(:earlier) }
+  if ui.is_pressed(:right) { app.move_cursor(:later) }
+  if ui.is_pressed(:char('<')) or ui.is_pressed(:left, mods: :shift) { app.move_site(:earlier) }
+  if ui.is_pressed(:char('>')) or ui.is_pressed(:right, mods: :shift) { app.move_site(:later) }
+  if ui.is_pressed(:char('u')) { app.undo() }
+  if ui.is_pressed(:char('q')) { ui.quit() }
 }
 
 fn headline(app: App) {
@@ -41,7 +58,7 @@ fn lanes_panel(edit app: App) {
       match column {
         0 => ui.label(region.name)
         1 => look.show_number(region.demand)
-        else => ui.styled_text(lane_runs(app, region), wraps: false)
+        else => show_lane(app, region, if row == app.region { app.place } else { none })
       }
     })
 
@@ -49,25 +66,41 @@ fn lanes_panel(edit app: App) {
   })
 }
 
-// Shows a lane as the selected outage leaves it: which sites have failed, and which one serves it.
-fn lane_runs(app: App, region: Region) -> List<Run> {
+// Shows a lane with brackets around the site at `cursor`, scrolled so that those are in view.
+fn show_lane(app: App, region: Region, cursor: Size?) {
   is_up = app.selected_outage().settled().is_up
   serving = serving_site(region.lane, is_up)
-  var runs = List<Run>()
-  for site in region.lane {
-    style = if not is_up[site] {
-      look.failed
-    } else if serving == site {
-      Style { ..look.good, bold: true }
-    } else {
-      look.plain
+  var runs = List<Run>(), cursor_end = 0
+  for place, site in region.lane {
+    name = Run {
+      text: app.network().sites[site].name,
+      style: site_style(is_up[site], serving == site),
     }
 
-    runs.push(Run { text: " " })
-    runs.push(Run { text: app.network().sites[site].name, style })
+    if cursor == place {
+      runs.append([Run { text: "[" }, name, Run { text: "]" }])
+      cursor_end = tui.row_width(runs)
+    } else {
+      if cursor != place - 1 { runs.push(Run { text: " " }) }
+      runs.push(name)
+    }
   }
 
-  runs
+  ui.with_size(height: :fixed(1), (width, _) => {
+    // The extra column is for the ellipsis that ends a lane that's too long.
+    ui.styled_text(copy runs, wraps: false, first_column: max(cursor_end + 1 - width, 0))
+  })
+}
+
+// A lane's sites are shown as the selected outage leaves them.
+fn site_style(is_up: Bool, is_serving: Bool) -> Style {
+  if not is_up {
+    look.failed
+  } else if is_serving {
+    Style { ..look.good, bold: true }
+  } else {
+    look.plain
+  }
 }
 
 fn outages_panel(edit app: App) {

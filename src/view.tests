@@ -1,4 +1,4 @@
-import ./screens { Screen, dominoes, down }
+import ./screens { Screen, dominoes, down, left, right }
 
 // The words on the screen that are drawn in this style.
 fn words_in(edit screen: Screen, is_wanted: fn(Style) -> Bool) -> List<Text> {
@@ -9,7 +9,7 @@ fn words_in(edit screen: Screen, is_wanted: fn(Style) -> Bool) -> List<Text> {
 test "the screen lists each region with its demand and its lane" {
   var screen = Screen(dominoes)
   text = screen.press("")
-  expect text.contains("north 8 a b c d") and text.contains("west 1,200 d")
+  expect text.contains("north 8 [a]b c d") and text.contains("west 1,200 d")
 }
 
 test "the screen lists each outage with its chain, what's stranded and what's spare" {
@@ -36,4 +36,21 @@ test "each site shows what it has spare after the selected outage, or why it's d
   text = screen.press("\t{down}")
   expect text.contains("Spare after a → b → c")
   expect text.contains("a lost b out, round 1 c out, round 2 d ━····· 3,784")
+}
+
+test "reordering a lane tries the outages again, and u takes it back" {
+  var screen = Screen(dominoes)
+  before = screen.press(right.repeat(3))
+  text = screen.press(each("<<", "\x1b[1;2D\x1b[1;2D", "\t<<"))
+  expect text.contains("north 8 a[d]b c") and text.contains("│a 0 3,804")
+  expect text.contains("Of 4 outages, 0 would topple")
+  expect screen.press("uu") == before
+}
+
+test "the cursor stays in view along a lane that's too long for its panel" {
+  names = List.filled_by(12, id => "site{id}")
+  sites = names.map(name => "site {name} 9\n").join("")
+  var screen = Screen("{sites}region r 1 {names.join(" ")}")
+  for name in names[1..] { expect screen.press(right).contains("[{name}]") }
+  expect screen.press(left.repeat(20)).contains("[site0]")
 }
