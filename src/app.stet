@@ -1,6 +1,6 @@
 // The state of the interface, and what the operator can do to it. This module knows nothing about
 // the screen or the keys.
-import ./network { Network }
+import ./network { Network, SiteId }
 import ./outage { Outage }
 import ./survey { Survey }
 
@@ -18,6 +18,10 @@ pub type App {
   pub readonly region: Size = 0,
   pub readonly place: Size = 0,
   pub readonly outage: Size = 0,
+  // While the operator steps through that outage, the round on the screen and the site selected
+  // there.
+  pub readonly round: Size? = none,
+  pub readonly site: SiteId = 0,
   moves: List<Move> = [],
 }
 
@@ -41,6 +45,21 @@ pub fn App.select_outage(edit self, outage: Size) {
   require outage < @survey.outages.size
 
   @outage = outage
+}
+
+pub fn App.select_site(edit self, site: SiteId) {
+  require site < @network().sites.size
+
+  @site = site
+}
+
+pub fn App.open_rounds(edit self) { @round = 0 }
+
+pub fn App.close_rounds(edit self) { @round = none }
+
+pub fn App.step_round(edit self, direction: Direction) {
+  round = (@round else return) + direction.step
+  if 0 <= round < @selected_outage().rounds.size { @round = round }
 }
 
 // Returns none at that end of the lane.

@@ -5,6 +5,7 @@ import extra/tui { Run, Style }
 import ./app { App }
 import ./look
 import ./network { Region }
+import ./rounds_view
 import ./routing { serving_site }
 import ./spare_view
 
@@ -25,9 +26,11 @@ pub fn show(edit app: App) {
     ("←→", "site"),
     ("<>", "move it"),
     ("u", "undo"),
+    ("enter", "rounds"),
     ("q", "quit"),
   ])
   handle_keys(edit app)
+  if app.round is some(at) { rounds_view.show(edit app, at) }
 }
 
 // These work whichever panel has the focus, so a lane can be reordered while watching one outage.
@@ -37,6 +40,7 @@ fn handle_keys(edit app: App) {
   if ui.is_pressed(:char('<')) or ui.is_pressed(:left, mods: :shift) { app.move_site(:earlier) }
   if ui.is_pressed(:char('>')) or ui.is_pressed(:right, mods: :shift) { app.move_site(:later) }
   if ui.is_pressed(:char('u')) { app.undo() }
+  if ui.is_pressed(:enter) { app.open_rounds() }
   if ui.is_pressed(:char('q')) { ui.quit() }
 }
 
