@@ -1,6 +1,7 @@
-// lanes
+// lanes [--report] [FILE]
 //
-// Shows each region's lane of fallback sites.
+// Shows whether losing one of a resolver's sites would topple others in turn, while the operator
+// reorders each region's lane of fallback sites.
 import cli
 import io
 import screen_io { ScreenIo }
@@ -8,10 +9,18 @@ import terminal
 import extra/term_ui as ui
 import ./app { App }
 import ./lanes_file
+import ./network { Network }
+import ./report
+import ./survey { Survey }
 import ./view
 
-// Shows each region's lane of fallback sites.
-data Options is cli.Cli {}
+// Shows whether losing one site would topple others in turn. With no FILE, it opens a sample.
+data Options {
+  file: cli.File?,  // lines of "site NAME LIMIT" and "region NAME DEMAND SITE..."
+  report: Bool,     // print every outage as text, and exit
+}
+
+Options is cli.Cli { file as "FILE" }
 
 // How long the program has to finish after a signal such as SIGTERM.
 const time_to_stop = 5s
@@ -29,9 +38,23 @@ fn run_on_screen(edit app: App) -> ui.Ending {
   ending
 }
 
+fn load(file: cli.File?) -> Network {
+  named = file else return lanes_file.sample()
+  lanes_file.parse(io.read_text(named.path()))
+}
+
 fn main() -> u8 {
-  _ = cli.read<Options>("lanes") catch e { return cli.report(e) }
-  var app = App(lanes_file.sample())
+  options = cli.read<Options>("lanes") catch e { return cli.report(e) }
+  loaded = load(options.file) catch e { return io.report(2, "lanes: {e}") }
+  if options.report {
+    io.write_stdout(report.format(Survey(loaded))) catch e {
+      return io.report(1, "lanes: can't print the report: {e}")
+    }
+
+    return 0
+  }
+
+  var app = App(loaded)
   ending = run_on_screen(edit app) catch e {
     return io.report(1, "lanes: can't use the terminal: {e}")
   }

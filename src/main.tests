@@ -1,37 +1,110 @@
-// These tests run the real main on a fake terminal. Time is simulated, so waiting takes no time.
-import sockets { FakeSignals }
-import system { FakeEnv, FakeLog, FakeStdin, FakeStdout }
-import unix { FakeTerminal }
+// These tests run the real main on a simulated machine, with a terminal emulator for its screen.
+import extra/tui
+import server/scenarios { CommandResult, HostProcess, becomes_true, run_command, start_command }
 
-with Env = FakeEnv.new(),
-  Log = FakeLog.new(),
-  Signals = FakeSignals.new(),
-  Stdin = FakeStdin { input: [], stays_open: true },
-  Stdout, Console = FakeStdout.new(),
-  Terminal = FakeTerminal.new()
+const pair = """
+  site a 20  # the larger one
+  site b 10
+  region north 8 a b
+  region south 5 b a
 
-test "q quits, and the terminal is put back" {
-  // If the q were lost, the program would rightly keep running.
-  run_as_written()
-  Stdin.after(2s, "q")
-  expect main() == 0 and Terminal.mode is :normal
-  expect Stdout.out.contains("us-west")
+  """
+
+fn with_files(scene: fn()) {
+  scenarios.run(
+    main,
+    autostart: false,
+    files: [("pair.lanes", pair), ("bad.lanes", "site a 1\nregion r 1 b")],
+    scene,
+  )
 }
 
-test "Ctrl-C isn't a success" {
-  run_as_written()
-  Stdin.after(1s, "\x03")
-  expect main() == 130
+fn screen(program: HostProcess) -> Text {
+  var pane = tui.Pane.new(80, 24, 0)
+  _ = pane.push(program.terminal_output().bytes)
+  pane.frame(0).text()
 }
 
-test "the terminal is put back after SIGTERM" {
-  run_as_written()  // If the signal were lost, the program would rightly keep running.
-  Signals.after(1s, :term)
-  _ = main()
-  expect Terminal.mode is :normal and Signals.exit_signal == :term
+// Types the keys, and waits for the screen to show the text.
+fn press(program: HostProcess, keys: Str, expected: Str) {
+  program.type_text(keys)
+  expect becomes_true(1s, () => screen(program).contains(expected))
 }
 
-test "it says so if there's no terminal" {
-  Terminal.attached = false
-  expect main() == 1 and Log.lines.any(line => line.contains("can't use the terminal"))
+fn open(arguments: Str) -> HostProcess {
+  program = start_command(arguments, has_terminal: true)
+  expect becomes_true(1s, () => screen(program).contains("Outages"))
+  program
+}
+
+fn has_left_full_screen(program: HostProcess) -> Bool {
+  program.terminal_output().contains("\x1b[?1049l")
+}
+
+test "the sample opens if no file is named, q quits, and the terminal is put back" with scenarios {
+  with_files(() => {
+    program = open("")
+    expect screen(program).contains("us-west")
+    program.type_text("q")
+    expect program.wait_for_exit(1s) == 0 and has_left_full_screen(program)
+  })
+}
+
+test "a named file is shown" with scenarios {
+  with_files(() => press(open("pair.lanes"), "", "a → b"))
+}
+
+test "Ctrl-C isn't a success" with scenarios {
+  with_files(() => {
+    program = open("")
+    program.type_text("\x03")
+    expect program.wait_for_exit(1s) == 130
+  })
+}
+
+test "the terminal is put back after SIGTERM" with scenarios {
+  with_files(() => {
+    program = open("")
+    program.signal(:term)
+    expect program.wait_for_exit(10s) == 143 and has_left_full_screen(program)
+  })
+}
+
+test "it says so if there's no terminal" with scenarios {
+  with_files(() => {
+    result = run_command("")
+    expect result.exit_code == 1 and result.stderr.contains("can't use the terminal")
+  })
+}
+
+test "a file that's missing or has a mistake is refused" with scenarios {
+  with_files(() => {
+    expect run_command("gone.lanes")
+      == CommandResult { exit_code: 2, stderr: "lanes: \"gone.lanes\": no such file or folder\n" }
+    expect run_command("bad.lanes")
+      == CommandResult { exit_code: 2, stderr: "lanes: line 2: there's no site named b\n" }
+  })
+}
+
+test "--report prints every outage, and needs no terminal" with scenarios {
+  stdout = """
+    Of 2 outages, 1 would topple other sites and 1 would strand queries
+
+    no outage
+      round 1: 13 served, 0 stranded
+      spare: 17 in all; a 12; b 5
+
+    a → b
+      round 1: 13 served, 0 stranded; b is 3 over
+      round 2: 0 served, 13 stranded
+      spare: 0 in all
+
+    b
+      round 1: 13 served, 0 stranded
+      spare: 7 in all; a 7
+
+    """
+  with_files(() => {
+    expect run_command("--report pair.lanes") == CommandResult { stdout }
+  })
 }
