@@ -2,7 +2,7 @@
 
 ## Open questions
 - **Is a site at exactly its limit overloaded?** The spec doesn't say. Here it isn't: it stays up, with nothing spare.
-- **What if a site is overloaded before anything fails?** Here the plan is accepted, and "no outage" is tried beside the single-site outages. Each outage starts with all the other sites up, so such a site withdraws in round 1 of those too.
+- **What if a site is overloaded before anything fails?** Here the plan is accepted, and "all sites up" is tried beside the single-site outages. Each outage starts with all the other sites up, so such a site withdraws in round 1 of those too.
 - **Can a withdrawn site come back once its load has gone?** Here it stays out for the rest of that outage.
 - **Where do the sites and lanes come from?** The spec names no source, so they come from a text file, and the program changes only the order within each lane.
 

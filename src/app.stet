@@ -12,8 +12,10 @@ pub table Direction | step: Int {
 type Move { region: Size, from: Size, to: Size }
 
 pub type App {
-  // This is frozen because the whole App is copied for each key.
+  // The lanes as they are now, and as they were before any changes. These are frozen because the
+  // whole App is copied for each key.
   pub readonly survey: Frozen<Survey>,
+  pub readonly baseline: Frozen<Survey>,
   // The selected region, the selected place in its lane, and the selected outage.
   pub readonly region: Size = 0,
   pub readonly place: Size = 0,
@@ -25,11 +27,20 @@ pub type App {
   moves: List<Move> = [],
 }
 
-pub fn App.new(take network: Network) -> App { App { survey: Frozen.of(Survey(network)) } }
+pub fn App.new(take network: Network) -> App {
+  start = Frozen.of(Survey(network))
+  App { survey: start, baseline: start }
+}
 
 pub fn App.network(self) -> read Network { @survey.network }
 
 pub fn App.selected_outage(self) -> read Outage { @survey.outages[@outage] }
+
+pub fn App.is_changed(self, region: Size) -> Bool {
+  @network().regions[region].lane != @baseline.network.regions[region].lane
+}
+
+pub fn App.has_changes(self) -> Bool { @network() != @baseline.network }
 
 fn App.lane_size(self) -> Size { @network().regions[@region].lane.size }
 

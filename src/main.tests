@@ -90,7 +90,7 @@ test "--report prints every outage, and needs no terminal" with scenarios {
   stdout = """
     Of 2 outages, 1 would topple other sites and 1 would strand queries
 
-    no outage
+    all sites up
       round 1: 13 served, 0 stranded
       spare: 17 in all; a 12; b 5
 

@@ -18,7 +18,7 @@ pub fn show(survey: Survey, outage: Outage, screen_columns: Size, max_rows: Size
   cell_width = name_width + 1 + state_width
   per_row = max((screen_columns - 2 + gap) / (cell_width + gap), 1)
 
-  ui.panel("Spare after {survey.chain_text(outage)}", height: :at_most(max_rows), () => {
+  ui.panel("Spare capacity: {survey.chain_text(outage)}", height: :at_most(max_rows), () => {
     for first in 0..sites.size by per_row {
       ui.row(gap: gap, () => {
         for site in first..min(first + per_row, sites.size) {

@@ -39,16 +39,31 @@ pub fn Survey.is_safe(self) -> Bool {
   @outages.all(each => each.toppled_count() == 0 and each.settled().stranded == 0)
 }
 
+pub fn Survey.name_of(self, outage: Outage) -> Text {
+  if outage.lost is some(site) { @network.sites[site].name } else { "all sites up" }
+}
+
+// The names of the outages that do more harm here than in another survey of the same sites. Harm
+// is measured by the queries that are stranded, and then by the sites that topple.
+pub fn Survey.worse_than(self, other: Survey) -> List<Text> {
+  var names = List<Text>()
+  for at, each in @outages {
+    if harm(each) > harm(other.outages[at]) { names.push(@name_of(each)) }
+  }
+
+  names
+}
+
+fn harm(outage: Outage) -> (Int, Int) { (outage.settled().stranded, outage.toppled_count()) }
+
 // A name for each link in an outage's chain: what was lost, and then the sites that withdraw
 // together after each round.
-pub fn Survey.links(self, of: Outage) -> List<Text> {
-  var links: List<Text> = [
-    if of.lost is some(site) { copy @network.sites[site].name } else { "no outage" },
-  ]
-  for sites in of.chain() { links.push(@network.site_names(sites).join("+")) }
+pub fn Survey.links(self, outage: Outage) -> List<Text> {
+  var links: List<Text> = [@name_of(outage)]
+  for sites in outage.chain() { links.push(@network.site_names(sites).join("+")) }
   links
 }
 
 pub const link_arrow = " → "
 
-pub fn Survey.chain_text(self, of: Outage) -> Text { @links(of).join(link_arrow) }
+pub fn Survey.chain_text(self, outage: Outage) -> Text { @links(outage).join(link_arrow) }

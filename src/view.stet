@@ -20,6 +20,7 @@ pub fn show(edit app: App) {
     spare_view.show(app.survey.value, app.selected_outage(), columns, max_rows: rows / 2)
   })
 
+  status_line(app)
   look.show_keys([
     ("↑↓", "select"),
     ("tab", "panel"),
@@ -49,10 +50,33 @@ fn headline(app: App) {
   ui.label(" {app.survey.verdict()}", style: Style { ..style, bold: true })
 }
 
+// Says what the changes so far have done, with the bad news first in case the line is cut short.
+fn status_line(app: App) {
+  if not app.has_changes() { return ui.label("") }
+
+  worse = app.survey.worse_than(app.baseline.value)
+  better = app.baseline.worse_than(app.survey.value)
+  var runs: List<Run> = [Run { text: "* Changed." }]
+  if not worse.is_empty() {
+    runs.push(Run { text: " Worse: {worse.join(", ")}.", style: look.bad })
+  }
+
+  if not better.is_empty() {
+    runs.push(Run { text: " Better: {better.join(", ")}.", style: look.good })
+  }
+
+  if worse.is_empty() and better.is_empty() {
+    runs.push(Run { text: " Each outage topples and strands as much as before." })
+  }
+
+  ui.styled_text(runs, wraps: false)
+}
+
 fn lanes_panel(edit app: App) {
   ui.panel("Lanes", width: :fill, () => {
     regions = app.network().regions
     columns = [
+      ui.TableColumn { title: "", width: :fixed(1) },
       look.name_column("Region", regions.map(region => copy region.name)),
       look.number_column("Demand", regions.map(region => Int(region.demand))),
       ui.TableColumn { title: " Lane" },
@@ -60,8 +84,9 @@ fn lanes_panel(edit app: App) {
     selected = ui.table_list("lanes", columns, regions.size, app.region, (row, column) => {
       region = regions[row]
       match column {
-        0 => ui.label(region.name)
-        1 => look.show_number(region.demand)
+        0 => ui.label(if app.is_changed(row) { "*" } else { "" })
+        1 => ui.label(region.name)
+        2 => look.show_number(region.demand)
         else => show_lane(app, region, if row == app.region { app.place } else { none })
       }
     })

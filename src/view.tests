@@ -16,7 +16,7 @@ test "the screen lists each outage with its chain, what's stranded and what's sp
   var screen = Screen(dominoes)
   text = screen.press("")
   expect text.contains("Of 4 outages, 1 would topple other sites and 3 would strand queries")
-  expect text.contains("no outage 0 3,814") and text.contains("a → b → c 5 3,784")
+  expect text.contains("all sites up 0 3,814") and text.contains("a → b → c 5 3,784")
   expect text.contains("d 1,200 14")
 }
 
@@ -34,7 +34,7 @@ test "each site shows what it has spare after the selected outage, or why it's d
   expect screen.press("").contains("a ━━━━·· 2 b ━━━━·· 2 c ━━···· 10 d ━····· 3,800")
 
   text = screen.press("\t{down}")
-  expect text.contains("Spare after a → b → c")
+  expect text.contains("Spare capacity: a → b → c")
   expect text.contains("a lost b out, round 1 c out, round 2 d ━····· 3,784")
 }
 
@@ -53,4 +53,12 @@ test "the cursor stays in view along a lane that's too long for its panel" {
   var screen = Screen("{sites}region r 1 {names.join(" ")}")
   for name in names[1..] { expect screen.press(right).contains("[{name}]") }
   expect screen.press(left.repeat(20)).contains("[site0]")
+}
+
+test "a changed lane is marked, and the status line names the outages that it helps or hurts" {
+  var screen = Screen(dominoes)
+  expect not screen.press("").contains("*")
+  expect screen.press(right.repeat(3) + "<").contains("* Changed. Better: a.")
+  expect screen.press("").contains("* north") and not screen.press("").contains("* south")
+  expect screen.press("u{left.repeat(3)}>").contains("* Changed. Worse: all sites up, c, d.")
 }
