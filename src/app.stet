@@ -11,9 +11,15 @@ pub table Direction | step: Int {
 
 type Move { region: Size, from: Size, to: Size }
 
+// Why the lanes weren't saved, in words for the operator.
+pub data NotSaved { reason: Text }
+
+// What the status line has to say, until a lane changes again.
+pub type Notice = saved | not_saved(reason: Text)
+
 pub type App {
-  // The lanes as they are now, and as they were before any changes. These are frozen because the
-  // whole App is copied for each key.
+  // The lanes as they are now, and as they were when opened or last saved. These are frozen because
+  // the whole App is copied for each key.
   pub readonly survey: Frozen<Survey>,
   pub readonly baseline: Frozen<Survey>,
   // The selected region, the selected place in its lane, and the selected outage.
@@ -24,6 +30,7 @@ pub type App {
   // there.
   pub readonly round: Size? = none,
   pub readonly site: SiteId = 0,
+  pub readonly notice: Notice? = none,
   moves: List<Move> = [],
 }
 
@@ -102,4 +109,15 @@ fn App.apply(edit self, move: Move) {
   @survey = Frozen.of(Survey(reordered))
   @region = move.region
   @place = move.to
+  @notice = none
+}
+
+pub fn App.save(edit self, write: fn(Network) fails NotSaved) {
+  write(@network()) catch failure {
+    @notice = :not_saved(failure.reason)
+    return
+  }
+
+  @baseline = @survey
+  @notice = :saved
 }

@@ -19,10 +19,17 @@ type Line { number: Int, words: List<Str> }
 
 fn Line.invalid(self, take reason: Text) -> Invalid { Invalid { line_number: @number, reason } }
 
+const byte_order_mark = "\u{feff}"
+
+// A region's lane begins after the keyword, its name and its demand.
+const first_lane_word = 3
+
+fn words_of(line: Str) -> List<Str> { line.cut('#').0.words().list() }
+
 pub fn parse(text: Str) -> Network {
   var site_lines = List<Line>(), region_lines = List<Line>()
-  for index, content in text.trim_prefix("\u{feff}").lines() {
-    line = Line { number: index + 1, words: content.cut('#').0.words().list() }
+  for index, content in text.trim_prefix(byte_order_mark).lines() {
+    line = Line { number: index + 1, words: words_of(content) }
     keyword = line.words.first() else continue
     if line.words.any(word => word.chars.any(char => char.is_unsafe_to_print())) {
       fail line.invalid("it has a control character")
@@ -80,7 +87,7 @@ fn parse_regions(lines: [Line], sites: [Site]) -> List<Region> {
 
 fn parse_lane(line: Line, site_ids: Map<Text, SiteId>) -> List<SiteId> {
   var lane = List<SiteId>()
-  for name in line.words[3..] {
+  for name in line.words[first_lane_word..] {
     site = site_ids.get(name) else fail line.invalid("there's no site named {name}")
     if lane.has(site) { fail line.invalid("{name} is in this lane twice") }
     lane.push(site)
@@ -100,6 +107,35 @@ fn parse_rate(line: Line, word: Str, edit total: Int) -> Rate {
   rate = word.to_int() else fail too_large
   total = total.checked_add(rate) else fail too_large
   rate
+}
+
+// Returns the text with its lanes in the order that `reordered` has them, which has to be the
+// network that the text describes, apart from that order. Comments and spacing are kept.
+pub fn with_lanes(text: Str, reordered: Network) -> Text {
+  body = text.trim_prefix(byte_order_mark)
+  var output = copy text[..text.size - body.size], region = 0
+  for line in body.split_inclusive('\n') {
+    if words_of(line).first() == "region" {
+      output.add(with_lane(line, reordered.site_names(reordered.regions[region].lane)))
+      region += 1
+    } else {
+      output.add(line)
+    }
+  }
+
+  output
+}
+
+fn with_lane(line: Str, lane: [Text]) -> Text {
+  var output = "", rest = line
+  for at, word in words_of(line) {
+    (space, some(after)) = rest.cut_text(word) else panic("a line contains its own words")
+    output.add(space)
+    output.add(if at < first_lane_word { word } else { lane[at - first_lane_word] })
+    rest = after
+  }
+
+  output + rest
 }
 
 const sample_bytes: [u8] = embed "../examples/world.lanes"

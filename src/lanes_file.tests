@@ -43,4 +43,26 @@ test "damaged text is read or refused, and never panics" (position: u16, inserte
   _ = refusal("{text[..at]}{inserted}{text[at + 1..]}")
 }
 
+const untidy = "\u{feff}region a 1\ta  region aa# a\r\nsite a 1\n# region\nsite aa 2\nsite region 3\n region é 2 aa a"
+
+test "rewriting the lanes keeps everything else in the text" {
+  var read = parse(untidy)
+  expect with_lanes(untidy, read) == untidy
+  read.swap_in_lane(0, 0, 2)
+  read.swap_in_lane(1, 0, 1)
+  expect with_lanes(untidy, read)
+    == "\u{feff}region a 1\taa  region a# a\r\nsite a 1\n# region\nsite aa 2\nsite region 3\n region é 2 a aa"
+}
+
+test "rewritten lanes read back as they were" (swaps: List<(Bool, u8, u8)>) {
+  var read = parse(untidy)
+  for (is_second, first, second) in swaps {
+    region = if is_second { 1 } else { 0 }
+    size = read.regions[region].lane.size
+    read.swap_in_lane(region, first % size, second % size)
+  }
+
+  expect parse(with_lanes(untidy, read)) == read
+}
+
 expect sample().sites.size == 12

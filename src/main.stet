@@ -7,11 +7,11 @@ import io
 import screen_io { ScreenIo }
 import terminal
 import extra/term_ui as ui
-import ./app { App }
+import ./app { App, NotSaved }
 import ./lanes_file
 import ./network { Network }
+import ./open_file { ChangedElsewhere, OpenFile }
 import ./report
-import ./survey { Survey }
 import ./view
 
 // Shows whether losing one site would topple others in turn. With no FILE, it opens a sample.
@@ -25,11 +25,33 @@ Options is cli.Cli { file as "FILE" }
 // How long the program has to finish after a signal such as SIGTERM.
 const time_to_stop = 5s
 
+// `file` is none for the sample.
+type State { app: App, file: OpenFile? }
+
+fn load(named: cli.File?) -> State {
+  path = named?.path() else return State { app: App(lanes_file.sample()), file: none }
+  file = OpenFile.read(path)
+  State { app: App(file.network()), file }
+}
+
+fn save(edit file: OpenFile?, reordered: Network) {
+  edit open = file
+    else fail NotSaved { reason: "this is the sample. Name a file to work on your own lanes." }
+  open.save(reordered) catch e {
+    fail NotSaved {
+      reason: match e {
+        ChangedElsewhere(_) => "the file has been changed elsewhere since it was opened."
+        io.Error(problem) => "{problem}"
+      },
+    }
+  }
+}
+
 // Takes over the terminal, runs the view until it ends, and then puts the terminal back.
-fn run_on_screen(edit app: App) -> ui.Ending {
+fn run_on_screen(edit state: State) -> ui.Ending {
   (ending, received) = terminal.full_screen(time_to_stop, screen => with ScreenIo = screen.io() {
-    ui.run(edit app, (edit draft, edit provider) => with ui.View = edit provider {
-      view.show(edit draft)
+    ui.run(edit state, (edit draft, edit provider) => with ui.View = edit provider {
+      view.show(edit draft.app, reordered => save(edit draft.file, reordered))
     })
   })
 
@@ -38,24 +60,18 @@ fn run_on_screen(edit app: App) -> ui.Ending {
   ending
 }
 
-fn load(file: cli.File?) -> Network {
-  named = file else return lanes_file.sample()
-  lanes_file.parse(io.read_text(named.path()))
-}
-
 fn main() -> u8 {
   options = cli.read<Options>("lanes") catch e { return cli.report(e) }
-  loaded = load(options.file) catch e { return io.report(2, "lanes: {e}") }
+  var state = load(options.file) catch e { return io.report(2, "lanes: {e}") }
   if options.report {
-    io.write_stdout(report.format(Survey(loaded))) catch e {
+    io.write_stdout(report.format(state.app.survey.value)) catch e {
       return io.report(1, "lanes: can't print the report: {e}")
     }
 
     return 0
   }
 
-  var app = App(loaded)
-  ending = run_on_screen(edit app) catch e {
+  ending = run_on_screen(edit state) catch e {
     return io.report(1, "lanes: can't use the terminal: {e}")
   }
 

@@ -1,6 +1,9 @@
 // These tests run the real main on a simulated machine, with a terminal emulator for its screen.
 import extra/tui
-import server/scenarios { CommandResult, HostProcess, becomes_true, run_command, start_command }
+import server/scenarios {
+  CommandResult, HostProcess, becomes_true, read_file, remove_file, run_command, set_disk_fault,
+  start_command, write_file,
+}
 
 const pair = """
   site a 20  # the larger one
@@ -106,5 +109,72 @@ test "--report prints every outage, and needs no terminal" with scenarios {
     """
   with_files(() => {
     expect run_command("--report pair.lanes") == CommandResult { stdout }
+  })
+}
+
+const north_reordered = pair.replace("north 8 a b", "north 8 b a")
+
+test "s saves the lanes, and can save again" with scenarios {
+  with_files(() => {
+    program = open("pair.lanes")
+    press(program, ">", "* Changed.")
+    expect read_file("pair.lanes") == pair
+    press(program, "s", "Saved.")
+    expect read_file("pair.lanes") == north_reordered and not screen(program).contains("*")
+
+    press(program, "u", "* Changed.")
+    press(program, "s", "Saved.")
+    expect read_file("pair.lanes") == pair
+  })
+}
+
+test "the sample can't be saved" with scenarios {
+  with_files(() => press(open(""), ">s", "Not saved: this is the sample"))
+}
+
+test "a save doesn't overwrite an edit that was made meanwhile, or undo a removal" with scenarios {
+  with_files(() => {
+    program = open("pair.lanes")
+    edited: Text? = each(pair + "site c 1\n", none)
+    if edited is some(text) { write_file("pair.lanes", text) } else { remove_file("pair.lanes") }
+    press(program, ">s", "Not saved: the file has been changed elsewhere")
+    expect read_file("pair.lanes") == edited
+  })
+}
+
+test "if two operators save at once, one is saved and the other is told" with scenarios {
+  with_files(() => {
+    first = open("pair.lanes")
+    second = open("pair.lanes")
+    press(first, ">", "* north")
+    press(second, "\x1b[B>", "* south")
+    first.type_text("s")
+    second.type_text("s")
+    expect becomes_true(
+      5s,
+      () => [first, second].all(program => screen(program).lower_ascii().contains("saved")),
+    )
+
+    is_first_saved = screen(first).contains("Saved.")
+    expect screen(if is_first_saved { second } else { first }).contains("changed elsewhere")
+    expect read_file("pair.lanes")
+      == if is_first_saved { north_reordered } else { pair.replace("south 5 b a", "south 5 a b") }
+  })
+}
+
+test "wherever a save fails, the file is whole, and a later save works" with scenarios {
+  with_files(() => {
+    program = open("pair.lanes")
+    press(program, ">", "* Changed.")
+    set_disk_fault(:error_after(each(0..4)), optional: true)
+    program.type_text("s")
+    expect becomes_true(5s, () => screen(program).lower_ascii().contains("saved"))
+    set_disk_fault(:ok)
+    saved = read_file("pair.lanes")
+    expect saved == north_reordered or (saved == pair and screen(program).contains("Not saved"))
+
+    press(program, "u", "[a]b")
+    press(program, "s", "Saved.")
+    expect read_file("pair.lanes") == pair
   })
 }

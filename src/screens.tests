@@ -29,7 +29,9 @@ pub fn Screen.new(text: Str, size: (Int, Int) = (80, 24)) -> Screen {
 }
 
 pub fn Screen.frame(edit self) -> tui.Frame {
-  @session.render((edit provider) => with ui.View = edit provider { view.show(edit @app) })
+  @session.render((edit provider) => with ui.View = edit provider {
+    view.show(edit @app, _ => {})
+  })
 }
 
 // Types the keys, and returns what's on the screen, with each run of spaces as one.

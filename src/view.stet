@@ -2,14 +2,14 @@
 // change the state only inside a handler.
 import extra/term_ui as ui
 import extra/tui { Run, Style }
-import ./app { App }
+import ./app { App, NotSaved }
 import ./look
-import ./network { Region }
+import ./network { Network, Region }
 import ./rounds_view
 import ./routing { serving_site }
 import ./spare_view
 
-pub fn show(edit app: App) {
+pub fn show(edit app: App, write: fn(Network) fails NotSaved) {
   headline(app)
   ui.with_size((columns, rows) => {
     ui.row(() => {
@@ -25,23 +25,25 @@ pub fn show(edit app: App) {
     ("↑↓", "select"),
     ("tab", "panel"),
     ("←→", "site"),
-    ("<>", "move it"),
+    ("<>", "move"),
     ("u", "undo"),
     ("enter", "rounds"),
+    ("s", "save"),
     ("q", "quit"),
   ])
-  handle_keys(edit app)
+  handle_keys(edit app, write)
   if app.round is some(at) { rounds_view.show(edit app, at) }
 }
 
 // These work whichever panel has the focus, so a lane can be reordered while watching one outage.
-fn handle_keys(edit app: App) {
+fn handle_keys(edit app: App, write: fn(Network) fails NotSaved) {
   if ui.is_pressed(:left) { app.move_cursor(:earlier) }
   if ui.is_pressed(:right) { app.move_cursor(:later) }
   if ui.is_pressed(:char('<')) or ui.is_pressed(:left, mods: :shift) { app.move_site(:earlier) }
   if ui.is_pressed(:char('>')) or ui.is_pressed(:right, mods: :shift) { app.move_site(:later) }
   if ui.is_pressed(:char('u')) { app.undo() }
   if ui.is_pressed(:enter) { app.open_rounds() }
+  if ui.is_pressed(:char('s')) { app.save(write) }
   if ui.is_pressed(:char('q')) { ui.quit() }
 }
 
@@ -50,8 +52,16 @@ fn headline(app: App) {
   ui.label(" {app.survey.verdict()}", style: Style { ..style, bold: true })
 }
 
-// Says what the changes so far have done, with the bad news first in case the line is cut short.
 fn status_line(app: App) {
+  match app.notice {
+    some(:saved) => ui.label("Saved.", style: look.good)
+    some(:not_saved(reason)) => ui.text("Not saved: {reason}", style: look.bad)
+    none => show_changes(app)
+  }
+}
+
+// Says what the changes so far have done, with the bad news first in case the line is cut short.
+fn show_changes(app: App) {
   if not app.has_changes() { return ui.label("") }
 
   worse = app.survey.worse_than(app.baseline.value)
