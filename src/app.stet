@@ -1,5 +1,6 @@
 // The state of the interface, and what the operator can do to it. This module knows nothing about
 // the screen or the keys.
+import ./lanes_file
 import ./network { Network, SiteId }
 import ./outage { Outage }
 import ./survey { Survey }
@@ -15,7 +16,7 @@ type Move { region: Size, from: Size, to: Size }
 pub data NotSaved { reason: Text }
 
 // What the status line has to say, until a lane changes again.
-pub type Notice = saved | not_saved(reason: Text)
+pub type Notice = saved | not_saved(reason: Text) | confirm_quit
 
 pub type App {
   // The lanes as they are now, and as they were when opened or last saved. These are frozen because
@@ -120,4 +121,21 @@ pub fn App.save(edit self, write: fn(Network) fails NotSaved) {
 
   @baseline = @survey
   @notice = :saved
+}
+
+// Returns true if the program should end. With unsaved changes, the operator has to ask twice.
+pub fn App.ask_to_quit(edit self) -> Bool {
+  if not @has_changes() or @notice is some(:confirm_quit) { return true }
+  @notice = :confirm_quit
+  false
+}
+
+// The lanes that haven't been saved, as lines that could be pasted into the file.
+pub fn App.unsaved_lines(self) -> List<Text> {
+  var lines = List<Text>()
+  for at, region in @network().regions {
+    if @is_changed(at) { lines.push(lanes_file.region_line(@network(), region)) }
+  }
+
+  lines
 }

@@ -71,12 +71,18 @@ fn main() -> u8 {
     return 0
   }
 
-  ending = run_on_screen(edit state) catch e {
-    return io.report(1, "lanes: can't use the terminal: {e}")
-  }
-
-  match ending {
+  exit_code: u8 = match run_on_screen(edit state) {
     :quit => 0
     :interrupted => 130  // as a shell reports Ctrl-C
+  } catch e {
+    io.report(1, "lanes: can't use the terminal: {e}")
   }
+
+  // However the program ended, the operator's work is left where it can be copied from.
+  if state.app.has_changes() {
+    Console.print("# These lanes weren't saved:")
+    for line in state.app.unsaved_lines() { Console.print(line) }
+  }
+
+  exit_code
 }

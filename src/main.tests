@@ -178,3 +178,17 @@ test "wherever a save fails, the file is whole, and a later save works" with sce
     expect read_file("pair.lanes") == pair
   })
 }
+
+test "unsaved lanes are printed, however the program is stopped" with scenarios {
+  with_files(() => {
+    program = open("pair.lanes")
+    press(program, ">", "* Changed.")
+    keys: Text? = each("qq", "\x03", none)
+    if keys is some(typed) { program.type_text(typed) } else { program.signal(:term) }
+    expect program.wait_for_exit(10s) is not none
+    expect program.terminal_output()
+      .replace("\r", "")
+      .ends_with("# These lanes weren't saved:\nregion north 8 b a\n")
+    expect read_file("pair.lanes") == pair
+  })
+}

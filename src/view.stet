@@ -44,7 +44,7 @@ fn handle_keys(edit app: App, write: fn(Network) fails NotSaved) {
   if ui.is_pressed(:char('u')) { app.undo() }
   if ui.is_pressed(:enter) { app.open_rounds() }
   if ui.is_pressed(:char('s')) { app.save(write) }
-  if ui.is_pressed(:char('q')) { ui.quit() }
+  if ui.is_pressed(:char('q')) and app.ask_to_quit() { ui.quit() }
 }
 
 fn headline(app: App) {
@@ -56,6 +56,8 @@ fn status_line(app: App) {
   match app.notice {
     some(:saved) => ui.label("Saved.", style: look.good)
     some(:not_saved(reason)) => ui.text("Not saved: {reason}", style: look.bad)
+    some(:confirm_quit) =>
+      ui.text("Some lanes aren't saved. Press s to save, or q again to quit.", style: look.warning)
     none => show_changes(app)
   }
 }

@@ -62,3 +62,17 @@ test "a changed lane is marked, and the status line names the outages that it he
   expect screen.press("").contains("* north") and not screen.press("").contains("* south")
   expect screen.press("u{left.repeat(3)}>").contains("* Changed. Worse: all sites up, c, d.")
 }
+
+test "q asks first if there are unsaved changes, and asks again after another change" {
+  var screen = Screen(dominoes)
+  expect screen.press(">q").contains("q again to quit") and not screen.session.has_quit()
+  expect screen.press(">q").contains("q again to quit") and not screen.session.has_quit()
+  _ = screen.press("q")
+  expect screen.session.has_quit()
+}
+
+test "q quits at once if the changes were saved or taken back" {
+  var screen = Screen(dominoes)
+  _ = screen.press(each("q", ">sq", ">uq", "><q"))
+  expect screen.session.has_quit()
+}
