@@ -76,3 +76,31 @@ test "q quits at once if the changes were saved or taken back" {
   _ = screen.press(each("q", ">sq", ">uq", "><q"))
   expect screen.session.has_quit()
 }
+
+type Extent = Int where 1 <= it <= 100
+type Input = event(choice: u8) | resize(columns: Extent, rows: Extent)
+
+// These have the widest numbers that a file can hold, wide characters and a very long name.
+const extremes = """
+  site 東京 9223372036854775806
+  site a-site-whose-name-goes-on-and-on-and-on 1
+  site z 0
+  region 🌍 9223372036854775807 z a-site-whose-name-goes-on-and-on-and-on 東京
+  region idle 0 z
+  """
+
+test "no keys, clicks or screen sizes break the view" (is_extreme: Bool, inputs: List<Input>) {
+  var screen = Screen(if is_extreme { extremes } else { dominoes })
+  _ = screen.frame()
+  for input in inputs.first_items(40) {
+    match input {
+      :event(choice) => {
+        events = screen.session.active_events()
+        screen.session.send_event(events[choice % events.size])
+      }
+      :resize(columns, rows) => screen.session.resize((columns, rows))
+    }
+
+    _ = screen.frame()
+  }
+}
