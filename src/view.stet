@@ -107,30 +107,36 @@ fn lanes_panel(edit app: App) {
   })
 }
 
-// Shows a lane with brackets around the site at `cursor`, scrolled so that those are in view.
+// Shows a lane with brackets around the site at `cursor`. If that's too far along to be seen, an
+// ellipsis stands for the first few sites.
 fn show_lane(app: App, region: Region, cursor: Size?) {
   is_up = app.selected_outage().settled().is_up
   serving = serving_site(region.lane, is_up)
-  var runs = List<Run>(), cursor_end = 0
-  for place, site in region.lane {
-    name = Run {
-      text: app.network().sites[site].name,
-      style: site_style(is_up[site], serving == site),
+  names = app.network().site_names(region.lane)
+  ui.with_size(height: :fixed(1), (width, _) => {
+    first = first_shown(names, cursor else 0, width)
+    var runs: List<Run> = [Run { text: if first > 0 { "…" } else { "" } }]
+    for place in first..names.size {
+      site = region.lane[place]
+      gap = if cursor == place { "[" } else if cursor == place - 1 { "" } else { " " }
+      runs.push(Run { text: gap })
+      runs.push(Run { text: names[place], style: site_style(is_up[site], serving == site) })
+      if cursor == place { runs.push(Run { text: "]" }) }
     }
 
-    if cursor == place {
-      runs.append([Run { text: "[" }, name, Run { text: "]" }])
-      cursor_end = tui.row_width(runs)
-    } else {
-      if cursor != place - 1 { runs.push(Run { text: " " }) }
-      runs.push(name)
-    }
+    ui.styled_text(runs, wraps: false)
+  })
+}
+
+// The earliest place from which the lane fits in `width` as far as the cursor.
+fn first_shown(names: [Text], cursor: Size, width: Size) -> Size {
+  var needed = "…]…".char_count()
+  for place, name in reverse names[..cursor + 1] {
+    needed += 1 + tui.display_width(name)
+    if needed > width { return min(place + 1, cursor) }
   }
 
-  ui.with_size(height: :fixed(1), (width, _) => {
-    // The extra column is for the ellipsis that ends a lane that's too long.
-    ui.styled_text(copy runs, wraps: false, first_column: max(cursor_end + 1 - width, 0))
-  })
+  0
 }
 
 // A lane's sites are shown as the selected outage leaves them.

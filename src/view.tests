@@ -52,6 +52,7 @@ test "the cursor stays in view along a lane that's too long for its panel" {
   sites = names.map(name => "site {name} 9\n").join("")
   var screen = Screen("{sites}region r 1 {names.join(" ")}")
   for name in names[1..] { expect screen.press(right).contains("[{name}]") }
+  expect screen.press("").contains("… site10[site11]")
   expect screen.press(left.repeat(20)).contains("[site0]")
 }
 
