@@ -14,3 +14,15 @@
 5. The results that I see cover every single-site outage, and are for the lanes as they are now.
 6. Reordering a lane never adds, drops or repeats a site, and changes nothing else.
 7. My work isn't lost, and saving doesn't overwrite somebody else's.
+
+## Other rules
+- Spare capacity is what the surviving sites could still take once an outage has settled. It counts a site even if no stranded region has it in its lane.
+- An outage is worse if it strands more queries, or strands as many and topples more sites. The comparison is with the lanes as they were opened or last saved.
+- A file needs at least one site and one region, and a lane needs at least one site, with none twice. Its lines may come in any order.
+- A name is one word with no `#` or control character, and case matters. No two sites share a name, nor do two regions.
+- A save changes only the order of the sites in each lane, so comments and spacing stay. The sample can't be saved.
+- A save is refused if the file has been changed or removed elsewhere. The program doesn't reload it.
+- If the disk fails during a save, the file is whole, but may hold the old lanes or the new. Saving again settles it.
+- With unsaved changes, q has to be pressed twice. After that, Ctrl-C or SIGTERM, the unsaved lanes are printed as lines for the file.
+- Undo goes back through every move since the program started, even past a save.
+- The exit code is 0 however safe the lanes are, 2 for a wrong argument or a file that can't be read or has a mistake, 1 if the terminal or the output can't be used, and 130 after Ctrl-C.
