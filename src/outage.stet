@@ -52,8 +52,11 @@ pub fn simulate_loss(network: Network, lost: SiteId?) -> Outage {
   sites = network.sites
   var rounds = List<Traffic>(), is_up = List.filled_by(sites.size, site => lost != site)
   loop {
+    // Each round but the last loses a site, and none comes back.
     decreases is_up.count(each => each)
     invariant starts_without(if rounds.is_empty() { is_up } else { rounds[0].is_up }, lost)
+
+    // Each round so far has led to the next, and the latest has led to `is_up`.
     invariant every at in 1..rounds.size {
       withdraws_together(rounds[at - 1], rounds[at].is_up, sites)
     }

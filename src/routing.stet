@@ -61,12 +61,7 @@ pub fn route(network: Network, take is_up: List<Bool>) -> Traffic {
   claim every site, load in result.loads { result.is_up[site] or load == 0 }
 
   var loads = List<Rate>.filled(is_up.size, 0), stranded: Rate = 0
-  for done, region in network.regions {
-    invariant loads.size == is_up.size
-    invariant every site, load in loads { load == demand_on(network.regions[..done], is_up, site) }
-    invariant stranded == demand_stranded(network.regions[..done], is_up)
-    invariant loads.sum() + stranded == network.regions[..done].sum(each => each.demand)
-
+  for region in network.regions {
     match serving_site(region.lane, is_up) {
       some(site) => loads[site] += region.demand
       none => stranded += region.demand

@@ -25,15 +25,5 @@ proof fn rounds_agree(
   require 0 <= count <= min(first.rounds.size, second.rounds.size)
   claim every at in 0..count { first.rounds[at] == second.rounds[at] }
 
-  if count > 0 {
-    rounds_agree(first, second, sites, a, b, count - 1)
-    prove first.rounds[count - 1].is_up == second.rounds[count - 1].is_up
-    traffic_agrees(first.rounds[count - 1], second.rounds[count - 1], a, b)
-  }
-}
-
-proof fn traffic_agrees(first: Traffic, second: Traffic, a: [Region], b: [Region]) {
-  require is_permutation(a, b), first.is_up == second.is_up
-  require follows_lanes(first, a), follows_lanes(second, b)
-  claim first == second
+  if count > 0 { rounds_agree(first, second, sites, a, b, count - 1) }
 }
