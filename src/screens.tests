@@ -22,6 +22,17 @@ pub const dominoes = """
   region west 1200 d
   """
 
+// Its names are too long for everything to fit side by side in 80 columns.
+pub const europe = """
+  site frankfurt-1 900000
+  site frankfurt-2 900000
+  site amsterdam-1 1200000
+  site london-docklands 800000
+  region europe-central-germany 700000 frankfurt-1 frankfurt-2 amsterdam-1 london-docklands
+  region europe-west-united-kingdom 600000 london-docklands amsterdam-1 frankfurt-2
+  region europe-east 400000 frankfurt-2 frankfurt-1
+  """
+
 pub data Screen { app: App, session: ui.Session }
 
 pub fn Screen.new(text: Str, size: (Int, Int) = (80, 24)) -> Screen {
