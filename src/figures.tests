@@ -1,5 +1,7 @@
 // A figure on the screen is never cut short, however small the screen is.
-import ./screens { Screen, down, europe, right }
+import random
+import ./app { App }
+import ./screens { Screen, down, europe, random_file, right }
 
 // Each number in the text, together with any sign or ellipsis that touches it.
 fn figures_in(text: Str) -> List<Text> {
@@ -20,5 +22,40 @@ test "the main screen and the rounds show each figure whole or not at all" {
   var screen = Screen(europe.replace("-1", "-a").replace("-2", "-b"), each((50, 14), (30, 24)))
   for keys in ["", "\t{down}", "\r", right] {
     expect figures_in(screen.press(keys)).filter(figure => not whole.words().has(figure)) == []
+  }
+}
+
+// Every number that the screen could truly show, including the counts of outages and rounds.
+fn true_figures(app: App) -> List<Text> {
+  network = app.network()
+  var numbers = List.filled_by(network.sites.size + 2, count => Int(count))
+  numbers.push(network.regions.sum(region => region.demand))
+  for region in network.regions { numbers.push(region.demand) }
+  for outage in app.survey.outages {
+    numbers.extend([outage.spare(network.sites), outage.settled().stranded])
+  }
+
+  for round in app.selected_outage().rounds {
+    numbers.extend([round.served(), round.stranded])
+    for id, site in network.sites {
+      numbers.extend([site.limit, round.loads[id], site.limit - round.loads[id]])
+    }
+  }
+
+  numbers.map(number => number.with_commas())
+}
+
+test "whatever the network, the size and the keys, every figure on the screen is whole" (
+  seed: u32,
+) {
+  var rng = random.new(seed)
+  digits = 1 + rng.below(17)
+  var screen = Screen(random_file(edit rng, site_name: 30, region_name: 60, digits: digits))
+  for step in 0..12 {
+    screen.session.resize((1 + rng.below(if step % 2 == 0 { 30 } else { 130 }), 1 + rng.below(30)))
+    shown = figures_in(screen.frame().text())
+    whole = true_figures(screen.app)
+    expect shown.filter(figure => not whole.has(figure)) == []
+    if step == 5 { screen.session.send_keys("\r") } else { screen.send_any(edit rng) }
   }
 }

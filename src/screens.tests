@@ -1,4 +1,5 @@
 // Helpers that run the view with no terminal.
+import random
 import extra/term_ui as ui
 import extra/tui
 import ./app { App }
@@ -49,4 +50,48 @@ pub fn Screen.frame(edit self) -> tui.Frame {
 pub fn Screen.press(edit self, keys: Str) -> Text {
   @session.send_keys(keys)
   @frame().text().lines().map(line => line.words().list().join(" ")).join("\n")
+}
+
+// Sends one of the keys or clicks that the screen is listening for.
+pub fn Screen.send_any(edit self, edit rng: random.Rng) {
+  events = @session.active_events()
+  @session.send_event(events[rng.below(events.size)])
+}
+
+// Half of these are the largest allowed, since that's where a layout runs out of room.
+fn up_to(edit rng: random.Rng, largest: Int) -> Int {
+  if rng.chance(0.5) { largest } else { 1 + rng.below(largest) }
+}
+
+// A name has no digits, so it can't be taken for a figure. It begins and ends with its initial,
+// which is nowhere else in it, so no name is part of another.
+fn random_name(edit rng: random.Rng, initial: Char, widest: Int) -> Text {
+  width = up_to(edit rng, widest)
+  if width == 1 { return "{initial}" }
+  wide_count = if rng.chance(0.2) { (width - 2) / 2 } else { 0 }
+  "{initial}{"東".repeat(wide_count)}{"x".repeat(width - 2 - 2 * wide_count)}{initial}"
+}
+
+fn random_rate(edit rng: random.Rng, most_digits: Int) -> Int {
+  rng.below(10.pow(up_to(edit rng, most_digits)))
+}
+
+// A file of up to 14 sites and 20 regions. The limits are on a name's columns and a rate's digits.
+pub fn random_file(edit rng: random.Rng, site_name: Int, region_name: Int, digits: Int) -> Text {
+  var text = "", sites = List<Text>()
+  widest_site = up_to(edit rng, site_name)
+  for initial in "ABCDEFGHIJKLMN"[..1 + rng.below(14)].chars {
+    name = random_name(edit rng, initial, widest_site)
+    text.add("site {name} {random_rate(edit rng, digits)}\n")
+    sites.push(name)
+  }
+
+  widest_region = up_to(edit rng, region_name)
+  for initial in "αβγδεζηθικλμνξπρστφχ".char_list()[..1 + rng.below(20)] {
+    name = random_name(edit rng, initial, widest_region)
+    lane = rng.sample(sites, 1 + rng.below(sites.size))
+    text.add("region {name} {random_rate(edit rng, digits)} {lane.join(" ")}\n")
+  }
+
+  text
 }
