@@ -1,6 +1,7 @@
 // The styles and measurements that the screens share.
 import extra/term_ui as ui
 import extra/tui { Run, Style }
+import ./layout { Column }
 import ./network { Rate }
 import ./outage { Failure }
 
@@ -18,14 +19,46 @@ pub fn name_width(names: [Text]) -> Size {
   min(names.map(name => tui.display_width(name)).max() else 0, widest_name)
 }
 
-pub fn name_column(title: Str, names: [Text]) -> ui.TableColumn {
-  ui.TableColumn { title, width: :fixed(max(title.size, name_width(names))) }
+pub fn name_column(title: Str, names: [Text]) -> Column {
+  Column { title, width: max(title.size, name_width(names)), holds: :text }
 }
 
 // A column that's just wide enough for these numbers.
-pub fn number_column(title: Str, numbers: [Int]) -> ui.TableColumn {
-  widest = numbers.map(number => number.with_commas().size).max() else 0
-  ui.TableColumn { title, width: :fixed(max(title.size, widest)), align: :right }
+pub fn number_column(title: Str, numbers: [Int]) -> Column {
+  extremes = [numbers.min() else 0, numbers.max() else 0]
+  widest = extremes.map(number => number.with_commas().size).max() else 0
+  Column { title, width: max(title.size, widest), holds: :figures }
+}
+
+// A table's panel takes this many columns for its border and scrollbar.
+const table_margin = 3
+
+// A panel that holds a table, whose columns never overflow it. `cell` is given a row, a position in
+// `columns` and that column's width. Returns the selected row.
+pub fn show_table(
+  title: Str,
+  panel_width: Size,
+  columns: [Column],
+  row_count: Size,
+  selected: Size,
+  cell: fn(Size, Size, Size),
+) -> Size {
+  widths = layout.column_widths(columns, max(panel_width - table_margin, 0))
+  shown = List<Size>.filled_by(columns.size, at => at).filter(at => widths[at] > 0)
+  headings = shown.map(at => ui.TableColumn {
+    title: columns[at].title,
+    width: :fixed(widths[at]),
+    align: if columns[at].holds is :figures { :right } else { :left },
+  })
+
+  var chosen = selected
+  ui.panel(title, width: :fixed(panel_width), () => {
+    chosen = ui.table_list(title, headings, row_count, selected, (row, at) => {
+      cell(row, shown[at], widths[shown[at]])
+    })
+  })
+
+  chosen
 }
 
 pub fn show_number(number: Int, style: Style = plain) {
@@ -47,6 +80,25 @@ pub fn show_keys(keys: [(Str, Str)]) {
 pub fn fitted(name: Str, width: Size) -> Text {
   shown = tui.truncate(name, width)
   shown + " ".repeat(width - tui.display_width(shown))
+}
+
+// Shortens a text by whole words, so that no number in it is cut.
+pub fn whole_words(text: Str, width: Size) -> Text {
+  if tui.display_width(text) <= width { return text }
+  var kept = ""
+  for word in text.split(' ') {
+    if tui.display_width("{kept}{word} …") > width { break }
+    kept.add("{word} ")
+  }
+
+  kept + "…"
+}
+
+test whole_words {
+  "out, round 12", 13 => "out, round 12"
+  "out, round 12", 12 => "out, round …"
+  "out, round 12", 11 => "out, …"
+  "out, round 12", 5  => "…"
 }
 
 pub fn failure_text(failure: Failure) -> Text {

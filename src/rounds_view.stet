@@ -2,22 +2,28 @@
 import extra/term_ui as ui
 import extra/tui { Run, Style }
 import ./app { App }
+import ./layout { Column }
 import ./look
 import ./network { Network, SiteId }
 import ./routing { Traffic, serving_site }
 import ./survey { link_arrow }
 
-pub fn show(edit app: App, at: Size) {
-  title = "Round {at + 1} of {app.selected_outage().rounds.size}"
+// The dialog takes this many columns for its border and padding.
+const margin = 4
+
+pub fn show(edit app: App, at: Size, screen_columns: Size) {
+  width: Size = max(screen_columns - margin, 0)
+  title = look.whole_words("Round {at + 1} of {app.selected_outage().rounds.size}", width)
   ui.dialog("rounds", title, width: :fill, height: :fill, () => {
     chain = chain_runs(app.survey.links(app.selected_outage()), at)
     ui.column(height: :at_most(3), () => ui.styled_text(copy chain))
     ui.row(() => {
-      ui.panel("Sites", width: :weighted(3), () => app.select_site(sites_table(app, at)))
-      ui.panel("Regions", width: :weighted(2), () => app.select_region(regions_table(app, at)))
+      sites_width = width * 3 / 5
+      app.select_site(sites_table(app, at, sites_width))
+      app.select_region(regions_table(app, at, width - sites_width))
     })
 
-    show_totals(app.network(), app.selected_outage().rounds[at])
+    show_totals(app.network(), app.selected_outage().rounds[at], width)
 
     look.show_keys([("←→", "round"), ("↑↓", "scroll"), ("tab", "panel"), ("esc", "back")])
     if ui.is_pressed(:left) { app.step_round(:earlier) }
@@ -28,9 +34,13 @@ pub fn show(edit app: App, at: Size) {
   })
 }
 
-fn show_totals(network: Network, round: Traffic) {
+fn show_totals(network: Network, round: Traffic, width: Size) {
   served = round.served().with_commas()
   demand = network.regions.sum(region => region.demand).with_commas()
+
+  // The line wraps between words, unless one is too wide for a row. The demand is the widest
+  // figure.
+  if demand.size > width { return }
   ui.text("{served} served + {round.stranded.with_commas()} stranded = {demand} demand")
 }
 
@@ -53,24 +63,24 @@ fn chain_runs(links: [Text], at: Size) -> List<Run> {
   runs
 }
 
-fn sites_table(app: App, at: Size) -> SiteId {
+fn sites_table(app: App, at: Size, panel_width: Size) -> SiteId {
   round = app.selected_outage().rounds[at]
   sites = app.network().sites
   spare = List.filled_by(sites.size, id => sites[id].limit - round.loads[id])
   columns = [
     look.name_column("Site", sites.map(site => copy site.name)),
-    ui.TableColumn { title: "" },
+    Column { title: "", width: 1, holds: :text, fills: true },
     look.number_column("Load", round.loads.map(load => Int(load))),
     look.number_column("Limit", sites.map(site => Int(site.limit))),
     look.number_column("Spare", spare),
   ]
 
-  ui.table_list("sites", columns, sites.size, app.site, (id, column) => {
+  look.show_table("Sites", panel_width, columns, sites.size, app.site, (id, column, width) => {
     site = sites[id]
     if not round.is_up[id] and app.selected_outage().failure_of(id) is some(failure) {
       match column {
         0 => ui.label(site.name, style: look.failed)
-        1 => ui.label(look.failure_text(failure), style: look.muted)
+        1 => ui.label(look.whole_words(look.failure_text(failure), width), style: look.muted)
         else => ui.label("")
       }
 
@@ -80,9 +90,7 @@ fn sites_table(app: App, at: Size) -> SiteId {
     style = if spare[id] < 0 { look.bad } else { look.plain }
     match column {
       0 => ui.label(site.name, style: style)
-      1 => ui.with_size(height: :fixed(1), (width, _) => {
-        ui.styled_text(look.gauge(round.loads[id], site.limit, width), wraps: false)
-      })
+      1 => ui.styled_text(look.gauge(round.loads[id], site.limit, width), wraps: false)
       2 => look.show_number(round.loads[id], style)
       3 => look.show_number(site.limit, style)
       else => look.show_number(spare[id], style)
@@ -91,15 +99,15 @@ fn sites_table(app: App, at: Size) -> SiteId {
 }
 
 // Shows where each region's queries go, and where they went before if this round has moved them.
-fn regions_table(app: App, at: Size) -> Size {
+fn regions_table(app: App, at: Size, panel_width: Size) -> Size {
   rounds = app.selected_outage().rounds
   regions = app.network().regions
   columns = [
     look.name_column("Region", regions.map(region => copy region.name)),
-    ui.TableColumn { title: "Goes to" },
+    Column { title: "Goes to", width: 1, holds: :text, fills: true },
   ]
 
-  ui.table_list("regions", columns, regions.size, app.region, (row, column) => {
+  look.show_table("Regions", panel_width, columns, regions.size, app.region, (row, column, _) => {
     region = regions[row]
     now = serving_site(region.lane, rounds[at].is_up)
     before = if at == 0 {

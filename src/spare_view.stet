@@ -9,21 +9,25 @@ import ./survey { Survey }
 const gauge_width = 6
 const gap = 2
 
-// The sites are laid out in as many columns as the screen has room for.
+// The sites are laid out in as many columns as the screen has room for. If there isn't room for
+// one, the gauges give way, and then the names.
 pub fn show(survey: Survey, outage: Outage, screen_columns: Size, max_rows: Size) {
   sites = survey.network.sites
-  name_width = look.name_width(sites.map(site => copy site.name))
+  room = max(screen_columns - 2, 0)
+  widest_name = look.name_width(sites.map(site => copy site.name))
   number_width = sites.map(site => site.limit.with_commas().size).max() else 0
-  state_width = max(gauge_width + 1 + number_width, look.failure_text(:withdrawn(sites.size)).size)
-  cell_width = name_width + 1 + state_width
-  per_row = max((screen_columns - 2 + gap) / (cell_width + gap), 1)
+  widest_state = max(gauge_width + 1 + number_width, look.failure_text(:withdrawn(sites.size)).size)
+  name_width = min(widest_name, max(room - 1 - number_width, 0))
+  cell_width = min(name_width + 1 + widest_state, room)
+  state_width = max(cell_width - name_width - 1, 0)
+  per_row = (room + gap) / (cell_width + gap)
 
   ui.panel("Spare capacity: {survey.chain_text(outage)}", height: :at_most(max_rows), () => {
     for first in 0..sites.size by per_row {
       ui.row(gap: gap, () => {
         for site in first..min(first + per_row, sites.size) {
           name = Run { text: look.fitted(sites[site].name, name_width) + " " }
-          runs = [name] + site_state(survey, outage, site, state_width)
+          runs = [name] + site_state(survey, outage, site, state_width, number_width)
           ui.styled_text(runs, wraps: false, width: :fixed(cell_width))
         }
       })
@@ -31,13 +35,21 @@ pub fn show(survey: Survey, outage: Outage, screen_columns: Size, max_rows: Size
   })
 }
 
-fn site_state(survey: Survey, outage: Outage, site: SiteId, width: Size) -> List<Run> {
+fn site_state(
+  survey: Survey,
+  outage: Outage,
+  site: SiteId,
+  width: Size,
+  number_width: Size,
+) -> List<Run> {
   if outage.failure_of(site) is some(failure) {
-    return [Run { text: look.failure_text(failure), style: look.bad }]
+    return [Run { text: look.whole_words(look.failure_text(failure), width), style: look.bad }]
   }
 
+  if number_width > width { return [] }
   load = outage.settled().loads[site]
   limit = survey.network.sites[site].limit
-  spare = (limit - load).with_commas().pad_start(width - gauge_width)
-  look.gauge(load, limit, gauge_width) + [Run { text: spare }]
+  gauge_room = (width - 1 - number_width).clamp(0, gauge_width)
+  spare = (limit - load).with_commas().pad_start(width - gauge_room)
+  look.gauge(load, limit, gauge_room) + [Run { text: spare }]
 }

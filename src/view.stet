@@ -3,6 +3,7 @@
 import extra/term_ui as ui
 import extra/tui { Run, Style }
 import ./app { App, NotSaved }
+import ./layout { Column }
 import ./look
 import ./network { Network, Region }
 import ./rounds_view
@@ -13,11 +14,12 @@ pub fn show(edit app: App, write: fn(Network) fails NotSaved) {
   headline(app)
   ui.with_size((columns, rows) => {
     ui.row(() => {
-      lanes_panel(edit app)
-      outages_panel(edit app)
+      app.select_region(lanes_table(app, columns - columns / 2))
+      app.select_outage(outages_table(app, columns / 2))
     })
 
     spare_view.show(app.survey.value, app.selected_outage(), columns, max_rows: rows / 2)
+    if app.round is some(at) { rounds_view.show(edit app, at, columns) }
   })
 
   status_line(app)
@@ -32,7 +34,6 @@ pub fn show(edit app: App, write: fn(Network) fails NotSaved) {
     ("q", "quit"),
   ])
   handle_keys(edit app, write)
-  if app.round is some(at) { rounds_view.show(edit app, at) }
 }
 
 // These work whichever panel has the focus, so a lane can be reordered while watching one outage.
@@ -49,7 +50,12 @@ fn handle_keys(edit app: App, write: fn(Network) fails NotSaved) {
 
 fn headline(app: App) {
   style = if app.survey.is_safe() { look.good } else { look.warning }
-  ui.label(" {app.survey.verdict()}", style: Style { ..style, bold: true })
+  ui.with_size(height: :fixed(1), (width, _) => {
+    ui.label(look.whole_words(" {app.survey.verdict()}", width), style: Style {
+      ..style,
+      bold: true,
+    })
+  })
 }
 
 fn status_line(app: App) {
@@ -84,48 +90,43 @@ fn show_changes(app: App) {
   ui.styled_text(runs, wraps: false)
 }
 
-fn lanes_panel(edit app: App) {
-  ui.panel("Lanes", width: :fill, () => {
-    regions = app.network().regions
-    columns = [
-      ui.TableColumn { title: "", width: :fixed(1) },
-      look.name_column("Region", regions.map(region => copy region.name)),
-      look.number_column("Demand", regions.map(region => Int(region.demand))),
-      ui.TableColumn { title: " Lane" },
-    ]
-    selected = ui.table_list("lanes", columns, regions.size, app.region, (row, column) => {
-      region = regions[row]
-      match column {
-        0 => ui.label(if app.is_changed(row) { "*" } else { "" })
-        1 => ui.label(region.name)
-        2 => look.show_number(region.demand)
-        else => show_lane(app, region, if row == app.region { app.place } else { none })
-      }
-    })
+fn lanes_table(app: App, panel_width: Size) -> Size {
+  regions = app.network().regions
+  columns = [
+    Column { title: "", width: 1, holds: :text },
+    look.name_column("Region", regions.map(region => copy region.name)),
+    look.number_column("Demand", regions.map(region => Int(region.demand))),
+    Column { title: " Lane", width: 1, holds: :text, fills: true },
+  ]
 
-    app.select_region(selected)
+  look.show_table("Lanes", panel_width, columns, regions.size, app.region, (row, column, width) => {
+    region = regions[row]
+    match column {
+      0 => ui.label(if app.is_changed(row) { "*" } else { "" })
+      1 => ui.label(region.name)
+      2 => look.show_number(region.demand)
+      else => show_lane(app, region, if row == app.region { app.place } else { none }, width)
+    }
   })
 }
 
 // Shows a lane with brackets around the site at `cursor`. If that's too far along to be seen, an
 // ellipsis stands for the first few sites.
-fn show_lane(app: App, region: Region, cursor: Size?) {
+fn show_lane(app: App, region: Region, cursor: Size?, width: Size) {
   is_up = app.selected_outage().settled().is_up
   serving = serving_site(region.lane, is_up)
   names = app.network().site_names(region.lane)
-  ui.with_size(height: :fixed(1), (width, _) => {
-    first = first_shown(names, cursor else 0, width)
-    var runs: List<Run> = [Run { text: if first > 0 { "…" } else { "" } }]
-    for place in first..names.size {
-      site = region.lane[place]
-      gap = if cursor == place { "[" } else if cursor == place - 1 { "" } else { " " }
-      runs.push(Run { text: gap })
-      runs.push(Run { text: names[place], style: site_style(is_up[site], serving == site) })
-      if cursor == place { runs.push(Run { text: "]" }) }
-    }
+  first = first_shown(names, cursor else 0, width)
+  var runs: List<Run> = [Run { text: if first > 0 { "…" } else { "" } }]
+  for place in first..names.size {
+    site = region.lane[place]
+    gap = if cursor == place { "[" } else if cursor == place - 1 { "" } else { " " }
+    runs.push(Run { text: gap })
+    runs.push(Run { text: names[place], style: site_style(is_up[site], serving == site) })
+    if cursor == place { runs.push(Run { text: "]" }) }
+  }
 
-    ui.styled_text(runs, wraps: false)
-  })
+  ui.styled_text(runs, wraps: false)
 }
 
 // The earliest place from which the lane fits in `width` as far as the cursor.
@@ -150,33 +151,30 @@ fn site_style(is_up: Bool, is_serving: Bool) -> Style {
   }
 }
 
-fn outages_panel(edit app: App) {
-  ui.panel("Outages", width: :fill, () => {
-    outages = app.survey.outages
-    spare = outages.map(outage => outage.spare(app.network().sites))
-    stranded = outages.map(outage => Int(outage.settled().stranded))
-    columns = [
-      ui.TableColumn { title: "Chain of failure" },
-      look.number_column("Stranded", stranded),
-      look.number_column("Spare", spare),
-    ]
-    selected = ui.table_list("outages", columns, outages.size, app.outage, (row, column) => {
-      outage = outages[row]
-      style = if stranded[row] > 0 {
-        look.bad
-      } else if outage.toppled_count() > 0 {
-        look.warning
-      } else {
-        look.plain
-      }
+fn outages_table(app: App, panel_width: Size) -> Size {
+  outages = app.survey.outages
+  spare = outages.map(outage => outage.spare(app.network().sites))
+  stranded = outages.map(outage => Int(outage.settled().stranded))
+  columns = [
+    Column { title: "Chain of failure", width: 1, holds: :text, fills: true },
+    look.number_column("Stranded", stranded),
+    look.number_column("Spare", spare),
+  ]
 
-      match column {
-        0 => ui.label(app.survey.chain_text(outage), style: style)
-        1 => look.show_number(stranded[row], style)
-        else => look.show_number(spare[row], style)
-      }
-    })
+  look.show_table("Outages", panel_width, columns, outages.size, app.outage, (row, column, _) => {
+    outage = outages[row]
+    style = if stranded[row] > 0 {
+      look.bad
+    } else if outage.toppled_count() > 0 {
+      look.warning
+    } else {
+      look.plain
+    }
 
-    app.select_outage(selected)
+    match column {
+      0 => ui.label(app.survey.chain_text(outage), style: style)
+      1 => look.show_number(stranded[row], style)
+      else => look.show_number(spare[row], style)
+    }
   })
 }
