@@ -1,4 +1,4 @@
-import ./screens { Screen, dominoes, down, left, right }
+import ./screens { Screen, dominoes, down, europe, left, right }
 
 // The words on the screen that are drawn in this style.
 fn words_in(edit screen: Screen, is_wanted: fn(Style) -> Bool) -> List<Text> {
@@ -54,6 +54,44 @@ test "the cursor stays in view along a lane that's too long for its panel" {
   for name in names[1..] { expect screen.press(right).contains("[{name}]") }
   expect screen.press("").contains("… site10[site11]")
   expect screen.press(left.repeat(20)).contains("[site0]")
+}
+
+// The selected row of the panel that has the focus.
+fn selected_row(edit screen: Screen, keys: Str) -> Text {
+  _ = screen.press(keys)
+  ui.highlighted_text(screen.frame())
+}
+
+test "with long names, each site in a lane is whole when it's selected" {
+  var screen = Screen(europe, each((80, 24), (100, 24), (120, 24)))
+  text = screen.press("")
+  expect text.contains("europe-central-germany") and text.contains("700,000 [frankfurt-1]")
+  for name in ["frankfurt-2", "amsterdam-1", "london-docklands"] {
+    expect selected_row(edit screen, right).contains("[{name}]")
+  }
+}
+
+test "the selected region's long name can be read whole" {
+  var screen = Screen(europe)
+  expect selected_row(edit screen, down).contains("[london-docklands]")
+  expect screen.press("").contains("europe-west-united-kingdom")
+}
+
+test "a site with a long name can be read as it's moved" {
+  var screen = Screen(europe)
+  expect selected_row(edit screen, "{right}>").contains("[frankfurt-2]")
+  lines = screen.press("").lines().map(line => copy line)
+  expect lines.has("Of 4 outages, 1 would topple other sites and 1 would strand queries")
+  expect lines.has("* Changed. Better: frankfurt-1.")
+}
+
+const sample: [u8] = embed "../examples/world.lanes"
+
+test "one long region name doesn't hide the other regions' lanes" {
+  var screen = Screen(sample.utf8_lossy().replace("canada", "northamerica-northeast1"))
+  row = selected_row(edit screen, right)
+  expect row.contains("us-west") and row.contains("[sea]")
+  expect screen.press(down.repeat(3)).contains("northamerica-northeast1")
 }
 
 test "a changed lane is marked, and the status line names the outages that it helps or hurts" {
