@@ -1,0 +1,38 @@
+// The names that can always be read at 80 by 24 or larger, if each site's has up to 16 columns and
+// each figure up to seven digits.
+import random
+import extra/tui
+import ./screens { Screen, random_file }
+
+fn random_size(edit rng: random.Rng) -> (Int, Int) {
+  if rng.chance(0.5) { (80, 24) } else { (80 + rng.below(80), 24 + rng.below(20)) }
+}
+
+fn random_screen(edit rng: random.Rng) -> Screen {
+  region_name = if rng.chance(0.8) { 40 } else { 200 }
+  Screen(
+    random_file(edit rng, site_name: 16, region_name: region_name, digits: 7),
+    random_size(edit rng),
+  )
+}
+
+fn expect_selected_region(edit screen: Screen) {
+  name = copy screen.app.network().regions[screen.app.region].name
+  if tui.display_width(name) <= 40 { expect screen.frame().text().contains(name) }
+}
+
+test "whatever the network and the keys, the selected site and region can be read" (seed: u32) {
+  var rng = random.new(seed)
+  var screen = random_screen(edit rng)
+  for _ in 0..16 {
+    if rng.chance(0.2) { screen.session.resize(random_size(edit rng)) }
+    text = screen.press("")
+    network = copy screen.app.network()
+    site = network.sites[network.regions[screen.app.region].lane[screen.app.place]]
+    expect text.lines().any(line => line.starts_with("│") and line.contains("[{site.name}]"))
+    expect_selected_region(edit screen)
+
+    screen.send_any(edit rng)
+    screen.session.send_keys("\x1b")  // This leaves the rounds, if they were just opened.
+  }
+}
