@@ -1,8 +1,31 @@
 // Decides what gets the room when a screen has too little. This module draws nothing.
 
+pub data Area { width: Size, height: Size }
+
+// Where two panels go. The first is on the left, or on top if they're stacked.
+pub data Split { first: Area, second: Area, is_stacked: Bool }
+
+pub fn Area.side_by_side(self, first_width: Size) -> Split {
+  Split {
+    first: Area { ..self, width: first_width },
+    second: Area { ..self, width: @width - first_width },
+    is_stacked: false,
+  }
+}
+
+// If the panels can't both have the rows that they want, neither takes any of the other's half.
+pub fn Area.stacked(self, first_wants: Size, second_wants: Size) -> Split {
+  first_height = min(first_wants, max(@height / 2, @height - second_wants))
+  Split {
+    first: Area { ..self, height: first_height },
+    second: Area { ..self, height: @height - first_height },
+    is_stacked: true,
+  }
+}
+
 // What a table's column holds, in the order in which columns are given room. Text can be shortened,
 // but figures are whole or left out.
-pub type Content = figures | text
+pub type Content = vital_text | figures | text
 
 // `width` is what the column needs. If it `fills`, it also takes what the others leave.
 pub data Column { title: Str, width: Size, holds: Content, fills: Bool = false }
@@ -45,7 +68,7 @@ fn Column.width_within(self, room: Size) -> Size {
   if @width <= room { @width } else if @holds is :figures { 0 } else { room }
 }
 
-test "figures are given room first, and are left out if they don't fit" {
+test "figures are given room before other text, and are left out if they don't fit" {
   columns = [
     Column { title: "", width: 5, holds: :text, fills: true },
     Column { title: "", width: 7, holds: :figures },
@@ -55,4 +78,20 @@ test "figures are given room first, and are left out if they don't fit" {
   expect column_widths(columns, 8) == [0, 7]
   expect column_widths(columns, 6) == [6, 0]
   expect column_widths(columns, 0) == [0, 0]
+}
+
+test "vital text is given room before figures" {
+  columns = [
+    Column { title: "", width: 7, holds: :figures },
+    Column { title: "", width: 5, holds: :vital_text },
+  ]
+  expect column_widths(columns, 13) == [7, 5]
+  expect column_widths(columns, 12) == [0, 5]
+}
+
+test "stacked panels each get half of the rows, unless one wants fewer" {
+  area = Area { width: 80, height: 20 }
+  expect area.stacked(30, 30).first.height == 10
+  expect area.stacked(30, 4).first.height == 16
+  expect area.stacked(4, 30).second.height == 16
 }

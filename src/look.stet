@@ -1,7 +1,7 @@
 // The styles and measurements that the screens share.
 import extra/term_ui as ui
 import extra/tui { Run, Style }
-import ./layout { Column }
+import ./layout { Area, Column, Split }
 import ./network { Rate }
 import ./outage { Failure }
 
@@ -30,20 +30,31 @@ pub fn number_column(title: Str, numbers: [Int]) -> Column {
   Column { title, width: max(title.size, widest), holds: :figures }
 }
 
-// A table's panel takes this many columns for its border and scrollbar.
+// A table's panel takes this many columns for its border and scrollbar, and this many rows for its
+// border and headings.
 const table_margin = 3
+
+pub fn table_height(row_count: Size) -> Size { row_count + table_margin }
+
+pub fn widths_in(area: Area, columns: [Column]) -> List<Size> {
+  layout.column_widths(columns, max(area.width - table_margin, 0))
+}
+
+pub fn show_split(split: Split, panels: fn()) {
+  if split.is_stacked { ui.column(() => panels()) } else { ui.row(() => panels()) }
+}
 
 // A panel that holds a table, whose columns never overflow it. `cell` is given a row, a position in
 // `columns` and that column's width. Returns the selected row.
 pub fn show_table(
   title: Str,
-  panel_width: Size,
+  area: Area,
   columns: [Column],
   row_count: Size,
   selected: Size,
   cell: fn(Size, Size, Size),
 ) -> Size {
-  widths = layout.column_widths(columns, max(panel_width - table_margin, 0))
+  widths = widths_in(area, columns)
   shown = List<Size>.filled_by(columns.size, at => at).filter(at => widths[at] > 0)
   headings = shown.map(at => ui.TableColumn {
     title: columns[at].title,
@@ -52,7 +63,7 @@ pub fn show_table(
   })
 
   var chosen = selected
-  ui.panel(title, width: :fixed(panel_width), () => {
+  ui.panel(title, width: :fixed(area.width), height: :fixed(area.height), () => {
     chosen = ui.table_list(title, headings, row_count, selected, (row, at) => {
       cell(row, shown[at], widths[shown[at]])
     })

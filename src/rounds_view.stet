@@ -2,7 +2,7 @@
 import extra/term_ui as ui
 import extra/tui { Run, Style }
 import ./app { App }
-import ./layout { Column }
+import ./layout { Area, Column }
 import ./look
 import ./network { Network, SiteId }
 import ./routing { Traffic, serving_site }
@@ -17,10 +17,12 @@ pub fn show(edit app: App, at: Size, screen_columns: Size) {
   ui.dialog("rounds", title, width: :fill, height: :fill, () => {
     chain = chain_runs(app.survey.links(app.selected_outage()), at)
     ui.column(height: :at_most(3), () => ui.styled_text(copy chain))
-    ui.row(() => {
-      sites_width = width * 3 / 5
-      app.select_site(sites_table(app, at, sites_width))
-      app.select_region(regions_table(app, at, width - sites_width))
+    ui.with_size((_, height) => {
+      split = Area { width, height }.side_by_side(width * 3 / 5)
+      look.show_split(split, () => {
+        app.select_site(sites_table(app, at, split.first))
+        app.select_region(regions_table(app, at, split.second))
+      })
     })
 
     show_totals(app.network(), app.selected_outage().rounds[at], width)
@@ -63,7 +65,7 @@ fn chain_runs(links: [Text], at: Size) -> List<Run> {
   runs
 }
 
-fn sites_table(app: App, at: Size, panel_width: Size) -> SiteId {
+fn sites_table(app: App, at: Size, area: Area) -> SiteId {
   round = app.selected_outage().rounds[at]
   sites = app.network().sites
   spare = List.filled_by(sites.size, id => sites[id].limit - round.loads[id])
@@ -75,7 +77,7 @@ fn sites_table(app: App, at: Size, panel_width: Size) -> SiteId {
     look.number_column("Spare", spare),
   ]
 
-  look.show_table("Sites", panel_width, columns, sites.size, app.site, (id, column, width) => {
+  look.show_table("Sites", area, columns, sites.size, app.site, (id, column, width) => {
     site = sites[id]
     if not round.is_up[id] and app.selected_outage().failure_of(id) is some(failure) {
       match column {
@@ -99,7 +101,7 @@ fn sites_table(app: App, at: Size, panel_width: Size) -> SiteId {
 }
 
 // Shows where each region's queries go, and where they went before if this round has moved them.
-fn regions_table(app: App, at: Size, panel_width: Size) -> Size {
+fn regions_table(app: App, at: Size, area: Area) -> Size {
   rounds = app.selected_outage().rounds
   regions = app.network().regions
   columns = [
@@ -107,7 +109,7 @@ fn regions_table(app: App, at: Size, panel_width: Size) -> Size {
     Column { title: "Goes to", width: 1, holds: :text, fills: true },
   ]
 
-  look.show_table("Regions", panel_width, columns, regions.size, app.region, (row, column, _) => {
+  look.show_table("Regions", area, columns, regions.size, app.region, (row, column, _) => {
     region = regions[row]
     now = serving_site(region.lane, rounds[at].is_up)
     before = if at == 0 {

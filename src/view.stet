@@ -3,7 +3,7 @@
 import extra/term_ui as ui
 import extra/tui { Run, Style }
 import ./app { App, NotSaved }
-import ./layout { Column }
+import ./layout { Area, Column }
 import ./look
 import ./network { Network, Region }
 import ./rounds_view
@@ -13,11 +13,7 @@ import ./spare_view
 pub fn show(edit app: App, write: fn(Network) fails NotSaved) {
   headline(app)
   ui.with_size((columns, rows) => {
-    ui.row(() => {
-      app.select_region(lanes_table(app, columns - columns / 2))
-      app.select_outage(outages_table(app, columns / 2))
-    })
-
+    ui.with_size((width, height) => lanes_and_outages(edit app, Area { width, height }))
     spare_view.show(app.survey.value, app.selected_outage(), columns, max_rows: rows / 2)
     if app.round is some(at) { rounds_view.show(edit app, at, columns) }
   })
@@ -90,29 +86,98 @@ fn show_changes(app: App) {
   ui.styled_text(runs, wraps: false)
 }
 
-fn lanes_table(app: App, panel_width: Size) -> Size {
-  regions = app.network().regions
-  columns = [
-    Column { title: "", width: 1, holds: :text },
-    look.name_column("Region", regions.map(region => copy region.name)),
-    look.number_column("Demand", regions.map(region => Int(region.demand))),
-    Column { title: " Lane", width: 1, holds: :text, fills: true },
-  ]
+// On a narrower screen, two tables side by side have too little room for their columns.
+const narrowest_side_by_side = 60
 
-  look.show_table("Lanes", panel_width, columns, regions.size, app.region, (row, column, width) => {
+// The two tables go side by side, unless that would shorten a region's name and there's room to
+// stack them. If a name is still shortened, the selected region gets a line of its own.
+fn lanes_and_outages(edit app: App, area: Area) {
+  regions = app.network().regions
+  widest_name = regions.map(region => tui.display_width(region.name)).max() else 0
+  lanes_height = look.table_height(regions.size)
+  outages_height = look.table_height(app.survey.outages.size)
+  height_to_stack = if area.width < narrowest_side_by_side {
+    2 * look.table_height(1)
+  } else {
+    lanes_height + outages_height
+  }
+
+  left_width = area.width - area.width / 2
+  is_stacked = area.height > height_to_stack
+    and shortens_name(app, widest_name, Area { ..area, width: left_width })
+  lanes_width = if is_stacked { area.width } else { left_width }
+
+  var tables = area
+  if tables.height > 0 and shortens_name(app, widest_name, Area { ..area, width: lanes_width }) {
+    show_selected_region(app, area.width)
+    tables.height -= 1
+  }
+
+  split = if is_stacked {
+    tables.stacked(lanes_height, outages_height)
+  } else {
+    tables.side_by_side(left_width)
+  }
+
+  look.show_split(split, () => {
+    app.select_region(lanes_table(app, widest_name, split.first))
+    app.select_outage(outages_table(app, split.second))
+  })
+}
+
+fn show_selected_region(app: App, width: Size) {
+  region = app.network().regions[app.region]
+  name = Run { text: " {tui.truncate(region.name, width / 2)} ", style: Style { bold: true } }
+  lane = lane_runs(app, region, app.place, max(width - tui.display_width(name.text), 0))
+  ui.styled_text([name] + lane, wraps: false)
+}
+
+// A lane needs room for any one site at its cursor. The names get no more than a third of the
+// panel, so that a single long one doesn't crowd out every lane.
+fn lanes_columns(app: App, widest_name: Size, area: Area) -> List<Column> {
+  network = app.network()
+  site_width = look.name_width(network.sites.map(site => copy site.name))
+  [
+    Column { title: "", width: 1, holds: :vital_text },
+    Column {
+      title: "Region",
+      width: max("Region".size, min(widest_name, area.width / 3)),
+      holds: :text,
+    },
+    look.number_column("Demand", network.regions.map(region => Int(region.demand))),
+    Column {
+      title: " Lane",
+      width: site_width + "…[]…".char_count(),
+      holds: :vital_text,
+      fills: true,
+    },
+  ]
+}
+
+fn shortens_name(app: App, widest_name: Size, area: Area) -> Bool {
+  look.widths_in(area, lanes_columns(app, widest_name, area))[1] < widest_name
+}
+
+fn lanes_table(app: App, widest_name: Size, area: Area) -> Size {
+  regions = app.network().regions
+  columns = lanes_columns(app, widest_name, area)
+  look.show_table("Lanes", area, columns, regions.size, app.region, (row, column, width) => {
     region = regions[row]
     match column {
       0 => ui.label(if app.is_changed(row) { "*" } else { "" })
       1 => ui.label(region.name)
       2 => look.show_number(region.demand)
-      else => show_lane(app, region, if row == app.region { app.place } else { none }, width)
+      else => {
+        cursor: Size? = if row == app.region { app.place } else { none }
+        ui.styled_text(lane_runs(app, region, cursor, width), wraps: false)
+      }
     }
   })
 }
 
-// Shows a lane with brackets around the site at `cursor`. If that's too far along to be seen, an
+// A lane, with brackets around the site at `cursor`. If that's too far along to be seen, an
 // ellipsis stands for the first few sites.
-fn show_lane(app: App, region: Region, cursor: Size?, width: Size) {
+fn lane_runs(app: App, region: Region, cursor: Size?, width: Size) -> List<Run> {
   is_up = app.selected_outage().settled().is_up
   serving = serving_site(region.lane, is_up)
   names = app.network().site_names(region.lane)
@@ -126,7 +191,7 @@ fn show_lane(app: App, region: Region, cursor: Size?, width: Size) {
     if cursor == place { runs.push(Run { text: "]" }) }
   }
 
-  ui.styled_text(runs, wraps: false)
+  runs
 }
 
 // The earliest place from which the lane fits in `width` as far as the cursor.
@@ -151,7 +216,7 @@ fn site_style(is_up: Bool, is_serving: Bool) -> Style {
   }
 }
 
-fn outages_table(app: App, panel_width: Size) -> Size {
+fn outages_table(app: App, area: Area) -> Size {
   outages = app.survey.outages
   spare = outages.map(outage => outage.spare(app.network().sites))
   stranded = outages.map(outage => Int(outage.settled().stranded))
@@ -161,7 +226,7 @@ fn outages_table(app: App, panel_width: Size) -> Size {
     look.number_column("Spare", spare),
   ]
 
-  look.show_table("Outages", panel_width, columns, outages.size, app.outage, (row, column, _) => {
+  look.show_table("Outages", area, columns, outages.size, app.outage, (row, column, _) => {
     outage = outages[row]
     style = if stranded[row] > 0 {
       look.bad

@@ -87,6 +87,15 @@ test "a site with a long name can be read as it's moved" {
 
 const sample: [u8] = embed "../examples/world.lanes"
 
+test "the sample's lanes, outages and spare capacity fill 80 by 24" {
+  var screen = Screen(sample.utf8_lossy())
+  text = screen.press("")
+  expect text.contains("│ us-west 46,000 [sjc]sea ord nrt ┃││all sites up 0 495,000 │")
+  expect text.contains("│ nordics 15,000 ams fra lhr ┃││fra → ams → lhr → i… 147,000 167,000 │")
+  expect text.contains("│ gulf 13,000 bom fra jnb sin ││nrt 0 390,000 │")
+  expect text.contains("sin ━━━··· 50,000 nrt ━━━··· 45,000│")
+}
+
 test "one long region name doesn't hide the other regions' lanes" {
   var screen = Screen(sample.utf8_lossy().replace("canada", "northamerica-northeast1"))
   row = selected_row(edit screen, right)
