@@ -1,4 +1,4 @@
-import ./screens { Screen, dominoes, down, left, right }
+import ./screens { Screen, dominoes, down, europe, left, right }
 
 test "each round shows the loads, who has moved, and that the queries add up" {
   var screen = Screen(dominoes)
@@ -17,6 +17,37 @@ test "each round shows the loads, who has moved, and that the queries add up" {
 
   expect screen.press(right) == third
   expect screen.press(left.repeat(3)) == first
+}
+
+// Whether a line has these words in this order, with anything between them.
+fn has_row(text: Str, words: Str) -> Bool {
+  wanted = words.words().list()
+  text.replace("│", " ").lines().any(line => {
+    line.words().filter(word => wanted.has(word)).last_items(wanted.size) == wanted
+  })
+}
+
+test "with long names, the first round shows every figure and where each region goes" {
+  var screen = Screen(europe, each((80, 24), (100, 24), (120, 24)))
+  text = screen.press("\t{down}\r")
+  expect text.contains("│frankfurt-1 lost")
+  expect has_row(text, "frankfurt-2 1,100,000 900,000 -200,000")
+  expect has_row(text, "amsterdam-1 0 1,200,000 1,200,000")
+  expect has_row(text, "london-docklands 600,000 800,000 200,000")
+  expect has_row(text, "europe-central-germany frankfurt-2")
+  expect has_row(text, "europe-west-united-kingdom london-docklands")
+  expect has_row(text, "europe-east frankfurt-2")
+}
+
+test "with long names, the second round shows what has withdrawn and who is stranded" {
+  var screen = Screen(europe)
+  text = screen.press("\t{down}\r{right}")
+  expect text.contains("│frankfurt-2 out, round 1")
+  expect has_row(text, "amsterdam-1 700,000 1,200,000 500,000")
+  expect has_row(text, "europe-central-germany amsterdam-1")
+  expect has_row(text, "europe-west-united-kingdom london-docklands")
+  expect has_row(text, "europe-east stranded")
+  expect text.contains("1,300,000 served + 400,000 stranded = 1,700,000 demand")
 }
 
 test "the lanes can't be changed behind the rounds, and Enter goes back to them" {
