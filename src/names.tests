@@ -2,7 +2,7 @@
 // each figure up to seven digits.
 import random
 import extra/tui
-import ./screens { Screen, random_file }
+import ./screens { Screen, down, random_file, right }
 
 fn random_size(edit rng: random.Rng) -> (Int, Int) {
   if rng.chance(0.5) { (80, 24) } else { (80 + rng.below(80), 24 + rng.below(20)) }
@@ -34,5 +34,39 @@ test "whatever the network and the keys, the selected site and region can be rea
 
     screen.send_any(edit rng)
     screen.session.send_keys("\x1b")  // This leaves the rounds, if they were just opened.
+  }
+}
+
+test "in any round, each site's row is whole, and each region's says where it goes" (seed: u32) {
+  var rng = random.new(seed)
+  var screen = random_screen(edit rng)
+  network = copy screen.app.network()
+  _ = screen.press("\t{down.repeat(rng.below(network.sites.size + 1))}\r")
+  rounds = copy screen.app.selected_outage().rounds
+  at = rng.below(rounds.size)
+  round = rounds[at]
+  _ = screen.press(right.repeat(at))
+
+  for id, site in network.sites {
+    load = round.loads[id]
+    rounds_up = rounds.count(each => each.is_up[id])
+    state = if round.is_up[id] {
+      "{load.with_commas()} {site.limit.with_commas()} {(site.limit - load).with_commas()}"
+    } else if rounds_up == 0 {
+      "lost"
+    } else {
+      "out, round {rounds_up}"
+    }
+
+    row = screen.selected_row(if id == 0 { "" } else { down }).replace("━", "").replace("·", "")
+    expect row.words().list().join(" ") == "{site.name} {state}"
+  }
+
+  for index, region in network.regions {
+    serving = region.lane.first_where(site => round.is_up[site])
+    row = screen.selected_row(if index == 0 { "\t" } else { down })
+    expect row.words().last()
+      == if serving is some(id) { network.sites[id].name } else { "stranded" }
+    expect_selected_region(edit screen)
   }
 }

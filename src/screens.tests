@@ -52,6 +52,12 @@ pub fn Screen.press(edit self, keys: Str) -> Text {
   @frame().text().lines().map(line => line.words().list().join(" ")).join("\n")
 }
 
+// Types the keys, and returns the selected row of the panel that has the focus.
+pub fn Screen.selected_row(edit self, keys: Str) -> Text {
+  @session.send_keys(keys)
+  ui.highlighted_text(@frame())
+}
+
 // Sends one of the keys or clicks that the screen is listening for.
 pub fn Screen.send_any(edit self, edit rng: random.Rng) {
   events = @session.active_events()

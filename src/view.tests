@@ -56,30 +56,24 @@ test "the cursor stays in view along a lane that's too long for its panel" {
   expect screen.press(left.repeat(20)).contains("[site0]")
 }
 
-// The selected row of the panel that has the focus.
-fn selected_row(edit screen: Screen, keys: Str) -> Text {
-  _ = screen.press(keys)
-  ui.highlighted_text(screen.frame())
-}
-
 test "with long names, each site in a lane is whole when it's selected" {
   var screen = Screen(europe, each((80, 24), (100, 24), (120, 24)))
   text = screen.press("")
   expect text.contains("europe-central-germany") and text.contains("700,000 [frankfurt-1]")
   for name in ["frankfurt-2", "amsterdam-1", "london-docklands"] {
-    expect selected_row(edit screen, right).contains("[{name}]")
+    expect screen.selected_row(right).contains("[{name}]")
   }
 }
 
 test "the selected region's long name can be read whole" {
   var screen = Screen(europe)
-  expect selected_row(edit screen, down).contains("[london-docklands]")
+  expect screen.selected_row(down).contains("[london-docklands]")
   expect screen.press("").contains("europe-west-united-kingdom")
 }
 
 test "a site with a long name can be read as it's moved" {
   var screen = Screen(europe)
-  expect selected_row(edit screen, "{right}>").contains("[frankfurt-2]")
+  expect screen.selected_row("{right}>").contains("[frankfurt-2]")
   lines = screen.press("").lines().map(line => copy line)
   expect lines.has("Of 4 outages, 1 would topple other sites and 1 would strand queries")
   expect lines.has("* Changed. Better: frankfurt-1.")
@@ -98,7 +92,7 @@ test "the sample's lanes, outages and spare capacity fill 80 by 24" {
 
 test "one long region name doesn't hide the other regions' lanes" {
   var screen = Screen(sample.utf8_lossy().replace("canada", "northamerica-northeast1"))
-  row = selected_row(edit screen, right)
+  row = screen.selected_row(right)
   expect row.contains("us-west") and row.contains("[sea]")
   expect screen.press(down.repeat(3)).contains("northamerica-northeast1")
 }
