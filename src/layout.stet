@@ -64,6 +64,9 @@ pub fn column_widths(columns: [Column], room: Size) -> List<Size> {
   widths
 }
 
+// The narrowest table in which each of these columns has all that it needs.
+pub fn needed_width(columns: [Column]) -> Int { columns.sum(column => column.width + 1) - 1 }
+
 fn Column.width_within(self, room: Size) -> Size {
   if @width <= room { @width } else if @holds is :figures { 0 } else { room }
 }

@@ -2,7 +2,7 @@
 import extra/term_ui as ui
 import extra/tui { Run, Style }
 import ./layout { Area, Column, Split }
-import ./network { Rate }
+import ./network { Network, Rate }
 import ./outage { Failure }
 
 pub const plain = Style {}
@@ -13,14 +13,18 @@ pub const bad = Style { color: :red }
 pub const failed = Style { color: :red, strike: true }
 
 // A longer name is cut short, to leave room for the numbers beside it.
-const widest_name = 24
+const widest_site_name = 24
 
-pub fn name_width(names: [Text]) -> Size {
-  min(names.map(name => tui.display_width(name)).max() else 0, widest_name)
+pub fn site_name_width(network: Network) -> Size {
+  min(network.sites.map(site => tui.display_width(site.name)).max() else 0, widest_site_name)
 }
 
-pub fn name_column(title: Str, names: [Text]) -> Column {
-  Column { title, width: max(title.size, name_width(names)), holds: :text }
+pub fn region_name_width(network: Network) -> Size {
+  network.regions.map(region => tui.display_width(region.name)).max() else 0
+}
+
+pub fn region_column(name_width: Size) -> Column {
+  Column { title: "Region", width: max("Region".size, name_width), holds: :text }
 }
 
 // A column that's just wide enough for these numbers.
@@ -33,6 +37,8 @@ pub fn number_column(title: Str, numbers: [Int]) -> Column {
 // A table's panel takes this many columns for its border and scrollbar, and this many rows for its
 // border and headings.
 const table_margin = 3
+
+pub fn table_width(columns: [Column]) -> Size { layout.needed_width(columns) + table_margin }
 
 pub fn table_height(row_count: Size) -> Size { row_count + table_margin }
 

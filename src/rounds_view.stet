@@ -2,7 +2,7 @@
 import extra/term_ui as ui
 import extra/tui { Run, Style }
 import ./app { App }
-import ./layout { Area, Column }
+import ./layout { Area, Column, Split }
 import ./look
 import ./network { Network, SiteId }
 import ./routing { Traffic, serving_site }
@@ -11,6 +11,9 @@ import ./survey { link_arrow }
 // The dialog takes this many columns for its border and padding.
 const margin = 4
 
+// A longer name is cut short, to leave room for where the region's queries go.
+const widest_region_name = 40
+
 pub fn show(edit app: App, at: Size, screen_columns: Size) {
   width: Size = max(screen_columns - margin, 0)
   title = look.whole_words("Round {at + 1} of {app.selected_outage().rounds.size}", width)
@@ -18,7 +21,7 @@ pub fn show(edit app: App, at: Size, screen_columns: Size) {
     chain = chain_runs(app.survey.links(app.selected_outage()), at)
     ui.column(height: :at_most(3), () => ui.styled_text(copy chain))
     ui.with_size((_, height) => {
-      split = Area { width, height }.side_by_side(width * 3 / 5)
+      split = split_tables(app, Area { width, height })
       look.show_split(split, () => {
         app.select_site(sites_table(app, at, split.first))
         app.select_region(regions_table(app, at, split.second))
@@ -34,6 +37,23 @@ pub fn show(edit app: App, at: Size, screen_columns: Size) {
       app.close_rounds()
     }
   })
+}
+
+// The two tables go side by side if all their columns fit, and are otherwise stacked. That's judged
+// by the widest round, so that they stay in place from one round to the next.
+fn split_tables(app: App, area: Area) -> Split {
+  network = app.network()
+  rounds = app.selected_outage().rounds
+  sites_width = rounds.map(round => look.table_width(sites_columns(app, round))).max() else 0
+  regions_width = look.table_width(regions_columns(network))
+  usual_width = area.width * 3 / 5
+  if sites_width + regions_width <= area.width {
+    area.side_by_side(usual_width.clamp(sites_width, area.width - regions_width))
+  } else if area.height >= 2 * look.table_height(1) {
+    area.stacked(look.table_height(network.sites.size), look.table_height(network.regions.size))
+  } else {
+    area.side_by_side(usual_width)
+  }
 }
 
 fn show_totals(network: Network, round: Traffic, width: Size) {
@@ -65,18 +85,27 @@ fn chain_runs(links: [Text], at: Size) -> List<Run> {
   runs
 }
 
+// The second column has a gauge, or says why the site is down.
+fn sites_columns(app: App, round: Traffic) -> List<Column> {
+  sites = app.network().sites
+  name_width = max("Site".size, look.site_name_width(app.network()))
+  failure_width = look.failure_text(:withdrawn(app.selected_outage().rounds.size)).size
+  [
+    Column { title: "Site", width: name_width, holds: :vital_text },
+    Column { title: "", width: failure_width, holds: :text, fills: true },
+    look.number_column("Load", round.loads.map(load => Int(load))),
+    look.number_column("Limit", sites.map(site => Int(site.limit))),
+    look.number_column(
+      "Spare",
+      List.filled_by(sites.size, id => sites[id].limit - round.loads[id]),
+    ),
+  ]
+}
+
 fn sites_table(app: App, at: Size, area: Area) -> SiteId {
   round = app.selected_outage().rounds[at]
   sites = app.network().sites
-  spare = List.filled_by(sites.size, id => sites[id].limit - round.loads[id])
-  columns = [
-    look.name_column("Site", sites.map(site => copy site.name)),
-    Column { title: "", width: 1, holds: :text, fills: true },
-    look.number_column("Load", round.loads.map(load => Int(load))),
-    look.number_column("Limit", sites.map(site => Int(site.limit))),
-    look.number_column("Spare", spare),
-  ]
-
+  columns = sites_columns(app, round)
   look.show_table("Sites", area, columns, sites.size, app.site, (id, column, width) => {
     site = sites[id]
     if not round.is_up[id] and app.selected_outage().failure_of(id) is some(failure) {
@@ -89,27 +118,33 @@ fn sites_table(app: App, at: Size, area: Area) -> SiteId {
       return
     }
 
-    style = if spare[id] < 0 { look.bad } else { look.plain }
+    spare = site.limit - round.loads[id]
+    style = if spare < 0 { look.bad } else { look.plain }
     match column {
       0 => ui.label(site.name, style: style)
       1 => ui.styled_text(look.gauge(round.loads[id], site.limit, width), wraps: false)
       2 => look.show_number(round.loads[id], style)
       3 => look.show_number(site.limit, style)
-      else => look.show_number(spare[id], style)
+      else => look.show_number(spare, style)
     }
   })
 }
 
-// Shows where each region's queries go, and where they went before if this round has moved them.
+fn regions_columns(network: Network) -> List<Column> {
+  destination_width = max(look.site_name_width(network), destination(network, none).size)
+  [
+    look.region_column(min(look.region_name_width(network), widest_region_name)),
+    Column { title: "Goes to", width: destination_width, holds: :vital_text, fills: true },
+  ]
+}
+
+// Shows where each region's queries go. If this round has moved them and there's room, it also
+// shows where they went before.
 fn regions_table(app: App, at: Size, area: Area) -> Size {
   rounds = app.selected_outage().rounds
   regions = app.network().regions
-  columns = [
-    look.name_column("Region", regions.map(region => copy region.name)),
-    Column { title: "Goes to", width: 1, holds: :text, fills: true },
-  ]
-
-  look.show_table("Regions", area, columns, regions.size, app.region, (row, column, _) => {
+  columns = regions_columns(app.network())
+  look.show_table("Regions", area, columns, regions.size, app.region, (row, column, width) => {
     region = regions[row]
     now = serving_site(region.lane, rounds[at].is_up)
     before = if at == 0 {
@@ -119,10 +154,12 @@ fn regions_table(app: App, at: Size, area: Area) -> Size {
     }
 
     style = if now is none { look.bad } else if now != before { look.warning } else { look.plain }
-    origin = if now == before { "" } else { destination(app.network(), before) + link_arrow }
+    goes_to = destination(app.network(), now)
+    move = destination(app.network(), before) + link_arrow + goes_to
+    shows_move = now != before and tui.display_width(move) <= width
     match column {
       0 => ui.label(region.name, style: style)
-      else => ui.label(origin + destination(app.network(), now), style: style)
+      else => ui.label(if shows_move { move } else { goes_to }, style: style)
     }
   })
 }

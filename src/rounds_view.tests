@@ -51,7 +51,16 @@ test "with long names, the second round shows what has withdrawn and who is stra
 }
 
 test "the lanes can't be changed behind the rounds, and Enter goes back to them" {
-  var screen = Screen(dominoes)
+  var screen = Screen(dominoes, each((80, 24), (30, 24), (10, 2)))
   before = screen.press("\t{down}")
-  expect screen.press("\r{down}>\r") == before
+  expect screen.press("\r{down}>\r") == before and not screen.app.has_changes()
+}
+
+test "a resize that stacks the tables keeps the focus where it was" {
+  var screen = Screen(europe, (200, 24))
+  _ = screen.press(each("\t", "\r\t"))
+  before = screen.session.focused_name()
+  screen.session.resize((80, 24))
+  _ = screen.frame()
+  expect screen.session.focused_name() == before
 }

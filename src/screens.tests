@@ -55,7 +55,10 @@ pub fn Screen.press(edit self, keys: Str) -> Text {
 // Types the keys, and returns the selected row of the panel that has the focus.
 pub fn Screen.selected_row(edit self, keys: Str) -> Text {
   @session.send_keys(keys)
-  ui.highlighted_text(@frame())
+
+  // In the rounds, a link in the chain above the panels is highlighted too.
+  highlighted = ui.highlighted_text(@frame())
+  highlighted.lines().last() else ""
 }
 
 // Sends one of the keys or clicks that the screen is listening for.

@@ -92,9 +92,8 @@ const narrowest_side_by_side = 60
 // The two tables go side by side, unless that would shorten a region's name and there's room to
 // stack them. If a name is still shortened, the selected region gets a line of its own.
 fn lanes_and_outages(edit app: App, area: Area) {
-  regions = app.network().regions
-  widest_name = regions.map(region => tui.display_width(region.name)).max() else 0
-  lanes_height = look.table_height(regions.size)
+  widest_name = look.region_name_width(app.network())
+  lanes_height = look.table_height(app.network().regions.size)
   outages_height = look.table_height(app.survey.outages.size)
   height_to_stack = if area.width < narrowest_side_by_side {
     2 * look.table_height(1)
@@ -102,7 +101,7 @@ fn lanes_and_outages(edit app: App, area: Area) {
     lanes_height + outages_height
   }
 
-  left_width = area.width - area.width / 2
+  left_width = area.width / 2
   is_stacked = area.height > height_to_stack
     and shortens_name(app, widest_name, Area { ..area, width: left_width })
   lanes_width = if is_stacked { area.width } else { left_width }
@@ -136,21 +135,12 @@ fn show_selected_region(app: App, width: Size) {
 // panel, so that a single long one doesn't crowd out every lane.
 fn lanes_columns(app: App, widest_name: Size, area: Area) -> List<Column> {
   network = app.network()
-  site_width = look.name_width(network.sites.map(site => copy site.name))
+  lane_width = look.site_name_width(network) + "…[]…".char_count()
   [
     Column { title: "", width: 1, holds: :vital_text },
-    Column {
-      title: "Region",
-      width: max("Region".size, min(widest_name, area.width / 3)),
-      holds: :text,
-    },
+    look.region_column(min(widest_name, area.width / 3)),
     look.number_column("Demand", network.regions.map(region => Int(region.demand))),
-    Column {
-      title: " Lane",
-      width: site_width + "…[]…".char_count(),
-      holds: :vital_text,
-      fills: true,
-    },
+    Column { title: " Lane", width: lane_width, holds: :vital_text, fills: true },
   ]
 }
 
