@@ -1,4 +1,4 @@
-import ./screens { Screen, dominoes, down, europe, left, right }
+import ./screens { Screen, dominoes, down, europe, left, right, sample }
 
 test "each round shows the loads, who has moved, and that the queries add up" {
   var screen = Screen(dominoes)
@@ -48,6 +48,13 @@ test "with long names, the second round shows what has withdrawn and who is stra
   expect has_row(text, "europe-west-united-kingdom london-docklands")
   expect has_row(text, "europe-east stranded")
   expect text.contains("1,300,000 served + 400,000 stranded = 1,700,000 demand")
+}
+
+test "the sample's rounds keep their gauges and where each region came from, at 80 by 24" {
+  var screen = Screen(sample())
+  text = screen.press("\t{down.repeat(11)}\r{right.repeat(3)}")
+  expect text.contains("│nrt ━━━━━━━━━━━━━ 105,000 105,000 0 ││africa jnb → lhr ┃│")
+  expect text.contains("││india jnb → stranded ┃│") and text.contains("││japan nrt │")
 }
 
 test "the lanes can't be changed behind the rounds, and Enter goes back to them" {

@@ -34,6 +34,10 @@ pub const europe = """
   region europe-east 400000 frankfurt-2 frankfurt-1
   """
 
+const sample_bytes: [u8] = embed "../examples/world.lanes"
+
+pub fn sample() -> Text { sample_bytes.utf8_lossy() }
+
 pub data Screen { app: App, session: ui.Session }
 
 pub fn Screen.new(text: Str, size: (Int, Int) = (80, 24)) -> Screen {

@@ -1,4 +1,4 @@
-import ./screens { Screen, dominoes, down, europe, left, right }
+import ./screens { Screen, dominoes, down, europe, left, right, sample }
 
 // The words on the screen that are drawn in this style.
 fn words_in(edit screen: Screen, is_wanted: fn(Style) -> Bool) -> List<Text> {
@@ -79,10 +79,8 @@ test "a site with a long name can be read as it's moved" {
   expect lines.has("* Changed. Better: frankfurt-1.")
 }
 
-const sample: [u8] = embed "../examples/world.lanes"
-
 test "the sample's lanes, outages and spare capacity fill 80 by 24" {
-  var screen = Screen(sample.utf8_lossy())
+  var screen = Screen(sample())
   text = screen.press("")
   expect text.contains("│ us-west 46,000 [sjc]sea ord nrt ┃││all sites up 0 495,000 │")
   expect text.contains("│ nordics 15,000 ams fra lhr ┃││fra → ams → lhr → i… 147,000 167,000 │")
@@ -91,7 +89,7 @@ test "the sample's lanes, outages and spare capacity fill 80 by 24" {
 }
 
 test "one long region name doesn't hide the other regions' lanes" {
-  var screen = Screen(sample.utf8_lossy().replace("canada", "northamerica-northeast1"))
+  var screen = Screen(sample().replace("canada", "northamerica-northeast1"))
   row = screen.selected_row(right)
   expect row.contains("us-west") and row.contains("[sea]")
   expect screen.press(down.repeat(3)).contains("northamerica-northeast1")
