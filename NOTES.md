@@ -1,10 +1,7 @@
 # Notes
 
 ## Open questions
-- **Is a site at exactly its limit overloaded?** The spec doesn't say. Here it isn't: it stays up, with nothing spare.
-- **What if a site is overloaded before anything fails?** Here the plan is accepted, and "all sites up" is tried beside the single-site outages. Each outage starts with all the other sites up, so such a site withdraws in round 1 of those too.
-- **Can a withdrawn site come back once its load has gone?** Here it stays out for the rest of that outage.
-- **Where do the sites and lanes come from?** The spec names no source, so they come from a text file, and the program changes only the order within each lane.
+None.
 
 ## Rules that must always hold
 1. A region's traffic all goes to the first surviving site in its lane, and is stranded only if none survives.
@@ -14,8 +11,14 @@
 5. The results that I see cover every single-site outage, and are for the lanes as they are now.
 6. Reordering a lane never adds, drops or repeats a site, and changes nothing else.
 7. My work isn't lost, and saving doesn't overwrite somebody else's.
+8. A figure on the screen is never cut short.
+9. Within the limits that README.md gives for the screen, I can always read which site I'm about to move, and where each region's traffic goes.
 
 ## Other rules
+- A site at exactly its limit stays up, with nothing spare.
+- A plan that's overloaded with all sites up is accepted and flagged. Each outage starts with all the other sites up, so an overloaded site withdraws in round 1 of those too.
+- A withdrawn site stays out for the rest of that outage, even once its load has gone.
+- The network comes from a text file, and the program changes only the order within each lane.
 - Spare capacity is what the surviving sites could still take once an outage has settled. It counts a site even if no stranded region has it in its lane.
 - An outage is worse if it strands more queries, or strands as many and topples more sites. The comparison is with the lanes as they were opened or last saved.
 - A file needs at least one site and one region, and a lane needs at least one site, with none twice. Its lines may come in any order.
@@ -24,5 +27,6 @@
 - A save is refused if the file has been changed or removed elsewhere. The program doesn't reload it.
 - If the disk fails during a save, the file is whole, but may hold the old lanes or the new. Saving again settles it.
 - With unsaved changes, q has to be pressed twice. After that, Ctrl-C or SIGTERM, the unsaved lanes are printed as lines for the file.
+- At 80 by 24, the sample shows 13 lanes beside all 13 outages, and every site's spare capacity. Its rounds show all 12 sites with their gauges, beside 16 regions and where they came from.
 - Undo goes back through every move since the program started, even past a save.
 - The exit code is 0 however safe the lanes are, 2 for a wrong argument or a file that can't be read or has a mistake, 1 if the terminal or the output can't be used, and 130 after Ctrl-C.

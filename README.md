@@ -59,6 +59,15 @@ A file has a line for each site, with its limit, and one for each region, with i
     region nordics 15000 ams fra
     region germany 44000 fra ams
 
+## What fits on the screen
+At 80 by 24 or larger, with site names of up to 16 columns, region names of any length, and figures of up to seven digits:
+- The selected site in the selected lane is shown whole. A region's name may be shortened, but the selected region's can be read whole if it has up to 40 columns.
+- In the rounds, each site's row shows its name whole, with its load, limit and spare, or why it's down. Each region's row shows whole the site that it goes to, or "stranded". The site that a region came from is shown if there's room.
+
+To make room, the two panels may go one above the other, or the selected region and its lane may get a line above them. Long lists scroll.
+
+At any size, a demand, load, limit, spare or stranded figure is shown whole or not at all.
+
 ## What's proved
 These hold for any sites, limits, demands and lanes:
 - A region's traffic all goes to the first surviving site in its lane, and is stranded only if none survives.
@@ -67,8 +76,9 @@ These hold for any sites, limits, demands and lanes:
 - Listing the regions in another order changes no round of any outage.
 - The results cover every single-site outage, and always belong to the lanes that are held with them.
 - Swapping two sites in a lane changes nothing else, so no lane gains, loses or repeats a site.
+- The widths that are chosen for a table's columns fit in the room that it's given, and a column of figures gets the width that it asks for or none. Measuring the figures and drawing them are only tested.
 
 ## What's only tested
-The keys and undo, the screens and the report, the totals of spare capacity, the headline, which outages count as better or worse, and reading and saving the file. The chains and totals are compared with a slow model on random networks.
+The keys and undo, the screens and the report, the totals of spare capacity, the headline, which outages count as better or worse, and reading and saving the file. The chains and totals are compared with a slow model on random networks. What fits on the screen is checked on random networks, screen sizes and keys.
 
 Sums are checked for overflow at run time. A file whose limits or demands add up to more than 2^63 − 1 is refused, so that check shouldn't ever fail.
