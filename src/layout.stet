@@ -49,8 +49,6 @@ pub fn column_widths(columns: [Column], room: Size) -> List<Size> {
     invariant left >= 0 and room_taken(widths) + left <= room + 1
 
     for at, column in columns {
-      invariant left >= 0 and room_taken(widths) + left <= room + 1
-
       if column.holds != content { continue }
       widths[at] = column.width_within(max(left - 1, 0))
       if widths[at] > 0 { left -= widths[at] + 1 }
