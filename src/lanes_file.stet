@@ -24,11 +24,21 @@ const byte_order_mark = "\u{feff}"
 // A region's lane begins after the keyword, its name and its demand.
 const first_lane_word = 3
 
+// The text after its byte order marks. A file that has been through two editors may have two.
+fn body_of(text: Str) -> Str {
+  var body = text
+  while body.strip_prefix(byte_order_mark) is some(rest) { body = rest }
+  body
+}
+
+// The CR of a CR LF stays on its line, where it counts as white space.
+fn lines_of(body: Str) -> List<Str> { body.split('\n').list() }
+
 fn words_of(line: Str) -> List<Str> { line.cut('#').0.words().list() }
 
 pub fn parse(text: Str) -> Network {
   var site_lines = List<Line>(), region_lines = List<Line>()
-  for index, content in text.trim_prefix(byte_order_mark).lines() {
+  for index, content in lines_of(body_of(text)) {
     line = Line { number: index + 1, words: words_of(content) }
     keyword = line.words.first() else continue
     if line.words.any(word => word.chars.any(char => char.is_unsafe_to_print())) {
@@ -116,9 +126,10 @@ pub fn region_line(of: Network, region: Region) -> Text {
 // Returns the text with its lanes in the order that `reordered` has them, which has to be the
 // network that the text describes, apart from that order. Comments and spacing are kept.
 pub fn with_lanes(text: Str, reordered: Network) -> Text {
-  body = text.trim_prefix(byte_order_mark)
+  body = body_of(text)
   var output = copy text[..text.size - body.size], region = 0
-  for line in body.split_inclusive('\n') {
+  for index, line in lines_of(body) {
+    if index > 0 { output.push('\n') }
     if words_of(line).first() == "region" {
       output.add(with_lane(line, reordered.site_names(reordered.regions[region].lane)))
       region += 1

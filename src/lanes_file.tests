@@ -1,3 +1,6 @@
+import random
+import ./untidy_files { random_network, untidy_file }
+
 fn refusal(text: Str) -> Text {
   _ = parse(text) catch problem { return "{problem}" }
   "accepted"
@@ -63,6 +66,31 @@ test "rewritten lanes read back as they were" (swaps: List<(Bool, u8, u8)>) {
   }
 
   expect parse(with_lanes(untidy, read)) == read
+}
+
+test "a region on the first line is rewritten in its own place, after any byte order marks" {
+  marks = "\u{feff}".repeat(each(0..4))
+  sites = "site a 1\nsite b 1\nsite c 1\n"
+  text = "{marks}region x 1 a b\nregion y 1 b c\n{sites}"
+  var read = parse(text)
+  read.swap_in_lane(0, 0, 1)
+  expect with_lanes(text, read) == "{marks}region x 1 b a\nregion y 1 b c\n{sites}"
+}
+
+test "however a file is laid out, it's read rightly, and a rewrite changes only its lanes" (
+  seed: u32,
+  layout: u32,
+) {
+  var rng = random.new(seed)
+  described = random_network(edit rng)
+  text = untidy_file(described, layout)
+  expect parse(text) == described
+
+  var regions = copy described.regions
+  for edit region in regions { rng.shuffle(edit region.lane) }
+  reordered = Network(described.sites, regions)
+  expect with_lanes(text, reordered) == untidy_file(reordered, layout)
+  expect parse(with_lanes(text, reordered)) == reordered
 }
 
 expect sample().sites.size == 12
