@@ -142,6 +142,21 @@ test "a save doesn't overwrite an edit that was made meanwhile, or undo a remova
   })
 }
 
+test "lanes that were refused here, and then saved elsewhere, aren't overwritten" with scenarios {
+  with_files(() => {
+    program = open("pair.lanes")
+    write_file("pair.lanes", pair + "site c 1\n")
+    press(program, ">s", "changed elsewhere")
+
+    write_file("pair.lanes", north_reordered)
+    press(program, "u\x1b[B>", "* south")
+    program.type_text("s")
+    expect becomes_true(5s, () => screen(program).lower_ascii().contains("saved"))
+    expect screen(program).contains("changed elsewhere")
+    expect read_file("pair.lanes") == north_reordered
+  })
+}
+
 test "if two operators save at once, one is saved and the other is told" with scenarios {
   with_files(() => {
     first = open("pair.lanes")

@@ -19,12 +19,16 @@ pub fn OpenFile.network(self) -> Network { lanes_file.parse(@text) }
 // Replaces the file in one step, unless somebody else has changed or removed it.
 pub fn OpenFile.save(edit self, reordered: Network) {
   updated = lanes_file.with_lanes(@text, reordered)
-  @known.push_unique(updated)
+  var is_writing = false
   io.update(@path, wait: 2s, contents => {
-    found = contents else fail ChangedElsewhere {}
-    if not @known.any(version => version.bytes == found) { fail ChangedElsewhere {} }
+    is_writing = contents is some(found) and @known.any(version => version.bytes == found)
+    if not is_writing { fail ChangedElsewhere {} }
     copy updated.bytes
-  })
+  }) catch e {
+    // After a refusal, a file with these lanes could only be somebody else's.
+    if is_writing { @known.push_unique(updated) }
+    fail e
+  }
 
   @known = [updated]
 }
