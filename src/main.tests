@@ -1,8 +1,9 @@
 // These tests run the real main on a simulated machine, with a terminal emulator for its screen.
+import sim
 import extra/tui
 import server/scenarios {
-  CommandResult, HostProcess, becomes_true, read_file, remove_file, run_command, set_disk_fault,
-  start_command, write_file,
+  CommandResult, HostProcess, becomes_true, power_loss, read_file, remove_file, run_command,
+  set_disk_fault, start_command, write_file,
 }
 
 const pair = """
@@ -86,6 +87,20 @@ test "a file that's missing or has a mistake is refused" with scenarios {
       == CommandResult { exit_code: 2, stderr: "lanes: \"gone.lanes\": no such file or folder\n" }
     expect run_command("bad.lanes")
       == CommandResult { exit_code: 2, stderr: "lanes: line 2: there's no site named b\n" }
+  })
+}
+
+test "a wrong argument exits with 2" with scenarios {
+  with_files(() => {
+    expect run_command(each("--save", "pair.lanes bad.lanes")).exit_code == 2
+  })
+}
+
+test "a report that can't be printed exits with 1" with scenarios {
+  with_files(() => {
+    program = start_command("--report pair.lanes")
+    program.close_output()
+    expect program.wait_for_exit(1s) == 1 and program.stderr().contains("can't print the report")
   })
 }
 
@@ -191,6 +206,44 @@ test "wherever a save fails, the file is whole, and a later save works" with sce
     press(program, "u", "[a]b")
     press(program, "s", "Saved.")
     expect read_file("pair.lanes") == pair
+  })
+}
+
+fn save_and_wait(program: HostProcess) {
+  program.type_text("s")
+  _ = becomes_true(5s, () => screen(program).lower_ascii().contains("saved"))
+}
+
+// A save makes fewer file operations than this.
+const most_operations = 30
+
+test "wherever a save is cut off, the file is whole, and the next run can save" with scenarios {
+  with_files(() => {
+    program = open("pair.lanes")
+    press(program, ">", "* Changed.")
+    operation = each(1..=most_operations)
+    is_power_lost = each(false, true)
+    (_, cut_off) = sim.pause_at_file_operation(
+      operation,
+      1m,
+      () => save_and_wait(program),
+      _ => {
+        if is_power_lost { power_loss() } else { program.signal(:kill) }
+      },
+    )
+
+    if operation == 1 { expect cut_off is not none }
+    if operation == most_operations { expect cut_off is none }
+    expect read_file("pair.lanes") == pair or read_file("pair.lanes") == north_reordered
+
+    // What was called saved survives a power loss.
+    if cut_off is none {
+      expect screen(program).contains("Saved.")
+      power_loss()
+      expect read_file("pair.lanes") == north_reordered
+    }
+
+    press(open("pair.lanes"), "\x1b[B>s", "Saved.")
   })
 }
 
