@@ -4,7 +4,7 @@
 //     site NAME LIMIT
 //     region NAME DEMAND SITE...
 import system
-import ./network { Network, Rate, Region, Site, SiteId }
+import ./network { Network, Rate, Region, Site, SiteId, are_regions, are_sites, is_lane }
 
 pub data Invalid { line_number: Int?, reason: Text }
 
@@ -66,6 +66,8 @@ pub fn parse(text: Str) -> Network {
 }
 
 fn parse_sites(lines: [Line]) -> List<Site> {
+  claim if succeeds and lines.size > 0 { are_sites(result) }
+
   var sites = List<Site>(), names = Set<Text>(), total = 0
   for line in lines {
     [_, name, number] = line.words else fail line.invalid("expected site NAME LIMIT")
@@ -78,11 +80,21 @@ fn parse_sites(lines: [Line]) -> List<Site> {
 }
 
 fn parse_regions(lines: [Line], sites: [Site]) -> List<Region> {
+  claim if succeeds and lines.size > 0 { are_regions(result, sites.size) }
+
   var site_ids = Map<Text, SiteId>()
   for id, site in sites { site_ids[site.name] = id }
+  prove every _, id in site_ids { id < sites.size }
 
   var regions = List<Region>(), names = Set<Text>(), total = 0
-  for line in lines {
+  for at, line in lines {
+    invariant regions.size == at and total == regions.sum(region => region.demand)
+    invariant every region in regions {
+      names.has(region.name) and is_lane(region.lane, sites.size)
+    }
+
+    invariant regions.all_distinct(region => region.name)
+
     [_, name, number, _, ..] =
       line.words else fail line.invalid("expected region NAME DEMAND SITE...")
 
@@ -96,6 +108,12 @@ fn parse_regions(lines: [Line], sites: [Site]) -> List<Region> {
 }
 
 fn parse_lane(line: Line, site_ids: Map<Text, SiteId>) -> List<SiteId> {
+  claim if succeeds {
+    result.size == line.words.size - first_lane_word
+      and result.all_distinct(site => site)
+      and every at, site in result { site_ids.get(line.words[first_lane_word + at]) == site }
+  }
+
   var lane = List<SiteId>()
   for name in line.words[first_lane_word..] {
     site = site_ids.get(name) else fail line.invalid("there's no site named {name}")
@@ -106,8 +124,7 @@ fn parse_lane(line: Line, site_ids: Map<Text, SiteId>) -> List<SiteId> {
   lane
 }
 
-// Reads a limit or a demand, and adds it to the total of its kind. Keeping both totals within an
-// Int is what lets the rest of the program add up loads and spare capacity without overflow.
+// Reads a limit or a demand, and adds it to the total of its kind.
 fn parse_rate(line: Line, word: Str, edit total: Int) -> Rate {
   if not word.bytes.all(byte => byte.is_digit()) {
     fail line.invalid("expected a number of queries in plain digits, but found {word}")

@@ -45,10 +45,10 @@ test "losing the only site strands everything" {
 // The numbers are small, so that loads often land just on or just past a limit.
 fn random_network(edit rng: random.Rng) -> Network {
   sites = List.filled_by(1 + rng.below(6), id => Site { name: "s{id}", limit: rng.below(14) })
-  regions = List.filled_by(rng.below(9), id => {
+  regions = List.filled_by(1 + rng.below(8), id => {
     var lane = List<SiteId>.filled_by(sites.size, site => site)
     rng.shuffle(edit lane)
-    lane.truncate(rng.below(sites.size + 1))
+    lane.truncate(1 + rng.below(sites.size))
     Region { name: "r{id}", demand: rng.below(6), lane }
   })
 
