@@ -43,8 +43,9 @@ pub fn show(edit app: App, at: Size, screen_columns: Size) {
 // by the widest round, so that they stay in place from one round to the next.
 fn split_tables(app: App, area: Area) -> Split {
   network = app.network()
-  rounds = app.selected_outage().rounds
-  sites_width = rounds.map(round => look.table_width(sites_columns(app, round))).max() else 0
+  round_count = app.selected_outage().rounds.size
+  widths = List.filled_by(round_count, at => look.table_width(sites_columns(app, at)))
+  sites_width = widths.max() else 0
   regions_width = look.table_width(regions_columns(network))
   usual_width = area.width * 3 / 5
   if sites_width + regions_width <= area.width {
@@ -86,7 +87,8 @@ fn chain_runs(links: [Text], at: Size) -> List<Run> {
 }
 
 // The second column has a gauge, or says why the site is down.
-fn sites_columns(app: App, round: Traffic) -> List<Column> {
+fn sites_columns(app: App, at: Size) -> List<Column> {
+  round = app.selected_outage().rounds[at]
   sites = app.network().sites
   name_width = max("Site".size, look.site_name_width(app.network()))
   failure_width = look.failure_text(:withdrawn(app.selected_outage().rounds.size)).size
@@ -97,7 +99,7 @@ fn sites_columns(app: App, round: Traffic) -> List<Column> {
     look.number_column("Limit", sites.map(site => Int(site.limit))),
     look.number_column(
       "Spare",
-      List.filled_by(sites.size, id => sites[id].limit - round.loads[id]),
+      List.filled_by(sites.size, id => app.survey.site_spare(app.outage, at, id)),
     ),
   ]
 }
@@ -105,7 +107,7 @@ fn sites_columns(app: App, round: Traffic) -> List<Column> {
 fn sites_table(app: App, at: Size, area: Area) -> SiteId {
   round = app.selected_outage().rounds[at]
   sites = app.network().sites
-  columns = sites_columns(app, round)
+  columns = sites_columns(app, at)
   look.show_table("Sites", area, columns, sites.size, app.site, (id, column, width) => {
     site = sites[id]
     if not round.is_up[id] and app.selected_outage().failure_of(id) is some(failure) {
@@ -118,7 +120,7 @@ fn sites_table(app: App, at: Size, area: Area) -> SiteId {
       return
     }
 
-    spare = site.limit - round.loads[id]
+    spare = app.survey.site_spare(app.outage, at, id)
     style = if spare < 0 { look.bad } else { look.plain }
     match column {
       0 => ui.label(site.name, style: style)

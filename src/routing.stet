@@ -53,6 +53,7 @@ pub fn serving_site(lane: [SiteId], is_up: [Bool]) -> SiteId? {
 
 pub fn route(network: Network, take is_up: List<Bool>) -> Traffic {
   require is_up.size == network.sites.size
+  claim never panics
   claim result.is_up == old is_up
   claim follows_lanes(result, network.regions)
   claim adds_up(result, network.regions)

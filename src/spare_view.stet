@@ -3,7 +3,6 @@ import extra/term_ui as ui
 import extra/tui { Run }
 import ./look
 import ./network { SiteId }
-import ./outage { Outage }
 import ./survey { Survey }
 
 const gauge_width = 6
@@ -11,7 +10,7 @@ const gap = 2
 
 // The sites are laid out in as many columns as the screen has room for. If there isn't room for
 // one, the gauges give way, and then the names.
-pub fn show(survey: Survey, outage: Outage, screen_columns: Size, max_rows: Size) {
+pub fn show(survey: Survey, outage: Size, screen_columns: Size, max_rows: Size) {
   sites = survey.network.sites
   room = max(screen_columns - 2, 0)
   widest_name = look.site_name_width(survey.network)
@@ -22,7 +21,8 @@ pub fn show(survey: Survey, outage: Outage, screen_columns: Size, max_rows: Size
   state_width = max(cell_width - name_width - 1, 0)
   per_row = (room + gap) / (cell_width + gap)
 
-  ui.panel("Spare capacity: {survey.chain_text(outage)}", height: :at_most(max_rows), () => {
+  title = "Spare capacity: {survey.chain_text(survey.outages[outage])}"
+  ui.panel(title, height: :at_most(max_rows), () => {
     for first in 0..sites.size by per_row {
       ui.row(gap: gap, () => {
         for site in first..min(first + per_row, sites.size) {
@@ -37,19 +37,20 @@ pub fn show(survey: Survey, outage: Outage, screen_columns: Size, max_rows: Size
 
 fn site_state(
   survey: Survey,
-  outage: Outage,
+  outage: Size,
   site: SiteId,
   width: Size,
   number_width: Size,
 ) -> List<Run> {
-  if outage.failure_of(site) is some(failure) {
+  shown = survey.outages[outage]
+  if shown.failure_of(site) is some(failure) {
     return [Run { text: look.whole_words(look.failure_text(failure), width), style: look.bad }]
   }
 
   if number_width > width { return [] }
-  load = outage.settled().loads[site]
+  load = shown.settled().loads[site]
   limit = survey.network.sites[site].limit
   gauge_room = (width - 1 - number_width).clamp(0, gauge_width)
-  spare = (limit - load).with_commas().pad_start(width - gauge_room)
-  look.gauge(load, limit, gauge_room) + [Run { text: spare }]
+  spare = survey.site_spare(outage, shown.last_round(), site).with_commas()
+  look.gauge(load, limit, gauge_room) + [Run { text: spare.pad_start(width - gauge_room) }]
 }

@@ -34,3 +34,11 @@ test "stranding more queries is worse than toppling more sites" {
   expect topples_two.worse_than(topples_one) == ["a"] and strands.worse_than(topples_two) == ["a"]
   expect topples_two.worse_than(each(strands, topples_two)).is_empty()
 }
+
+test "a site's spare is negative in just the round in which it withdraws" {
+  all = survey_of("site a 9\nsite b 1\nsite c 7\nregion one 2 a b c")
+  expect all.outages[1].failure_of(0) == :lost and all.outages[1].failure_of(1) == :withdrawn(1)
+  expect all.outages[1].failure_of(2) is none
+  expect all.site_spare(1, 0, 1) == -1 and all.site_spare(1, 0, 2) == 7
+  expect all.site_spare(1, 1, 2) == 5 and all.spare(1) == 5 and all.spare(0) == 15
+}

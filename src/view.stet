@@ -14,7 +14,7 @@ pub fn show(edit app: App, write: fn(Network) fails NotSaved) {
   headline(app)
   ui.with_size((columns, rows) => {
     ui.with_size((width, height) => lanes_and_outages(edit app, Area { width, height }))
-    spare_view.show(app.survey.value, app.selected_outage(), columns, max_rows: rows / 2)
+    spare_view.show(app.survey.value, app.outage, columns, max_rows: rows / 2)
     if app.round is some(at) { rounds_view.show(edit app, at, columns) }
   })
 
@@ -208,7 +208,7 @@ fn site_style(is_up: Bool, is_serving: Bool) -> Style {
 
 fn outages_table(app: App, area: Area) -> Size {
   outages = app.survey.outages
-  spare = outages.map(outage => outage.spare(app.network().sites))
+  spare = List.filled_by(outages.size, at => app.survey.spare(at))
   stranded = outages.map(outage => Int(outage.settled().stranded))
   columns = [
     Column { title: "Chain of failure", width: 1, holds: :text, fills: true },
