@@ -1,7 +1,9 @@
 // A network, together with what every single-site outage would do to it.
+part proofs/safety
+
 import ./network { Network, SiteId }
-import ./outage { Outage, capacity, fits, follows_rules, simulate_loss }
-import ./routing { adds_up, demand_on, demand_stranded, survives }
+import ./outage { Outage, capacity, fits, follows_rules, simulate_loss, toppled_sites }
+import ./routing { adds_up, demand_on, demand_stranded }
 
 // The first outage is the case in which no site fails, and then there's one for each site.
 pub type Survey { pub readonly network: Network, pub readonly outages: List<Outage> }
@@ -52,22 +54,74 @@ pub fn Survey.site_spare(self, outage: Size, round: Size, site: SiteId) -> Int {
   @network.sites[site].limit - @outages[outage].rounds[round].loads[site]
 }
 
-// One sentence on how safe the lanes are.
-pub fn Survey.verdict(self) -> Text {
-  if @outages[0].toppled_count() > 0 { return "Sites are overloaded even with no outage" }
+// How safe the lanes are. The counts are of the single-site outages that do that harm.
+pub type Safety = overloaded | at_risk(toppling: Int, stranding: Int) | safe
+
+// With only this site down, some other site is sent more than its limit.
+spec fn overloads(network: Network, lost: SiteId?) -> Bool {
+  opaque
+
+  any id, site in network.sites {
+    demand_on(network.regions, all_but(network, lost), id) > site.limit
+  }
+}
+
+// With only this site down, some queries have nowhere to go.
+spec fn strands_at_once(network: Network, lost: SiteId?) -> Bool {
+  opaque
+
+  demand_stranded(network.regions, all_but(network, lost)) > 0
+}
+
+spec fn all_but(network: Network, lost: SiteId?) -> [Bool] {
+  range_list(0, network.sites.size).map(site => lost != site)
+}
+
+// This says what safe means from the lanes alone, with no rounds.
+spec fn survives_any_loss(network: Network) -> Bool {
+  opaque
+
+  not overloads(network, none) and every site, _ in network.sites {
+    not overloads(network, site) and not strands_at_once(network, site)
+  }
+}
+
+pub fn Survey.safety(self) -> Safety {
+  claim (result is :safe) == survives_any_loss(@network)
+  claim (result is :overloaded) == overloads(@network, none)
+  claim if result is :at_risk(toppling, stranding) {
+    toppling == @outages[1..].count(each => overloads(@network, each.lost))
+      and stranding
+        == @outages[1..].count(each => demand_stranded(@network.regions, each.settled().is_up) > 0)
+  }
+
+  proof harmless_means_safe(self)
+  if @outages[0].toppled_count() > 0 { return :overloaded }
 
   losses = @outages[1..]
   toppling = losses.count(each => each.toppled_count() > 0)
   stranding = losses.count(each => each.settled().stranded > 0)
-  if toppling == 0 and stranding == 0 {
-    return "No single outage topples a site or strands a query"
-  }
+  prove (toppling == 0) == every each in losses { toppled_sites(each) <= 0 }
+  prove (stranding == 0) == every each in losses { each.settled().stranded == 0 }
+  if toppling == 0 and stranding == 0 { :safe } else { :at_risk(toppling, stranding) }
+}
 
-  "Of {losses.size.with_noun("outage", "outages")}, {toppling} would topple other sites and {stranding} would strand queries"
+// One sentence on how safe the lanes are.
+pub fn Survey.verdict(self) -> Text {
+  match @safety() {
+    :overloaded => "Sites are overloaded even with no outage"
+    :safe => "No single outage topples a site or strands a query"
+    :at_risk(toppling, stranding) => {
+      outages = @network.sites.size.with_noun("outage", "outages")
+      "Of {outages}, {toppling} would topple other sites and {stranding} would strand queries"
+    }
+  }
 }
 
 pub fn Survey.is_safe(self) -> Bool {
-  @outages.all(each => each.toppled_count() == 0 and each.settled().stranded == 0)
+  claim result == survives_any_loss(@network)
+
+  @safety() is :safe
 }
 
 pub fn Survey.name_of(self, outage: Outage) -> Text {
