@@ -3,7 +3,7 @@
 import ./lanes_file
 import ./network { Network, SiteId }
 import ./outage { Outage }
-import ./survey { Survey }
+import ./survey { Survey, is_worse }
 
 pub table Direction | step: Int {
   earlier           | -1
@@ -34,6 +34,7 @@ pub type App {
   pub readonly notice: Notice? = none,
   moves: List<Move> = [],
 }
+  claim @survey.network.sites == @baseline.network.sites
 
 pub fn App.new(take network: Network) -> App {
   start = Frozen.of(Survey(network))
@@ -49,6 +50,27 @@ pub fn App.is_changed(self, region: Size) -> Bool {
 }
 
 pub fn App.has_changes(self) -> Bool { @network() != @baseline.network }
+
+// The positions of the outages that the unsaved changes have made worse, and better.
+pub data Effect { worse: List<Size>, better: List<Size> }
+
+pub fn App.effect_of_changes(self) -> Effect {
+  spec now = @survey.outages
+  spec was = @baseline.outages
+  claim every at: Size {
+    result.worse.has(at) == (at < now.size and is_worse(now[at], was[at]))
+      and result.better.has(at) == (at < now.size and is_worse(was[at], now[at]))
+  }
+
+  // An outage that now strands more queries is always flagged, and is never called better.
+  claim every at, outage in now {
+    if outage.settled().stranded > was[at].settled().stranded {
+      result.worse.has(at) and not result.better.has(at)
+    }
+  }
+
+  Effect { worse: @survey.worse_than(@baseline.value), better: @baseline.worse_than(@survey.value) }
+}
 
 fn App.lane_size(self) -> Size { @network().regions[@region].lane.size }
 

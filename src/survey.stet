@@ -128,15 +128,24 @@ pub fn Survey.name_of(self, outage: Outage) -> Text {
   if outage.lost is some(site) { @network.sites[site].name } else { "all sites up" }
 }
 
-// The names of the outages that do more harm here than in another survey of the same sites. Harm
-// is measured by the queries that are stranded, and then by the sites that topple.
-pub fn Survey.worse_than(self, other: Survey) -> List<Text> {
-  var names = List<Text>()
+// An outage is worse if it strands more queries, or strands as many and topples more sites.
+pub spec fn is_worse(outage: Outage, than: Outage) -> Bool {
+  more_stranded = outage.settled().stranded - than.settled().stranded
+  more_stranded > 0 or (more_stranded == 0 and toppled_sites(outage) > toppled_sites(than))
+}
+
+// The positions of the outages that do more harm here than in another survey of the same sites.
+pub fn Survey.worse_than(self, other: Survey) -> List<Size> {
+  require other.outages.size == @outages.size
+  claim result
+    == range_list(0, @outages.size).filter(at => is_worse(@outages[at], other.outages[at]))
+
+  var worse = List<Size>()
   for at, each in @outages {
-    if harm(each) > harm(other.outages[at]) { names.push(@name_of(each)) }
+    if harm(each) > harm(other.outages[at]) { worse.push(at) }
   }
 
-  names
+  worse
 }
 
 fn harm(outage: Outage) -> (Int, Int) { (outage.settled().stranded, outage.toppled_count()) }

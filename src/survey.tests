@@ -31,7 +31,7 @@ test "stranding more queries is worse than toppling more sites" {
   topples_two = survey_of(sites + "region one 2 a b c d")
   topples_one = survey_of(sites + "region one 2 a b d")
   strands = survey_of(sites + "region one 2 a")
-  expect topples_two.worse_than(topples_one) == ["a"] and strands.worse_than(topples_two) == ["a"]
+  expect topples_two.worse_than(topples_one) == [1] and strands.worse_than(topples_two) == [1]
   expect topples_two.worse_than(each(strands, topples_two)).is_empty()
 }
 

@@ -68,8 +68,9 @@ fn status_line(app: App) {
 fn show_changes(app: App) {
   if not app.has_changes() { return ui.label("") }
 
-  worse = app.survey.worse_than(app.baseline.value)
-  better = app.baseline.worse_than(app.survey.value)
+  effect = app.effect_of_changes()
+  worse = effect.worse.map(at => app.survey.name_of(app.survey.outages[at]))
+  better = effect.better.map(at => app.survey.name_of(app.survey.outages[at]))
   var runs: List<Run> = [Run { text: "* Changed." }]
   if not worse.is_empty() {
     runs.push(Run { text: " Worse: {worse.join(", ")}.", style: look.bad })
