@@ -1,7 +1,7 @@
 // The state of the interface, and what the operator can do to it. This module knows nothing about
 // the screen or the keys.
 import ./lanes_file
-import ./network { Network, SiteId }
+import ./network { Network, SiteId, is_reordering, is_swap }
 import ./outage { Outage }
 import ./survey { Survey, is_worse }
 
@@ -33,12 +33,28 @@ pub type App {
   pub readonly site: SiteId = 0,
   pub readonly notice: Notice? = none,
   moves: List<Move> = [],
+  // The lanes as they were opened, and then after each of those moves.
+  history: ProofOnly<List<Network>>,
 }
-  claim @survey.network.sites == @baseline.network.sites
+  claim @history.size == @moves.size + 1 and @history[@moves.size] == @survey.network
+  claim every at, move in @moves {
+    is_swap(@history[at + 1], @history[at], move.region, move.from, move.to)
+  }
+  // Whatever is done, the lanes are those that were opened, in some order.
+  claim every each in @history { is_reordering(each, @history[0]) }
+  claim is_reordering(@baseline.network, @history[0])
+  // The cursor is always on a site.
+  claim @region < @survey.network.regions.size
+    and @place < @survey.network.regions[@region].lane.size
+  claim @outage < @survey.outages.size and @site < @survey.network.sites.size
+  // Only a move or an undo changes the lanes.
+  claim every method except [move_site, undo] { @history == old @history }
 
 pub fn App.new(take network: Network) -> App {
+  claim result.history == [old network]
+
   start = Frozen.of(Survey(network))
-  App { survey: start, baseline: start }
+  App { survey: start, baseline: start, history: proof_only([start.network]) }
 }
 
 pub fn App.network(self) -> read Network { @survey.network }
@@ -78,8 +94,8 @@ fn App.lane_size(self) -> Size { @network().regions[@region].lane.size }
 pub fn App.select_region(edit self, region: Size) {
   require region < @network().regions.size
 
+  @place = min(@place, @network().regions[region].lane.size - 1)
   @region = region
-  @place = min(@place, @lane_size() - 1)
 }
 
 pub fn App.select_outage(edit self, outage: Size) {
@@ -115,24 +131,51 @@ pub fn App.move_cursor(edit self, direction: Direction) {
 
 // Moves the selected site one place along its lane, and tries every outage again.
 pub fn App.move_site(edit self, direction: Direction) {
+  spec to = old @place + direction.step
+  claim if 0 <= to < (old self).lane_size() {
+    is_swap(@survey.network, old @survey.network, old @region, old @place, to)
+      and @history == old @history + [@survey.network]
+      and @region == old @region
+      and @place == to
+  } else {
+    @survey == old @survey and @history == old @history
+  }
+
   move = Move { region: @region, from: @place, to: @next_place(direction) else return }
-  @apply(move)
+  @follow(move)
+  @survey = survey_after(move, @network())
   @moves.push(move)
+  @history = proof_only(@history + [@survey.network])
 }
 
+// Takes back the latest move that hasn't been taken back yet, if there is one.
 pub fn App.undo(edit self) {
-  last = @moves.pop() else return
-  @apply(Move { region: last.region, from: last.to, to: last.from })
+  claim @history == (old @history)[..max((old @history).size - 1, 1)]
+
+  last = @moves.last() else return
+  back = Move { region: last.region, from: last.to, to: last.from }
+  @follow(back)
+  @survey = survey_after(back, @network())
+  _ = @moves.pop()
+  @history = proof_only(@history[..@history.size - 1])
 }
 
 // The cursor follows the site that moves.
-fn App.apply(edit self, move: Move) {
-  var reordered = copy @network()
-  reordered.swap_in_lane(move.region, move.from, move.to)
-  @survey = Frozen.of(Survey(reordered))
+fn App.follow(edit self, move: Move) {
+  require move.region < @network().regions.size
+  require move.to < @network().regions[move.region].lane.size
+
   @region = move.region
   @place = move.to
   @notice = none
+}
+
+fn survey_after(move: Move, before: Network) -> Frozen<Survey> {
+  claim is_swap(result.network, before, move.region, move.from, move.to)
+
+  var reordered = copy before
+  reordered.swap_in_lane(move.region, move.from, move.to)
+  Frozen.of(Survey(reordered))
 }
 
 pub fn App.save(edit self, write: fn(Network) fails NotSaved) {

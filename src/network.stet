@@ -44,20 +44,32 @@ pub fn Network.site_names(self, sites: [SiteId]) -> List<Text> {
   sites.map(site => copy @sites[site].name)
 }
 
+// No lane has gained, lost or repeated a site, and nothing but their order has changed.
+pub spec fn is_reordering(now: Network, was: Network) -> Bool {
+  now.sites == was.sites
+    and now.regions.size == was.regions.size
+    and every at, region in was.regions {
+      is_permutation(now.regions[at].lane, region.lane)
+        and now.regions[at].name == region.name
+        and now.regions[at].demand == region.demand
+    }
+}
+
+// The only change is that two sites in one lane have changed places.
+pub spec fn is_swap(now: Network, was: Network, region: Int, first: Int, second: Int) -> Bool {
+  is_reordering(now, was)
+    and 0 <= region < was.regions.size
+    and 0 <= first < was.regions[region].lane.size
+    and 0 <= second < was.regions[region].lane.size
+    and now.regions[region].lane == was.regions[region].lane.swapped(first, second)
+    and every at, each in was.regions { at == region or now.regions[at].lane == each.lane }
+}
+
 // Exchanges two sites in one region's lane.
 pub fn Network.swap_in_lane(edit self, region: Size, first: Size, second: Size) {
   require region < @regions.size
   require first < @regions[region].lane.size, second < @regions[region].lane.size
-  claim @regions[region].lane == (old @regions)[region].lane.swapped(first, second)
-
-  // No lane gains, loses or repeats a site, and nothing else changes.
-  claim @sites == old @sites and @regions.size == (old @regions).size
-  claim every at, was in old @regions {
-    is_permutation(@regions[at].lane, was.lane)
-      and @regions[at].name == was.name
-      and @regions[at].demand == was.demand
-      and (at == region or @regions[at].lane == was.lane)
-  }
+  claim is_swap(self, old self, region, first, second)
 
   @regions[region].lane.swap(first, second)
 }
