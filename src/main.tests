@@ -1,10 +1,13 @@
 // These tests run the real main on a simulated machine, with a terminal emulator for its screen.
+import random
 import sim
 import extra/tui
 import server/scenarios {
   CommandResult, HostProcess, becomes_true, power_loss, read_file, remove_file, run_command,
   set_disk_fault, start_command, write_file,
 }
+import ./keys_model { Key, KeysModel }
+import ./untidy_files { random_network, untidy_file }
 
 const pair = """
   site a 20  # the larger one
@@ -258,5 +261,29 @@ test "unsaved lanes are printed, however the program is stopped" with scenarios 
       .replace("\r", "")
       .ends_with("# These lanes weren't saved:\nregion north 8 b a\n")
     expect read_file("pair.lanes") == pair
+  })
+}
+
+test "on any file, the saved lanes end up in it, and the others are printed" (seed: u32)
+    with scenarios {
+  with_files(() => {
+    var rng = random.new(seed)
+    opened = random_network(edit rng)
+    write_file("any.lanes", untidy_file(opened, seed))
+    program = open("any.lanes")
+    var model = KeysModel(opened)
+    for _ in 0..16 {
+      key = Key.all[rng.below(Key.all.size)]
+      program.type_text(key.typed)
+      model.press(key)
+    }
+
+    unsaved = model.unsaved_lines()
+    program.type_text(if unsaved.is_empty() { "q" } else { "qq" })
+    expect program.wait_for_exit(10s) == 0
+    expect read_file("any.lanes") == untidy_file(model.saved_network(), seed)
+
+    printed = program.terminal_output().cut_text("# These lanes weren't saved:").1 else ""
+    expect printed.trim().lines().map(line => copy line) == unsaved
   })
 }

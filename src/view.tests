@@ -1,3 +1,7 @@
+import random
+import ./keys_model { Key, KeysModel }
+import ./survey { Survey }
+import ./untidy_files { random_network, untidy_file }
 import ./screens { Screen, dominoes, down, europe, left, right, sample }
 
 // The words on the screen that are drawn in this style.
@@ -115,6 +119,23 @@ test "q quits at once if the changes were saved or taken back" {
   var screen = Screen(dominoes)
   _ = screen.press(each("q", ">sq", ">uq", "><q"))
   expect screen.session.has_quit()
+}
+
+test "on any network, the keys move, undo and save as a plain model does" (seed: u32) {
+  var rng = random.new(seed)
+  opened = random_network(edit rng)
+  var screen = Screen(untidy_file(opened, seed)), model = KeysModel(opened)
+  for _ in 0..24 {
+    key = Key.all[rng.below(Key.all.size)]
+    _ = screen.press(key.typed)
+    model.press(key)
+    expect screen.app.survey.value == Survey(model.network())
+    expect screen.app.baseline.value == Survey(model.saved_network())
+    expect (Int(screen.app.region), Int(screen.app.place)) == (model.now.region, model.now.place)
+  }
+
+  _ = screen.press("q")
+  expect screen.session.has_quit() == model.unsaved_lines().is_empty()
 }
 
 type Extent = Int where 1 <= it <= 100

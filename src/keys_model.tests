@@ -1,0 +1,61 @@
+// A plain model of what the main screen's keys do to the lanes, written from README.md.
+import ./network { Network, Region, SiteId }
+
+pub table Key | typed: Str {
+  up          | "\x1b[A"
+  down        | "\x1b[B"
+  right       | "\x1b[C"
+  left        | "\x1b[D"
+  later       | ">"
+  earlier     | "<"
+  shift_right | "\x1b[1;2C"
+  shift_left  | "\x1b[1;2D"
+  undo        | "u"
+  save        | "s"
+}
+
+pub data Desk { regions: List<Region>, region: Int = 0, place: Int = 0 }
+
+// `past` has the whole desk as it was before each move.
+pub data KeysModel { opened: Network, now: Desk, saved: List<Region>, past: List<Desk> = [] }
+
+pub fn KeysModel.new(opened: Network) -> KeysModel {
+  KeysModel { opened, now: Desk { regions: opened.regions }, saved: opened.regions }
+}
+
+pub fn KeysModel.press(edit self, key: Key) {
+  match key {
+    :up => @now.region -= 1
+    :down => @now.region += 1
+    :right => @now.place += 1
+    :left => @now.place -= 1
+    :later | :shift_right => @move_to(@now.place + 1)
+    :earlier | :shift_left => @move_to(@now.place - 1)
+    :undo => @now = @past.pop() else return
+    :save => @saved = @now.regions
+  }
+
+  @now.region = @now.region.clamp(0, @now.regions.size - 1)
+  @now.place = @now.place.clamp(0, @now.regions[@now.region].lane.size - 1)
+}
+
+fn KeysModel.move_to(edit self, place: Int) {
+  if place < 0 or place >= @now.regions[@now.region].lane.size { return }
+  @past.push(@now)
+  edit lane = @now.regions[@now.region].lane
+  site: SiteId = lane.remove(@now.place)
+  lane.insert(place, site)
+  @now.place = place
+}
+
+pub fn KeysModel.network(self) -> Network { Network(@opened.sites, @now.regions) }
+
+pub fn KeysModel.saved_network(self) -> Network { Network(@opened.sites, @saved) }
+
+// The lines that should be printed if the program ended now.
+pub fn KeysModel.unsaved_lines(self) -> List<Text> {
+  @now.regions.filter(region => not @saved.has(region)).map(region => {
+    lane = region.lane.map(site => " {@opened.sites[site].name}").join("")
+    "region {region.name} {region.demand}{lane}"
+  })
+}
