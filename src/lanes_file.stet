@@ -3,6 +3,8 @@
 //
 //     site NAME LIMIT
 //     region NAME DEMAND SITE...
+part file_format
+
 import system
 import ./network { Network, Rate, Region, Site, SiteId, are_regions, are_sites, is_lane }
 
@@ -26,32 +28,39 @@ const first_lane_word = 3
 
 // The text after its byte order marks. A file that has been through two editors may have two.
 fn body_of(text: Str) -> Str {
+  claim result == without_marks(text)
+
   var body = text
-  while body.strip_prefix(byte_order_mark) is some(rest) { body = rest }
+  while body.strip_prefix(byte_order_mark) is some(rest) {
+    invariant without_marks(body) == without_marks(text)
+
+    body = rest
+  }
+
   body
 }
 
 // The CR of a CR LF stays on its line, where it counts as white space.
 fn lines_of(body: Str) -> List<Str> { body.split('\n').list() }
 
-fn words_of(line: Str) -> List<Str> { line.cut('#').0.words().list() }
+fn words_of(line: Str) -> List<Str> {
+  claim result == row_of(line)
+
+  line.cut('#').0.words().list()
+}
+
+fn has_control_char(word: Str) -> Bool {
+  claim result == not is_printable(word)
+
+  word.chars.any(char => char.is_unsafe_to_print())
+}
+
+spec fn rows_of(lines: [Line]) -> List<List<List<u8>>> { lines.map(line => line.words) }
 
 pub fn parse(text: Str) -> Network {
-  var site_lines = List<Line>(), region_lines = List<Line>()
-  for index, content in lines_of(body_of(text)) {
-    line = Line { number: index + 1, words: words_of(content) }
-    keyword = line.words.first() else continue
-    if line.words.any(word => word.chars.any(char => char.is_unsafe_to_print())) {
-      fail line.invalid("it has a control character")
-    }
+  claim if succeeds { describes(text, result) }
 
-    match keyword {
-      "site" => site_lines.push(line)
-      "region" => region_lines.push(line)
-      else => fail line.invalid("expected site or region, but found {keyword}")
-    }
-  }
-
+  (site_lines, region_lines) = sort_lines(lines_of(body_of(text)))
   if site_lines.is_empty() {
     fail Invalid { line_number: none, reason: "there are no sites" }
   }
@@ -65,11 +74,52 @@ pub fn parse(text: Str) -> Network {
   Network(sites, regions)
 }
 
+// Returns the sites' lines and the regions' lines.
+fn sort_lines(lines: [Str]) -> (List<Line>, List<Line>) {
+  claim succeeds == every line in lines { is_known(row_of(line)) }
+  claim if succeeds {
+    rows_of(result.0) == rows_with("site", lines)
+      and rows_of(result.1) == rows_with("region", lines)
+  }
+
+  var site_lines = List<Line>(), region_lines = List<Line>()
+  for index, content in lines {
+    invariant every line in lines[..index] { is_known(row_of(line)) }
+    invariant rows_of(site_lines) == rows_with("site", lines[..index])
+    invariant rows_of(region_lines) == rows_with("region", lines[..index])
+
+    line = Line { number: index + 1, words: words_of(content) }
+    keyword = line.words.first() else continue
+    if line.words.any(word => has_control_char(word)) {
+      fail line.invalid("it has a control character")
+    }
+
+    match keyword {
+      "site" => site_lines.push(line)
+      "region" => region_lines.push(line)
+      else => fail line.invalid("expected site or region, but found {keyword}")
+    }
+  }
+
+  (site_lines, region_lines)
+}
+
 fn parse_sites(lines: [Line]) -> List<Site> {
-  claim if succeeds and lines.size > 0 { are_sites(result) }
+  proved require lines.size > 0
+  claim if succeeds {
+    are_sites(result) and describes_sites(rows_of(lines), result)
+  }
 
   var sites = List<Site>(), names = Set<Text>(), total = 0
-  for line in lines {
+  for at, line in lines {
+    invariant sites.size == at and total == sites.sum(site => site.limit)
+    invariant every name: Text {
+      names.has(name) == any site in sites { site.name == name }
+    }
+
+    invariant sites.all_distinct(site => site.name)
+    invariant every id, site in sites { describes_site(lines[id].words, site) }
+
     [_, name, number] = line.words else fail line.invalid("expected site NAME LIMIT")
     if names.has(name) { fail line.invalid("there's already a site named {name}") }
     names.add(name)
@@ -79,21 +129,44 @@ fn parse_sites(lines: [Line]) -> List<Site> {
   sites
 }
 
-fn parse_regions(lines: [Line], sites: [Site]) -> List<Region> {
-  claim if succeeds and lines.size > 0 { are_regions(result, sites.size) }
+// The map gives each site's position by its name, and has no other names.
+spec fn is_index(site_ids: Map<Text, SiteId>, sites: [Site]) -> Bool {
+  (every id, site in sites { site_ids.get(site.name) == id })
+    and every name, id in site_ids { id < sites.size and sites[id].name == name }
+}
+
+fn index_by_name(sites: [Site]) -> Map<Text, SiteId> {
+  proved require sites.all_distinct(site => site.name)
+  claim is_index(result, sites)
 
   var site_ids = Map<Text, SiteId>()
-  for id, site in sites { site_ids[site.name] = id }
-  prove every _, id in site_ids { id < sites.size }
+  for id, site in sites {
+    invariant is_index(site_ids, sites[..id])
 
+    site_ids[site.name] = id
+  }
+
+  site_ids
+}
+
+fn parse_regions(lines: [Line], sites: [Site]) -> List<Region> {
+  proved require lines.size > 0 and are_sites(sites)
+  claim if succeeds {
+    are_regions(result, sites.size) and describes_regions(rows_of(lines), result, sites)
+  }
+
+  site_ids = index_by_name(sites)
   var regions = List<Region>(), names = Set<Text>(), total = 0
   for at, line in lines {
     invariant regions.size == at and total == regions.sum(region => region.demand)
-    invariant every region in regions {
-      names.has(region.name) and is_lane(region.lane, sites.size)
+    invariant every name: Text {
+      names.has(name) == any region in regions { region.name == name }
     }
 
     invariant regions.all_distinct(region => region.name)
+    invariant every id, region in regions {
+      is_lane(region.lane, sites.size) and describes_region(lines[id].words, region, sites)
+    }
 
     [_, name, number, _, ..] =
       line.words else fail line.invalid("expected region NAME DEMAND SITE...")
@@ -108,10 +181,12 @@ fn parse_regions(lines: [Line], sites: [Site]) -> List<Region> {
 }
 
 fn parse_lane(line: Line, site_ids: Map<Text, SiteId>) -> List<SiteId> {
+  require line.words.size >= first_lane_word
+  spec names = line.words[first_lane_word..]
   claim if succeeds {
-    result.size == line.words.size - first_lane_word
+    result.size == names.size
       and result.all_distinct(site => site)
-      and every at, site in result { site_ids.get(line.words[first_lane_word + at]) == site }
+      and every at, site in result { site_ids.get(names[at]) == site }
   }
 
   var lane = List<SiteId>()
@@ -126,6 +201,13 @@ fn parse_lane(line: Line, site_ids: Map<Text, SiteId>) -> List<SiteId> {
 
 // Reads a limit or a demand, and adds it to the total of its kind.
 fn parse_rate(line: Line, word: Str, edit total: Int) -> Rate {
+  proved require total >= 0
+  claim succeeds
+    == (parsed_int(word) is some(rate)
+      and spells(word, rate)
+      and old total + rate <= Int.max_value())
+  claim if succeeds { spells(word, result) and total == old total + result }
+
   if not word.bytes.all(byte => byte.is_digit()) {
     fail line.invalid("expected a number of queries in plain digits, but found {word}")
   }

@@ -1,0 +1,73 @@
+// What a lanes file means, for the claims on its reader and its writer. None of this is run.
+part of lanes_file
+
+spec fn without_marks(text: [u8]) -> [u8] {
+  decreases text.size
+  claim result.size <= text.size and result == text[text.size - result.size..]
+
+  if text.starts_with(byte_order_mark) { without_marks(text[byte_order_mark.size..]) } else { text }
+}
+
+spec fn lines_in(text: [u8]) -> List<List<u8>> { without_marks(text).parts('\n') }
+
+// A line's row is its words, up to any comment.
+spec fn row_of(line: [u8]) -> List<List<u8>> { line.cut('#').0.word_list() }
+
+spec fn begins_with(row: [List<u8>], keyword: [u8]) -> Bool { row.size > 0 and row[0] == keyword }
+
+spec fn rows_with(keyword: [u8], lines: [List<u8>]) -> List<List<List<u8>>> {
+  lines.map(line => row_of(line)).filter(row => begins_with(row, keyword))
+}
+
+spec fn has_printable_chars(word: Str) -> Bool {
+  every char in word.chars { not char.is_unsafe_to_print() }
+}
+
+spec fn is_printable(word: [u8]) -> Bool {
+  opaque
+
+  is_utf8(word) and has_printable_chars(word)
+}
+
+spec fn is_known(row: [List<u8>]) -> Bool {
+  (row.size == 0 or begins_with(row, "site") or begins_with(row, "region"))
+    and every word in row { is_printable(word) }
+}
+
+spec fn spells(word: [u8], number: Int) -> Bool {
+  (every byte in word { byte.is_digit() }) and parsed_int(word) == number
+}
+
+spec fn describes_site(row: [List<u8>], site: Site) -> Bool {
+  row.size == 3 and row[1] == site.name and spells(row[2], site.limit)
+}
+
+spec fn describes_lane(row: [List<u8>], lane: [SiteId], sites: [Site]) -> Bool {
+  row.size == first_lane_word + lane.size and every place, site in lane {
+    site < sites.size and row[first_lane_word + place] == sites[site].name
+  }
+}
+
+spec fn describes_region(row: [List<u8>], region: Region, sites: [Site]) -> Bool {
+  describes_lane(row, region.lane, sites)
+    and row[1] == region.name
+    and spells(row[2], region.demand)
+}
+
+spec fn describes_sites(rows: [List<List<u8>>], sites: [Site]) -> Bool {
+  rows.size == sites.size and every at, site in sites { describes_site(rows[at], site) }
+}
+
+spec fn describes_regions(rows: [List<List<u8>>], regions: [Region], sites: [Site]) -> Bool {
+  rows.size == regions.size
+    and every at, region in regions { describes_region(rows[at], region, sites) }
+}
+
+// The text has a line for each site and each region, in order, and otherwise only comments and
+// blank lines.
+pub spec fn describes(text: [u8], network: Network) -> Bool {
+  lines = lines_in(text)
+  (every line in lines { is_known(row_of(line)) })
+    and describes_sites(rows_with("site", lines), network.sites)
+    and describes_regions(rows_with("region", lines), network.regions, network.sites)
+}
