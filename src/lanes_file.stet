@@ -60,6 +60,11 @@ spec fn rows_of(lines: [Line]) -> List<List<List<u8>>> { lines.map(line => line.
 pub fn parse(text: Str) -> Network {
   claim if succeeds { describes(text, result) }
 
+  // A file is refused only if it describes no network that keeps the rules.
+  claim every meant: Network {
+    if describes(text, meant) { succeeds and result == meant }
+  }
+
   (site_lines, region_lines) = sort_lines(lines_of(body_of(text)))
   if site_lines.is_empty() {
     fail Invalid { line_number: none, reason: "there are no sites" }
@@ -110,6 +115,10 @@ fn parse_sites(lines: [Line]) -> List<Site> {
     are_sites(result) and describes_sites(rows_of(lines), result)
   }
 
+  claim every meant: List<Site> {
+    if are_sites(meant) and describes_sites(rows_of(lines), meant) { succeeds and result == meant }
+  }
+
   var sites = List<Site>(), names = Set<Text>(), total = 0
   for at, line in lines {
     invariant sites.size == at and total == sites.sum(site => site.limit)
@@ -119,6 +128,9 @@ fn parse_sites(lines: [Line]) -> List<Site> {
 
     invariant sites.all_distinct(site => site.name)
     invariant every id, site in sites { describes_site(lines[id].words, site) }
+    invariant every meant: List<Site> {
+      if describes_sites(rows_of(lines), meant) { sites == meant[..at] }
+    }
 
     [_, name, number] = line.words else fail line.invalid("expected site NAME LIMIT")
     if names.has(name) { fail line.invalid("there's already a site named {name}") }
@@ -155,6 +167,12 @@ fn parse_regions(lines: [Line], sites: [Site]) -> List<Region> {
     are_regions(result, sites.size) and describes_regions(rows_of(lines), result, sites)
   }
 
+  claim every meant: List<Region> {
+    if are_regions(meant, sites.size) and describes_regions(rows_of(lines), meant, sites) {
+      succeeds and result == meant
+    }
+  }
+
   site_ids = index_by_name(sites)
   var regions = List<Region>(), names = Set<Text>(), total = 0
   for at, line in lines {
@@ -166,6 +184,10 @@ fn parse_regions(lines: [Line], sites: [Site]) -> List<Region> {
     invariant regions.all_distinct(region => region.name)
     invariant every id, region in regions {
       is_lane(region.lane, sites.size) and describes_region(lines[id].words, region, sites)
+    }
+
+    invariant every meant: List<Region> {
+      if describes_regions(rows_of(lines), meant, sites) { regions == meant[..at] }
     }
 
     [_, name, number, _, ..] =
@@ -183,6 +205,14 @@ fn parse_regions(lines: [Line], sites: [Site]) -> List<Region> {
 fn parse_lane(line: Line, site_ids: Map<Text, SiteId>) -> List<SiteId> {
   require line.words.size >= first_lane_word
   spec names = line.words[first_lane_word..]
+  claim every meant: List<SiteId> {
+    if meant.size == names.size
+        and meant.all_distinct(site => site)
+        and every at, site in meant { site_ids.get(names[at]) == site } {
+      succeeds and result == meant
+    }
+  }
+
   claim if succeeds {
     result.size == names.size
       and result.all_distinct(site => site)
