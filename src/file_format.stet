@@ -71,3 +71,46 @@ pub spec fn describes(text: [u8], network: Network) -> Bool {
     and describes_sites(rows_with("site", lines), network.sites)
     and describes_regions(rows_with("region", lines), network.regions, network.sites)
 }
+
+// The text with these words in place of its own, and all its white space as it was.
+spec fn refilled(text: [u8], words: [List<u8>]) -> [u8] {
+  decreases words.size
+
+  word = words.first() else return text
+  start = text.word_start(0)
+  text[..start] + word + refilled(text[text.word_end(start)..], words[1..])
+}
+
+// The line with these words in place of its own, and its comment as it was.
+spec fn reworded(line: [u8], words: [List<u8>]) -> [u8] {
+  before_comment = line.cut('#').0
+  refilled(before_comment, words) + line[before_comment.size..]
+}
+
+spec fn lane_words(network: Network, region: Int) -> List<List<u8>> {
+  if region < 0 or region >= network.regions.size { return [] }
+  network.regions[region].lane.map(site => if site < network.sites.size {
+    network.sites[site].name.bytes
+  } else {
+    []
+  })
+}
+
+// Each region's line gets that region's lane, and the other lines stay as they are.
+spec fn relaned(lines: [List<u8>], network: Network) -> List<List<u8>> {
+  decreases lines.size
+  claim result.size == lines.size
+
+  last = lines.last() else return []
+  earlier = lines[..lines.size - 1]
+  row = row_of(last)
+  if not begins_with(row, "region") { return relaned(earlier, network) + [last] }
+
+  lane = lane_words(network, rows_with("region", earlier).size)
+  relaned(earlier, network) + [reworded(last, row[..min(first_lane_word, row.size)] + lane)]
+}
+
+// The text with the network's lanes in place of its own, and every other byte as it was.
+pub spec fn rewritten(text: [u8], network: Network) -> [u8] {
+  text[..text.size - without_marks(text).size] + relaned(lines_in(text), network).join("\n")
+}

@@ -255,12 +255,22 @@ pub fn region_line(of: Network, region: Region) -> Text {
 // Returns the text with its lanes in the order that `reordered` has them, which has to be the
 // network that the text describes, apart from that order. Comments and spacing are kept.
 pub fn with_lanes(text: Str, reordered: Network) -> Text {
+  claim result == rewritten(text, reordered)
+
   body = body_of(text)
-  var output = copy text[..text.size - body.size], region = 0
-  for index, line in lines_of(body) {
+  marks = text[..text.size - body.size]
+  lines = lines_of(body)
+  var output = copy marks, region = 0
+  for index, line in lines {
+    invariant output == marks + relaned(lines[..index], reordered).join("\n")
+    invariant region == rows_with("region", lines[..index]).size
+
     if index > 0 { output.push('\n') }
-    if words_of(line).first() == "region" {
-      output.add(with_lane(line, reordered.site_names(reordered.regions[region].lane)))
+    words = words_of(line)
+    if words.first() == "region" {
+      new_words = words[..first_lane_word] + lane_names(reordered, region)
+      if new_words.size != words.size { panic("a reordered lane has as many sites as before") }
+      output.add(with_words(line, new_words))
       region += 1
     } else {
       output.add(line)
@@ -270,16 +280,32 @@ pub fn with_lanes(text: Str, reordered: Network) -> Text {
   output
 }
 
-fn with_lane(line: Str, lane: [Text]) -> Text {
-  var output = "", rest = line
-  for at, word in words_of(line) {
-    (space, some(after)) = rest.cut_text(word) else panic("a line contains its own words")
-    output.add(space)
-    output.add(if at < first_lane_word { word } else { lane[at - first_lane_word] })
-    rest = after
+fn lane_names(network: Network, region: Size) -> List<Str> {
+  claim result == lane_words(network, region)
+
+  network.regions[region].lane.map(site => network.sites[site].name[..])
+}
+
+// These are the bytes that `words` splits at.
+const white_space = ascii_set(" \t\n\r\x0c")
+
+fn with_words(line: Str, words: [Str]) -> Text {
+  claim result == reworded(line, words)
+
+  before_comment = line.cut('#').0
+  var output = "", rest = before_comment
+  for at, word in words {
+    invariant output + refilled(rest, words[at..]) == refilled(before_comment, words)
+
+    start = rest.bytes.skip(0, white_space)
+    end = start + rest.bytes[start..].find_in_or_end(white_space)
+    prove start == rest.bytes.word_start(0) and end == rest.bytes.word_end(start)
+    output.add(rest[..start])
+    output.add(word)
+    rest = rest[end..]
   }
 
-  output + rest
+  output + rest + line[before_comment.size..]
 }
 
 const sample_bytes: [u8] = embed "../examples/world.lanes"
