@@ -26,7 +26,7 @@ spec fn has_printable_chars(word: Str) -> Bool {
 spec fn is_printable(word: [u8]) -> Bool {
   opaque
 
-  is_utf8(word) and has_printable_chars(word)
+  word.size <= Size.max_items() and is_utf8(word) and has_printable_chars(word)
 }
 
 spec fn is_known(row: [List<u8>]) -> Bool {

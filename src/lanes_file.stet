@@ -3,10 +3,12 @@
 //
 //     site NAME LIMIT
 //     region NAME DEMAND SITE...
-part file_format
+part file_format, proofs/round_trip
 
 import system
-import ./network { Network, Rate, Region, Site, SiteId, are_regions, are_sites, is_lane }
+import ./network {
+  Network, Rate, Region, Site, SiteId, are_regions, are_sites, is_lane, is_reordering,
+}
 
 pub data Invalid { line_number: Int?, reason: Text }
 
@@ -58,6 +60,8 @@ fn has_control_char(word: Str) -> Bool {
 spec fn rows_of(lines: [Line]) -> List<List<List<u8>>> { lines.map(line => line.words) }
 
 pub fn parse(text: Str) -> Network {
+  claim never panics
+  claim terminates
   claim if succeeds { describes(text, result) }
 
   // A file is refused only if it describes no network that keeps the rules.
@@ -256,6 +260,11 @@ pub fn region_line(of: Network, region: Region) -> Text {
 // network that the text describes, apart from that order. Comments and spacing are kept.
 pub fn with_lanes(text: Str, reordered: Network) -> Text {
   claim result == rewritten(text, reordered)
+  claim every opened: Network {
+    if describes(text, opened) and is_reordering(reordered, opened) { describes(result, reordered) }
+  } by {
+    rewritten_describes(text, opened, reordered)
+  }
 
   body = body_of(text)
   marks = text[..text.size - body.size]
