@@ -47,6 +47,9 @@ pub type App {
   claim @region < @survey.network.regions.size
     and @place < @survey.network.regions[@region].lane.size
   claim @outage < @survey.outages.size and @site < @survey.network.sites.size
+  // "Saved." is never shown beside unsaved lanes, and only a save makes lanes count as saved.
+  claim if @notice is some(:saved) { @survey.network == @baseline.network }
+  claim every method except [save] { @baseline == old @baseline }
   // Only a move or an undo changes the lanes.
   claim every method except [move_site, undo] { @history == old @history }
 
@@ -179,6 +182,8 @@ fn survey_after(move: Move, before: Network) -> Frozen<Survey> {
 }
 
 pub fn App.save(edit self, write: fn(Network) fails NotSaved) {
+  claim @notice is some(:saved) or @baseline == old @baseline
+
   write(@network()) catch failure {
     @notice = :not_saved(failure.reason)
     return
@@ -190,6 +195,8 @@ pub fn App.save(edit self, write: fn(Network) fails NotSaved) {
 
 // Returns true if the program should end. With unsaved changes, the operator has to ask twice.
 pub fn App.ask_to_quit(edit self) -> Bool {
+  claim result == (@survey.network == @baseline.network or old @notice is some(:confirm_quit))
+
   if not @has_changes() or @notice is some(:confirm_quit) { return true }
   @notice = :confirm_quit
   false

@@ -22,6 +22,9 @@ data Options {
 
 Options is cli.Cli { file as "FILE" }
 
+// Only OpenFile reads or writes a file.
+claim never uses files except [OpenFile.read, OpenFile.save]
+
 // How long the program has to finish after a signal such as SIGTERM.
 const time_to_stop = 5s
 
@@ -35,6 +38,8 @@ fn load(named: cli.File?) -> State {
 }
 
 fn save(edit file: OpenFile?, reordered: Network) {
+  claim if succeeds { OpenFile.save returned _ }
+
   edit open = file
     else fail NotSaved { reason: "this is the sample. Name a file to work on your own lanes." }
   open.save(reordered) catch e {

@@ -18,6 +18,9 @@ pub fn OpenFile.network(self) -> Network { lanes_file.parse(@text) }
 
 // Replaces the file in one step, unless somebody else has changed or removed it.
 pub fn OpenFile.save(edit self, reordered: Network) {
+  claim never uses files except [io.update]
+  claim if succeeds { io.update returned _ }
+
   updated = lanes_file.with_lanes(@text, reordered)
   var is_writing = false
   io.update(@path, wait: 2s, contents => {
