@@ -1,5 +1,6 @@
 import random
 import ./lanes_file
+import ./outage_model { model_outage }
 
 const dominoes = """
   site a 10
@@ -55,36 +56,15 @@ fn random_network(edit rng: random.Rng) -> Network {
   Network(sites, regions)
 }
 
-// A slow model, written from the specification. It crosses failed sites out of the lanes, and
-// returns the chain, the stranded queries and the spare capacity.
-fn model(plan: Network, lost: SiteId?) -> (List<List<SiteId>>, Int, Int) {
-  var alive = List<SiteId>.filled_by(plan.sites.size, site => site).filter(site => lost != site)
-  var regions = copy plan.regions, chain = List<List<SiteId>>()
-  loop {
-    for edit region in regions { region.lane.retain(site => alive.has(site)) }
-    overloaded = alive.filter(site => {
-      regions.filter(region => region.lane.first() == site).sum(region => region.demand)
-        > plan.sites[site].limit
-    })
-
-    if overloaded.is_empty() { break }
-    alive.retain(site => not overloaded.has(site))
-    chain.push(overloaded)
-  }
-
-  stranded = regions.filter(region => region.lane.is_empty()).sum(region => region.demand)
-  served = regions.sum(region => region.demand) - stranded
-  (chain, stranded, alive.sum(site => plan.sites[site].limit) - served)
-}
-
 test "every outage of a random network agrees with a slow model" (seed: u32) {
   var rng = random.new(seed)
   plan = random_network(edit rng)
   for site in 0..=plan.sites.size {
     lost: SiteId? = if site < plan.sites.size { site } else { none }
     outage = simulate_loss(plan, lost)
-    expect (outage.chain(), outage.settled().stranded, outage.spare(plan.sites))
-      == model(plan, lost)
+    model = model_outage(plan, lost)
+    expect outage.chain() == model.chain and outage.toppled_count() == model.toppled()
+    expect outage.settled().stranded == model.stranded and outage.spare(plan.sites) == model.spare
   }
 }
 

@@ -21,7 +21,8 @@ const names: List<Text> = [
 ]
 
 pub fn random_network(edit rng: random.Rng) -> Network {
-  sites = rng.sample(names, 1 + rng.below(6)).map(name => Site { name, limit: rng.below(12) })
+  most = if rng.chance(0.5) { 12 } else { 40 }
+  sites = rng.sample(names, 1 + rng.below(6)).map(name => Site { name, limit: rng.below(most) })
   ids = List<SiteId>.filled_by(sites.size, id => id)
   regions = rng.sample(names, 1 + rng.below(6)).map(name => {
     Region { name, demand: rng.below(12), lane: rng.sample(ids, 1 + rng.below(ids.size)) }
