@@ -1,18 +1,8 @@
 // A figure on the screen is never cut short, however small the screen is.
 import random
 import ./app { App }
+import ./panels { figures_in }
 import ./screens { Screen, down, europe, random_file, right }
-
-// Each number in the text, together with any sign or ellipsis that touches it.
-fn figures_in(text: Str) -> List<Text> {
-  var marked = ""
-  for char in text.chars {
-    marked.push_char(if char.is_digit() or char is ',' | '-' | '…' { char } else { ' ' })
-  }
-
-  words = marked.words().filter(word => word.bytes.any(byte => byte.is_digit()))
-  words.map(word => copy word.trim_suffix(","))
-}
 
 test "the main screen and the rounds show each figure whole or not at all" {
   whole = """

@@ -90,12 +90,19 @@ fn random_rate(edit rng: random.Rng, most_digits: Int) -> Int {
 }
 
 // A file of up to 14 sites and 20 regions. The limits are on a name's columns and a rate's digits.
-pub fn random_file(edit rng: random.Rng, site_name: Int, region_name: Int, digits: Int) -> Text {
+// Each site's limit is then multiplied by `headroom`.
+pub fn random_file(
+  edit rng: random.Rng,
+  site_name: Int,
+  region_name: Int,
+  digits: Int,
+  headroom: Int = 1,
+) -> Text {
   var text = "", sites = List<Text>()
   widest_site = up_to(edit rng, site_name)
   for initial in "ABCDEFGHIJKLMN"[..1 + rng.below(14)].chars {
     name = random_name(edit rng, initial, widest_site)
-    text.add("site {name} {random_rate(edit rng, digits)}\n")
+    text.add("site {name} {random_rate(edit rng, digits) * headroom}\n")
     sites.push(name)
   }
 
