@@ -4,7 +4,7 @@ import extra/tui
 import ./app { App }
 import ./outage_model { ModelOutage, model_headline, model_outages }
 import ./panels { figures_in, is_shortened, panel_rows, read_table }
-import ./screens { Screen, down, random_file }
+import ./screens { Screen, down, random_file, right }
 
 // On a screen of 80 by 24 or larger, these figures are short enough that none may be left out.
 const usual_digits = 5
@@ -61,14 +61,14 @@ fn expect_outages(frame: tui.Frame, app: App, model: [ModelOutage], is_usual: Bo
   }
 }
 
-// Why a site is down at the end of an outage, or else what it has spare.
-fn final_state(outage: ModelOutage, site: Int, limit: Int) -> Text {
-  if outage.rounds[outage.rounds.size - 1].loads[site] is some(load) {
-    return (limit - load).with_commas()
-  }
-
+fn why_down(outage: ModelOutage, site: Int) -> Text {
   at = outage.chain.find_where(sites => sites.has(site)) else return "lost"
   "out, round {at + 1}"
+}
+
+// A site's state may be left out, or shortened as long as no figure is left in it.
+fn is_state(shown: Str, state: Str) -> Bool {
+  shown == state or shown == "" or (is_shortened(shown, state) and figures_in(shown).is_empty())
 }
 
 // The words of each site's entry, in reading order. Only a site's name begins with a capital.
@@ -90,12 +90,12 @@ fn expect_spare(frame: tui.Frame, app: App, outage: ModelOutage, is_usual: Bool)
   if is_usual { expect entries.size == app.network().sites.size }
   for id, words in entries {
     site = app.network().sites[id]
-    state = final_state(outage, id, site.limit)
+    load = outage.rounds[outage.rounds.size - 1].loads[id]
+    state = load.map(each => (site.limit - each).with_commas()) else why_down(outage, id)
     has_name = words.first() is some(first) and is_shortened(first, site.name)
     shown = words[Int(has_name)..].join(" ")
     if is_usual { expect words.join(" ") == "{site.name} {state}" }
-    expect shown == state
-      or (figures_in(shown).is_empty() and (shown == "" or is_shortened(shown, state)))
+    expect is_state(shown, state)
   }
 }
 
@@ -142,5 +142,47 @@ test "on the main screen, every figure is in its own row and column" (seed: u32,
     } else {
       status == ""
     }
+  }
+}
+
+fn expect_sites(frame: tui.Frame, app: App, outage: ModelOutage, round: Int, is_usual: Bool) {
+  sites = read_table(frame, "Sites", app.site, app.network().sites.size) else {
+    expect not is_usual
+    return
+  }
+
+  for (id, row) in sites.rows {
+    site = app.network().sites[id]
+    name = row.words().first() else continue
+    expect is_shortened(name, site.name)
+    if outage.rounds[round].loads[id] is some(load) {
+      figures = [("Load", load), ("Limit", site.limit), ("Spare", site.limit - load)]
+      shown = sites.expect_figures(row, figures)
+      if is_usual { expect shown == 3 }
+    } else {
+      expect is_state(row.words()[1..].join(" "), why_down(outage, id))
+    }
+  }
+}
+
+test "in the rounds, every figure is in its own row and column" (seed: u32, is_usual: Bool) {
+  var rng = random.new(seed)
+  var screen = random_screen(edit rng, is_usual)
+  model = model_outages(screen.app.network())
+  selected = rng.below(model.size)
+  _ = screen.press("\t{down.repeat(selected)}\r")
+  for at, round in model[selected].rounds {
+    screen.session.resize(random_size(edit rng, is_usual))
+    screen.session.send_keys(down.repeat(rng.below(6)))
+    frame = screen.frame()
+    expect_sites(frame, screen.app, model[selected], at, is_usual)
+    if is_usual {
+      demand = (round.served + round.stranded).with_commas()
+      totals = "{round.served.with_commas()} served + {round.stranded.with_commas()} stranded"
+      expect frame.text().contains("│ {totals} = {demand} demand")
+      expect frame.text().contains("╭ Round {at + 1} of {model[selected].rounds.size} ")
+    }
+
+    _ = screen.press(right)
   }
 }
