@@ -3,7 +3,7 @@ import random
 import extra/tui
 import ./app { App }
 import ./outage_model { ModelOutage, model_headline, model_outages }
-import ./panels { figures_in, is_shortened, panel_rows, read_table }
+import ./panels { Row, figures_in, is_shortened, panel_rows, read_table }
 import ./screens { Screen, down, random_file, right }
 
 // On a screen of 80 by 24 or larger, these figures are short enough that none may be left out.
@@ -28,6 +28,18 @@ fn random_size(edit rng: random.Rng, is_usual: Bool) -> (Int, Int) {
   (1 + rng.below(widest), 1 + rng.below(40))
 }
 
+// The row ends with the region's lane, in order. An ellipsis may stand for sites at either end.
+fn expect_lane(row: Row, app: App, at: Int) {
+  region = app.network().regions[at]
+  expect row.text().starts_with("*") == (region != app.baseline.network.regions[at])
+
+  after_demand = row.text().cut_text(region.demand.with_commas()).1 else ""
+  shown = after_demand.replace("[", " ").replace("]", " ").words().list().join(" ")
+  names = region.lane.map(site => copy app.network().sites[site].name)
+  expect is_shortened(shown, names.join(" "))
+    or any skipped in 1..names.size { is_shortened(shown, "… " + names[skipped..].join(" ")) }
+}
+
 fn expect_lanes(frame: tui.Frame, app: App, is_usual: Bool) {
   regions = app.network().regions
   lanes = read_table(frame, "Lanes", app.region, regions.size) else {
@@ -37,7 +49,11 @@ fn expect_lanes(frame: tui.Frame, app: App, is_usual: Bool) {
 
   for (at, row) in lanes.rows {
     shown = lanes.expect_figures(row, [("Demand", regions[at].demand)])
-    if is_usual { expect shown == 1 }
+    if is_usual {
+      expect shown == 1
+      expect_lane(row, app, at)
+    }
+
     if lanes.headings.text().contains("Reg") {
       expect is_shortened(row.words().filter(word => word != "*")[0], regions[at].name)
     }
@@ -136,6 +152,8 @@ test "on the main screen, every figure is in its own row and column" (seed: u32,
 
     text = frame.text()
     expect text.lines()[0].trim() == model_headline(model)
+    is_safe = model.all(outage => outage.toppled() == 0 and outage.stranded == 0)
+    expect frame.runs()[0][0].style.color == if is_safe { :green } else { :yellow }
     status = text.lines()[frame.rows - 2].trim()
     expect if screen.app.has_changes() {
       is_shortened(status, changes_line(model, saved))

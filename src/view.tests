@@ -165,3 +165,11 @@ test "no keys, clicks or screen sizes break the view" (is_extreme: Bool, inputs:
     _ = screen.frame()
   }
 }
+
+test "the headline is green only while the lanes are safe" {
+  var screen = Screen("site a 9\nsite b 9\nsite c 1\nregion r 2 a b c")
+  expect screen.press("").starts_with("No single outage")
+  expect screen.frame().runs()[0][0].style.color == :green
+  expect screen.press("{right}>").starts_with("Of 3 outages, 1 would topple")
+  expect screen.frame().runs()[0][0].style.color == :yellow
+}
