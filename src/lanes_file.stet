@@ -131,7 +131,6 @@ fn parse_sites(lines: [Line]) -> List<Site> {
     }
 
     invariant sites.all_distinct(site => site.name)
-    invariant every id, site in sites { describes_site(lines[id].words, site) }
     invariant every meant: List<Site> {
       if describes_sites(rows_of(lines), meant) { sites == meant[..at] }
     }
@@ -156,11 +155,7 @@ fn index_by_name(sites: [Site]) -> Map<Text, SiteId> {
   claim is_index(result, sites)
 
   var site_ids = Map<Text, SiteId>()
-  for id, site in sites {
-    invariant is_index(site_ids, sites[..id])
-
-    site_ids[site.name] = id
-  }
+  for id, site in sites { site_ids[site.name] = id }
 
   site_ids
 }

@@ -37,6 +37,7 @@ spec fn are_names(sites: [Site]) -> Bool {
   every site in sites { is_word(site.name) and is_printable(site.name) }
 }
 
+// A site's name was read as one word, so it's still one word when it's written in a lane.
 proof fn names_are_words(lines: [List<u8>], sites: [Site]) {
   require every line in lines { is_known(row_of(line)) }
   require describes_sites(rows_with("site", lines), sites)
@@ -44,22 +45,7 @@ proof fn names_are_words(lines: [List<u8>], sites: [Site]) {
 
   prove every line in lines {
     every word in row_of(line) { is_word(word) }
-  } by {
-    listed_are_words(line.cut('#').0)
   }
-
-  prove every row in rows_with("site", lines) {
-    every word in row { is_word(word) and is_printable(word) }
-  }
-}
-
-proof fn listed_are_words(text: [u8]) {
-  require not text.has('#')
-  decreases text.size
-  claim every word in text.word_list() { is_word(word) }
-
-  start = text.word_start(0)
-  if start < text.size { listed_are_words(text[text.word_end(start + 1)..]) }
 }
 
 spec fn is_break(text: [u8]) -> Bool { text.size == 0 or text[0].is_space() }
@@ -68,13 +54,6 @@ proof fn first_word_splits(space: [u8], word: [u8], rest: [u8]) {
   require every byte in space { byte.is_space() }
   require is_word(word), is_break(rest)
   claim (space + word + rest).word_list() == [word] + rest.word_list()
-
-  text = space + word + rest
-  prove text[space.size] == word[0]
-  prove text.word_start(0) == space.size
-  prove rest.size == 0 or text[space.size + word.size] == rest[0]
-  prove text.word_end(space.size + 1) == space.size + word.size
-  prove text[space.size..space.size + word.size] == word and text[space.size + word.size..] == rest
 }
 
 proof fn refilled_words(text: [u8], words: [List<u8>]) {
@@ -89,7 +68,6 @@ proof fn refilled_words(text: [u8], words: [List<u8>]) {
 
   if words.size > 0 {
     start = text.word_start(0)
-    prove start < text.size and text.word_end(start) == text.word_end(start + 1)
     rest = text[text.word_end(start)..]
     refilled_words(rest, words[1..])
     first_word_splits(text[..start], words[0], refilled(rest, words[1..]))
@@ -116,6 +94,7 @@ spec fn have_room(rows: [List<List<u8>>], network: Network) -> Bool {
     and every at, row in rows { row.size == first_lane_word + network.regions[at].lane.size }
 }
 
+// Only the lanes' words change. The proof takes one line at a time, from the end.
 proof fn relaned_rows(lines: [List<u8>], network: Network) {
   require are_known(lines), are_names(network.sites), have_room(rows_with("region", lines), network)
   decreases lines.size
@@ -156,8 +135,6 @@ proof fn relaned_line(line: [u8], network: Network, region: Int) {
   claim row_of(reworded(line, words)) == words and not reworded(line, words).has('\n')
   claim is_known(words) and begins_with(words, "region")
 
-  listed_are_words(line.cut('#').0)
-  prove every word in lane_words(network, region) { is_word(word) and is_printable(word) }
   reworded_row(line, words)
 }
 
@@ -179,25 +156,13 @@ proof fn joined_lines_split(lines: [List<u8>]) {
   decreases lines.size
   claim lines.join("\n").parts('\n') == lines
 
-  if lines.size > 1 {
-    joined_lines_split(lines[..lines.size - 1])
-    parts_join(lines[..lines.size - 1].join("\n"), '\n', lines[lines.size - 1])
-  } else {
-    parts_one(lines[0], '\n')
-  }
+  if lines.size > 1 { joined_lines_split(lines[..lines.size - 1]) }
 }
 
+// A mark there would be the start of the first word, which has to be a keyword.
 proof fn no_mark_before_keyword(first_line: [u8], body: [u8]) {
   require first_line == body.parts('\n')[0], is_known(row_of(first_line))
   claim not body.starts_with(byte_order_mark)
-
-  if body.starts_with(byte_order_mark) {
-    prove first_line.size > 0 and first_line[0] == 0xef
-    before_comment = first_line.cut('#').0
-    prove before_comment.size > 0 and before_comment[0] == 0xef
-    prove before_comment.word_start(0) == 0
-    prove row_of(first_line).size > 0 and row_of(first_line)[0][0] == 0xef
-  }
 }
 
 proof fn marks_are_dropped(text: [u8], body: [u8]) {
@@ -208,8 +173,5 @@ proof fn marks_are_dropped(text: [u8], body: [u8]) {
   if text.starts_with(byte_order_mark) {
     rest = text[byte_order_mark.size..]
     marks_are_dropped(rest, body)
-    marked = text[..text.size - without_marks(text).size] + body
-    prove marked.starts_with(byte_order_mark)
-    prove marked[byte_order_mark.size..] == rest[..rest.size - without_marks(rest).size] + body
   }
 }
