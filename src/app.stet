@@ -135,7 +135,7 @@ pub fn App.move_cursor(edit self, direction: Direction) {
 // Moves the selected site one place along its lane, and tries every outage again.
 pub fn App.move_site(edit self, direction: Direction) {
   spec to = old @place + direction.step
-  claim if 0 <= to < (old self).lane_size() {
+  claim if 0 <= to < (old @survey.network).regions[old @region].lane.size {
     is_swap(@survey.network, old @survey.network, old @region, old @place, to)
       and @history == old @history + [@survey.network]
       and @region == old @region
