@@ -21,9 +21,9 @@ None.
 - The network comes from a text file, and the program changes only the order within each lane.
 - Spare capacity is what the surviving sites could still take once an outage has settled. It counts a site even if no stranded region has it in its lane.
 - An outage is worse if it strands more queries, or strands as many and topples more sites. The comparison is with the lanes as they were opened or last saved.
-- A file needs at least one site and one region, and a lane needs at least one site, with none twice. Its lines may come in any order.
+- A file needs at least one site and one region, and a lane needs at least one site, with none twice. Its lines may come in any order, and any byte order marks at its start are ignored and kept.
 - A name is one word with no `#` or control character, and case matters. No two sites share a name, nor do two regions.
-- A save changes only the order of the sites in each lane, so comments and spacing stay. The sample can't be saved.
+- A save changes only the order of the sites in each lane, so comments and spacing stay, and the file reads back as the lanes on the screen. The sample can't be saved.
 - A save is refused if the file has been changed or removed elsewhere. The program doesn't reload it.
 - If the disk fails during a save, the file is whole, but may hold the old lanes or the new. Saving again settles it.
 - With unsaved changes, q has to be pressed twice. After that, Ctrl-C or SIGTERM, the unsaved lanes are printed as lines for the file.

@@ -69,16 +69,46 @@ To make room, the two panels may go one above the other, or the selected region 
 At any size, a demand, load, limit, spare or stranded figure is shown whole or not at all.
 
 ## What's proved
-These hold for any sites, limits, demands and lanes:
+These hold for every network. A network has at least one site and one region, and no two sites or two regions share a name. Each lane has at least one site, and none twice. The limits add up to at most 2^63 − 1, and so do the demands.
+
+**The rounds**
 - A region's traffic all goes to the first surviving site in its lane, and is stranded only if none survives.
 - Served and stranded queries add up exactly to demand, in every round.
 - All the sites that are overloaded in a round withdraw together, and no others. The rounds always end, and they end as soon as no site is above its limit.
 - Listing the regions in another order changes no round of any outage.
 - The results cover every single-site outage, and always belong to the lanes that are held with them.
-- Swapping two sites in a lane changes nothing else, so no lane gains, loses or repeats a site.
+- Working out the rounds and the spare capacity never overflows or panics.
+
+**What you act on**
+- A site's spare is its limit less the demand that goes to it. An outage's spare is the surviving sites' limits less all the demand that isn't stranded, and is never negative.
+- The count of toppled sites is of those that end up down, apart from the one that was lost.
+- The round in which a site is said to have withdrawn is the one round in which it's above its limit. It's up until then, and down from then on.
+- The lanes are called safe just if no site is overloaded with all sites up, and no single loss overloads a site or strands a query. Otherwise the headline's counts are of the outages that topple a site and that strand a query, unless a site is overloaded with no outage.
+- An outage is called worse than in the saved lanes just if it strands more, or strands as much and topples more sites. Better is the reverse.
+
+These proofs stop at the answers. Putting them into words, and in the right place on the screen or in the report, is only tested.
+
+**Moving and undoing**
+- A move swaps the selected site with its neighbor and changes nothing else in the network. At the end of a lane it changes no lane.
+- Undo restores the lanes as they were before the latest move that hasn't been undone.
+- After any moves and undos, each lane has just the sites that it was opened with, and the cursor is on one of them.
+- A first request to quit is refused just if the lanes differ from the saved ones. Only a save changes which lanes count as saved.
+
+Which key does which of these is only tested.
+
+**The file**
+- A text is accepted just if it describes a network, and is then read as that network. Reading it never panics. The wording of a refusal is only tested.
+- The text that's made for a save differs from the one that was opened only in the words of its lanes, and reads back as the reordered lanes.
+
+That second proof is of a rewrite that finishes, and that's given a reordering of the text's own network. It's only tested that the program passes it the lanes on the screen, that it finishes, and that its text reaches the disk.
+
+**The screen**
 - The widths that are chosen for a table's columns fit in the room that it's given, and a column of figures gets the width that it asks for or none. Measuring the figures and drawing them are only tested.
 
 ## What's only tested
-The keys and undo, the screens and the report, the totals of spare capacity, the headline, which outages count as better or worse, and reading and saving the file. The chains and totals are compared with a slow model on random networks. What fits on the screen is checked on random networks, screen sizes and keys.
+- **The screens and the report** are compared with a slow model on random networks. At random sizes, each figure in the tables and the spare panel has to be whole, and the right one for its row and column. The lanes, the headline, the status line, a round's totals and what has to fit are checked at 80 by 24 and larger.
+- **The keys** are compared with a plain model on random networks. So are the saved file, byte for byte, and the unsaved lanes that are printed at the end, on files with random spacing and comments.
+- **A save** is tried against a failing disk, a kill and a power loss at each step, another operator's save, and an edit or a removal elsewhere. Two copies of this program take turns, but another editor's write in the instant before the file is replaced would be lost.
 
-Sums are checked for overflow at run time. A file whose limits or demands add up to more than 2^63 − 1 is refused, so that check shouldn't ever fail.
+## What's checked at run time
+The screens' indexes and arithmetic are checked as the program runs. So is that each lane in a rewritten file has as many sites as before, which is checked before anything is written.
