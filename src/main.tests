@@ -175,6 +175,22 @@ test "lanes that were refused here, and then saved elsewhere, aren't overwritten
   })
 }
 
+test "lanes that a full disk refused, and somebody else then saved, aren't overwritten"
+    with scenarios {
+  with_files(() => {
+    program = open("pair.lanes")
+    set_disk_fault(:full)
+    press(program, ">s", "the disk is full")
+    set_disk_fault(:ok)
+
+    write_file("pair.lanes", north_reordered)
+    press(program, "u\x1b[B>", "* south")
+    save_and_wait(program)
+    expect read_file("pair.lanes") == north_reordered
+    expect screen(program).contains("changed elsewhere")
+  })
+}
+
 test "if two operators save at once, one is saved and the other is told" with scenarios {
   with_files(() => {
     first = open("pair.lanes")
