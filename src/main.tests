@@ -3,8 +3,8 @@ import random
 import sim
 import extra/tui
 import server/scenarios {
-  CommandResult, HostProcess, becomes_true, power_loss, read_file, remove_file, run_command,
-  set_disk_fault, start_command, write_file,
+  CommandResult, DiskFault, HostProcess, becomes_true, power_loss, read_file, remove_file,
+  run_command, set_disk_fault, start_command, wait, write_file,
 }
 import ./keys_model { Key, KeysModel }
 import ./untidy_files { random_network, untidy_file }
@@ -231,6 +231,44 @@ test "wherever a save fails, the file is whole, and a later save works" with sce
 fn save_and_wait(program: HostProcess) {
   program.type_text("s")
   _ = becomes_true(5s, () => screen(program).lower_ascii().contains("saved"))
+}
+
+// The last of these comes after the new file has taken the old one's place.
+const disk_faults: List<DiskFault> = [:ok, :full, :error, :error_after(1)]
+
+fn save_with_fault(program: HostProcess, fault: DiskFault) {
+  set_disk_fault(fault, optional: true)
+  program.type_text("s")
+  wait(5s)
+  set_disk_fault(:ok)
+}
+
+// These are all the texts that reordering the pair's lanes can give.
+const pair_versions: List<Text> =
+  [pair, north_reordered].flat_map(text => [copy text, text.replace("south 5 b a", "south 5 a b")])
+
+test "whatever has failed before, a save replaces just the file that this run left" with scenarios {
+  with_files(() => {
+    program = open("pair.lanes")
+    var ours = read_file("pair.lanes")
+    edited_before = each(1, 2)
+
+    // Each of the three saves has different lanes.
+    for at, keys in [">", "\x1b[B<", "\x1b[A>"] {
+      program.type_text(keys)
+      if at == edited_before { write_file("pair.lanes", each(pair_versions)) }
+
+      found = read_file("pair.lanes")
+      fault: DiskFault = if at < 2 { each(disk_faults) } else { :ok }
+      save_with_fault(program, fault)
+      if found == ours {
+        if fault is :ok { expect screen(program).contains("Saved.") }
+        ours = read_file("pair.lanes")
+      } else {
+        expect read_file("pair.lanes") == found and screen(program).contains("Not saved")
+      }
+    }
+  })
 }
 
 // A save makes fewer file operations than this.
