@@ -3,8 +3,8 @@ import io
 import ./lanes_file
 import ./network { Network }
 
-// `text` is what the file held when it was opened. A save that fails may still have replaced the
-// file, so `known` has every version of it that this run may have left there.
+// `text` is what the file held when it was opened, and `known` has the version that this run left
+// there. It has several only if a save failed and the file then couldn't be read.
 pub type OpenFile { path: Path, text: Text, known: List<Text> }
 
 pub data ChangedElsewhere {}
@@ -18,7 +18,7 @@ pub fn OpenFile.network(self) -> Network { lanes_file.parse(@text) }
 
 // Replaces the file in one step, unless somebody else has changed or removed it.
 pub fn OpenFile.save(edit self, reordered: Network) {
-  claim never uses files except [io.update]
+  claim never uses files except [io.update, io.read]
   claim if succeeds { io.update returned _ }
 
   updated = lanes_file.with_lanes(@text, reordered)
@@ -29,9 +29,16 @@ pub fn OpenFile.save(edit self, reordered: Network) {
     copy updated.bytes
   }) catch e {
     // After a refusal, a file with these lanes could only be somebody else's.
-    if is_writing { @known.push_unique(updated) }
+    if is_writing { @check_after_failure(updated) }
     fail e
   }
 
   @known = [updated]
+}
+
+// A write that failed may or may not have replaced the file, and only reading it can tell.
+fn OpenFile.check_after_failure(edit self, attempted: Text) {
+  @known.push_unique(attempted)
+  found = io.read(@path) catch _ { return }
+  @known.retain(version => version.bytes == found)
 }
