@@ -243,6 +243,21 @@ fn save_with_fault(program: HostProcess, fault: DiskFault) {
   set_disk_fault(:ok)
 }
 
+test "q asks first if a failed save has left lanes in the file that were then undone"
+    with scenarios {
+  with_files(() => {
+    program = open("pair.lanes")
+    press(program, ">", "* Changed.")
+    save_with_fault(program, :error_after(1))
+    expect screen(program).contains("Not saved") and read_file("pair.lanes") == north_reordered
+
+    press(program, "u", "[a]b")
+    program.type_text("q")
+    expect program.wait_for_exit(1s) is none
+    expect screen(program).contains("q again to quit")
+  })
+}
+
 // These are all the texts that reordering the pair's lanes can give.
 const pair_versions: List<Text> =
   [pair, north_reordered].flat_map(text => [copy text, text.replace("south 5 b a", "south 5 a b")])
