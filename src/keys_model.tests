@@ -52,10 +52,12 @@ pub fn KeysModel.network(self) -> Network { Network(@opened.sites, @now.regions)
 
 pub fn KeysModel.saved_network(self) -> Network { Network(@opened.sites, @saved) }
 
+pub fn KeysModel.line_of(self, region: Region) -> Text {
+  lane = region.lane.map(site => " {@opened.sites[site].name}").join("")
+  "region {region.name} {region.demand}{lane}"
+}
+
 // The lines that should be printed if the program ended now.
 pub fn KeysModel.unsaved_lines(self) -> List<Text> {
-  @now.regions.filter(region => not @saved.has(region)).map(region => {
-    lane = region.lane.map(site => " {@opened.sites[site].name}").join("")
-    "region {region.name} {region.demand}{lane}"
-  })
+  @now.regions.filter(region => not @saved.has(region)).map(region => @line_of(region))
 }

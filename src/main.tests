@@ -333,6 +333,11 @@ test "unsaved lanes are printed, however the program is stopped" with scenarios 
   })
 }
 
+fn printed_lanes(program: HostProcess) -> List<Text> {
+  printed = program.terminal_output().cut_text("# These lanes weren't saved:").1 else ""
+  printed.trim().lines().map(line => copy line)
+}
+
 test "on any file, the saved lanes end up in it, and the others are printed" (seed: u32)
     with scenarios {
   with_files(() => {
@@ -352,7 +357,44 @@ test "on any file, the saved lanes end up in it, and the others are printed" (se
     expect program.wait_for_exit(10s) == 0
     expect read_file("any.lanes") == untidy_file(model.saved_network(), seed)
 
-    printed = program.terminal_output().cut_text("# These lanes weren't saved:").1 else ""
-    expect printed.trim().lines().map(line => copy line) == unsaved
+    expect printed_lanes(program) == unsaved
+  })
+}
+
+fn press_on_both(program: HostProcess, edit model: KeysModel, keys: [Key]) {
+  for key in keys {
+    program.type_text(key.typed)
+    model.press(key)
+  }
+}
+
+// Each of these changes one of the pair's lanes, wherever the cursor is.
+const pair_moves: List<List<Key>> = [[:up, :left, :later], [:down, :left, :later]]
+
+test "whatever saves fail, a lane counts as unsaved just if the file may not have it"
+    with scenarios {
+  with_files(() => {
+    program = open("pair.lanes")
+    var model = KeysModel(lanes_file.parse(pair))
+    var held = List<Text>.filled(1, pair)  // what the file has held, from the last good save on
+    for _ in 0..2 {
+      press_on_both(program, edit model, each(pair_moves))
+      save_with_fault(program, each(disk_faults))
+      if screen(program).contains("Saved.") { held.clear() }
+      held.push(read_file("pair.lanes") else panic("the file is there"))
+    }
+
+    press_on_both(program, edit model, List.filled(each(0..=2), Key.undo))
+    lines = model.now.regions.map(region => model.line_of(region))
+    unsaved = lines.filter(line => held.any(text => not text.contains(line)))
+    wait(1s)
+    for region in model.now.regions {
+      expect screen(program).contains("* {region.name}") == unsaved.has(model.line_of(region))
+    }
+
+    program.type_text("q")
+    expect (program.wait_for_exit(1s) is none) == not unsaved.is_empty()
+    if not unsaved.is_empty() { program.type_text("q") }
+    expect program.wait_for_exit(1s) == 0 and printed_lanes(program) == unsaved
   })
 }
