@@ -25,7 +25,7 @@ None.
 - A name is one word with no `#` or control character, and case matters. No two sites share a name, nor do two regions.
 - A save changes only the order of the sites in each lane, so comments and spacing stay, and the file reads back as the lanes on the screen. The sample can't be saved.
 - A save is refused if the file has been changed or removed elsewhere. The program doesn't reload it.
-- If the disk fails during a save, the file is whole, but may hold the old lanes or the new. Saving again settles it.
+- If the disk fails during a save, the file is whole, but may hold the old lanes or the new. Until a save succeeds, a lane that differs from either counts as unsaved, even after an undo.
 - With unsaved changes, q has to be pressed twice. After that, Ctrl-C or SIGTERM, the unsaved lanes are printed as lines for the file.
 - At 80 by 24, the sample shows 13 lanes beside all 13 outages, and every site's spare capacity. Its rounds show all 12 sites with their gauges, beside 16 regions and where they came from.
 - Undo goes back through every move since the program started, even past a save.

@@ -12,8 +12,9 @@ pub table Direction | step: Int {
 
 type Move { region: Size, from: Size, to: Size }
 
-// Why the lanes weren't saved, in words for the operator.
-pub data NotSaved { reason: Text }
+// Why the lanes weren't saved, in words for the operator, and whether the file may hold them
+// anyway.
+pub data NotSaved { reason: Text, may_be_in_file: Bool = false }
 
 // What the status line has to say, until a lane changes again.
 pub type Notice = saved | not_saved(reason: Text) | confirm_quit
@@ -23,6 +24,8 @@ pub type App {
   // the whole App is copied for each key.
   pub readonly survey: Frozen<Survey>,
   pub readonly baseline: Frozen<Survey>,
+  // The lanes that failed saves since then may have left in the file.
+  unsettled: List<Frozen<Survey>> = [],
   // The selected region, the selected place in its lane, and the selected outage.
   pub readonly region: Size = 0,
   pub readonly place: Size = 0,
@@ -43,13 +46,16 @@ pub type App {
   // Whatever is done, the lanes are those that were opened, in some order.
   claim every each in @history { is_reordering(each, @history[0]) }
   claim is_reordering(@baseline.network, @history[0])
+  claim every each in @unsettled { is_reordering(each.network, @history[0]) }
   // The cursor is always on a site.
   claim @region < @survey.network.regions.size
     and @place < @survey.network.regions[@region].lane.size
   claim @outage < @survey.outages.size and @site < @survey.network.sites.size
   // "Saved." is never shown beside unsaved lanes, and only a save makes lanes count as saved.
-  claim if @notice is some(:saved) { @survey.network == @baseline.network }
-  claim every method except [save] { @baseline == old @baseline }
+  claim if @notice is some(:saved) {
+    @survey.network == @baseline.network and @unsettled.is_empty()
+  }
+  claim every method except [save] { @baseline == old @baseline and @unsettled == old @unsettled }
   // Only a move or an undo changes the lanes.
   claim every method except [move_site, undo] { @history == old @history }
 
@@ -64,11 +70,17 @@ pub fn App.network(self) -> read Network { @survey.network }
 
 pub fn App.selected_outage(self) -> read Outage { @survey.outages[@outage] }
 
+// Whether the file may have another lane for this region.
 pub fn App.is_changed(self, region: Size) -> Bool {
-  @network().regions[region].lane != @baseline.network.regions[region].lane
+  lane = @network().regions[region].lane
+  lane != @baseline.network.regions[region].lane
+    or @unsettled.any(each => lane != each.network.regions[region].lane)
 }
 
-pub fn App.has_changes(self) -> Bool { @network() != @baseline.network }
+// Whether the file may have other lanes than these.
+pub fn App.has_changes(self) -> Bool {
+  @network() != @baseline.network or @unsettled.any(each => @network() != each.network)
+}
 
 // The positions of the outages that the unsaved changes have made worse, and better.
 pub data Effect { worse: List<Size>, better: List<Size> }
@@ -185,17 +197,22 @@ pub fn App.save(edit self, write: fn(Network) fails NotSaved) {
   claim @notice is some(:saved) or @baseline == old @baseline
 
   write(@network()) catch failure {
+    if failure.may_be_in_file { @unsettled.push(@survey) }
     @notice = :not_saved(failure.reason)
     return
   }
 
   @baseline = @survey
+  @unsettled.clear()
   @notice = :saved
 }
 
 // Returns true if the program should end. With unsaved changes, the operator has to ask twice.
 pub fn App.ask_to_quit(edit self) -> Bool {
-  claim result == (@survey.network == @baseline.network or old @notice is some(:confirm_quit))
+  spec lanes = old @survey.network
+  spec is_in_file = lanes == old @baseline.network
+    and every each in old @unsettled { lanes == each.network }
+  claim result == (is_in_file or old @notice is some(:confirm_quit))
 
   if not @has_changes() or @notice is some(:confirm_quit) { return true }
   @notice = :confirm_quit

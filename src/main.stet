@@ -10,7 +10,7 @@ import extra/term_ui as ui
 import ./app { App, NotSaved }
 import ./lanes_file
 import ./network { Network }
-import ./open_file { ChangedElsewhere, OpenFile }
+import ./open_file { ChangedElsewhere, OpenFile, Unsettled }
 import ./report
 import ./view
 
@@ -43,11 +43,15 @@ fn save(edit file: OpenFile?, reordered: Network) {
   edit open = file
     else fail NotSaved { reason: "this is the sample. Name a file to work on your own lanes." }
   open.save(reordered) catch e {
-    fail NotSaved {
-      reason: match e {
-        ChangedElsewhere(_) => "the file has been changed elsewhere since it was opened."
-        io.Error(problem) => "{problem}"
-      },
+    fail match e {
+      ChangedElsewhere(_) => NotSaved {
+        reason: "the file has been changed elsewhere since it was opened.",
+      }
+      Unsettled(unsettled) => NotSaved {
+        reason: "{unsettled.problem}. The file may hold these lanes or the old ones, so save again.",
+        may_be_in_file: true,
+      }
+      io.Error(problem) => NotSaved { reason: "{problem}" }
     }
   }
 }

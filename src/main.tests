@@ -250,8 +250,9 @@ test "q asks first if a failed save has left lanes in the file that were then un
     press(program, ">", "* Changed.")
     save_with_fault(program, :error_after(1))
     expect screen(program).contains("Not saved") and read_file("pair.lanes") == north_reordered
+    expect screen(program).contains("so save again")
 
-    press(program, "u", "[a]b")
+    press(program, "u", "* A failed save may have left other lanes in the file.")
     program.type_text("q")
     expect program.wait_for_exit(1s) is none
     expect screen(program).contains("q again to quit")

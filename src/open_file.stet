@@ -9,6 +9,9 @@ pub type OpenFile { path: Path, text: Text, known: List<Text> }
 
 pub data ChangedElsewhere {}
 
+// The save failed, but the file may hold the new lanes, either for good or until a power loss.
+pub data Unsettled { problem: io.Error }
+
 pub fn OpenFile.read(take path: Path) -> OpenFile {
   text = io.read_text(path)
   OpenFile { path, text, known: [text] }
@@ -27,10 +30,12 @@ pub fn OpenFile.save(edit self, reordered: Network) {
     is_writing = contents is some(found) and @known.any(version => version.bytes == found)
     if not is_writing { fail ChangedElsewhere {} }
     copy updated.bytes
-  }) catch e {
-    // After a refusal, a file with these lanes could only be somebody else's.
-    if is_writing { @check_after_failure(updated) }
-    fail e
+  }) catch io.Error(problem) {
+    // Before the write has begun, a file with these lanes could only be somebody else's.
+    if not is_writing { fail problem }
+    @check_after_failure(updated)
+    if @known.has(updated) { fail Unsettled { problem } }
+    fail problem
   }
 
   @known = [updated]

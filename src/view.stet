@@ -67,6 +67,10 @@ fn status_line(app: App) {
 // Says what the changes so far have done, with the bad news first in case the line is cut short.
 fn show_changes(app: App) {
   if not app.has_changes() { return ui.label("") }
+  if app.network() == app.baseline.network {
+    warning = "* A failed save may have left other lanes in the file. Press s to save these."
+    return ui.label(warning, style: look.warning)
+  }
 
   effect = app.effect_of_changes()
   worse = effect.worse.map(at => app.survey.name_of(app.survey.outages[at]))
