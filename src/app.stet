@@ -194,7 +194,11 @@ fn survey_after(move: Move, before: Network) -> Frozen<Survey> {
 }
 
 pub fn App.save(edit self, write: fn(Network) fails NotSaved) {
-  claim @notice is some(:saved) or @baseline == old @baseline
+  // A save always says how it went, and one that fails leaves every unsaved lane unsaved.
+  claim @notice is some(:saved) | some(:not_saved(_))
+  claim if @notice is some(:not_saved(_)) {
+    @baseline == old @baseline and every each in old @unsettled { @unsettled.has(each) }
+  }
 
   write(@network()) catch failure {
     if failure.may_be_in_file { @unsettled.push(@survey) }
