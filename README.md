@@ -94,7 +94,7 @@ These proofs stop at the answers. Putting them into words, and in the right plac
 - After any moves and undos, each lane has just the sites that it was opened with, and the cursor is on one of them.
 - A first request to quit is refused just if the lanes differ from the saved ones, or from any that a failed save may have left in the file. Only a save changes which lanes count as saved.
 
-Which key does which of these is only tested.
+Which key does which of these is only tested. So is telling whether a save worked, and whether one that failed may have replaced the file.
 
 **The file**
 - A text is accepted just if it describes a network, and is then read as that network. Reading it never panics. The wording of a refusal is only tested.
@@ -108,7 +108,7 @@ That second proof is of a rewrite that finishes, and that's given a reordering o
 ## What's only tested
 - **The screens and the report** are compared with a slow model on random networks. At random sizes, each figure in the tables and the spare panel has to be whole, and the right one for its row and column. The lanes, the headline, the status line, a round's totals and what has to fit are checked at 80 by 24 and larger.
 - **The keys** are compared with a plain model on random networks. So are the saved file, byte for byte, and the unsaved lanes that are printed at the end, on files with random spacing and comments.
-- **A save** is tried against a failing disk, a kill and a power loss at each step, another operator's save, and an edit or a removal elsewhere. What counts as unsaved after a failure is compared with what the file has held. Two copies of this program take turns, but another editor's write in the instant before the file is replaced would be lost.
+- **A save** is tried against a failing disk, a kill and a power loss at each step, another operator's save, and an edit or a removal elsewhere. What counts as unsaved after a failure is compared with what the file has held. Two copies of this program on one machine take turns, but another editor's write in the instant before the file is replaced would be lost.
 
 ## What's checked at run time
 The screens' indexes and arithmetic are checked as the program runs. So is that each lane in a rewritten file has as many sites as before, which is checked before anything is written.
