@@ -26,6 +26,21 @@ test "a mistake is refused, with its line" {
   expect refusal("site a 1") == "there are no regions"
 }
 
+const stray_breaks: List<Text> = ["\r", "\x0b", "\x0c", "\u{85}", "\u{2028}", "\u{2029}"]
+
+fn stray_break_refusal(line_number: Int) -> Text {
+  "line {line_number}: the comment has a stray line break with text after it"
+}
+
+test "a region after any stray line break in a comment is refused" {
+  expect refusal("site a 100\nsite b 100\nregion r1 60 a b # x{each(stray_breaks)}region r2 60 b a")
+    == stray_break_refusal(3)
+}
+
+test "a file that's all one comment is refused for its stray line breaks, and not as empty" {
+  expect refusal("# lanes\rsite a 100\rregion r1 60 a\r") == stray_break_refusal(1)
+}
+
 test "a number has to be in plain digits" {
   number = each("-1", "+1", "1.5", "1,000", "9k")
   expect refusal("site a 1\nregion r {number} a")

@@ -93,6 +93,19 @@ test "a file that's missing or has a mistake is refused" with scenarios {
   })
 }
 
+test "a file with a region after a stray line break in a comment is refused" with scenarios {
+  with_files(() => {
+    write_file(
+      "stray.lanes",
+      "site a 100\nsite b 100\nregion r1 60 a b\n# the big one\rregion r2 60 b a\n",
+    )
+
+    stderr = "lanes: line 4: the comment has a stray line break with text after it\n"
+    expect run_command(each("--report stray.lanes", "stray.lanes"))
+      == CommandResult { exit_code: 2, stderr }
+  })
+}
+
 test "a wrong argument exits with 2" with scenarios {
   with_files(() => {
     expect run_command(each("--save", "pair.lanes bad.lanes")).exit_code == 2
@@ -143,6 +156,17 @@ test "s saves the lanes, and can save again" with scenarios {
     press(program, "u", "* Changed.")
     press(program, "s", "Saved.")
     expect read_file("pair.lanes") == pair
+  })
+}
+
+test "a comment may end in carriage returns and spaces, which a save keeps" with scenarios {
+  with_files(() => {
+    text = "site a 100\r\nsite b 100\r\nregion r1 60 a b # x\r \r\nregion r2 60 b a # y\r"
+    write_file("windows.lanes", text)
+    program = open("windows.lanes")
+    press(program, "", "Of 2 outages, 2 would topple other sites and 2 would strand queries")
+    press(program, ">s", "Saved.")
+    expect read_file("windows.lanes") == text.replace("r1 60 a b", "r1 60 b a")
   })
 }
 
