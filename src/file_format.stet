@@ -13,6 +13,23 @@ spec fn lines_in(text: [u8]) -> List<List<u8>> { without_marks(text).parts('\n')
 // A line's row is its words, up to any comment.
 spec fn row_of(line: [u8]) -> List<List<u8>> { line.cut('#').0.word_list() }
 
+spec fn comment_in(line: [u8]) -> [u8] { line.cut('#').1 else [] }
+
+// An editor may begin a new line at any of these code points, as well as at a line feed.
+spec fn may_end_line(point: Int) -> Bool { point is 0x0b..=0x0d | 0x85 | 0x2028 | 0x2029 }
+
+spec fn is_text(point: Int) -> Bool { point != ' ' and point != '\t' and not may_end_line(point) }
+
+// Some of the line's comment could be shown as a line of its own.
+spec fn hides_text(line: [u8]) -> Bool {
+  opaque
+
+  points = utf8_chars(comment_in(line))
+  any at, point in points {
+    is_text(point) and any earlier in points[..at] { may_end_line(earlier) }
+  }
+}
+
 spec fn begins_with(row: [List<u8>], keyword: [u8]) -> Bool { row.size > 0 and row[0] == keyword }
 
 spec fn rows_with(keyword: [u8], lines: [List<u8>]) -> List<List<List<u8>>> {
@@ -64,10 +81,10 @@ spec fn describes_regions(rows: [List<List<u8>>], regions: [Region], sites: [Sit
 }
 
 // The text has a line for each site and each region, in order, and otherwise only comments and
-// blank lines.
+// blank lines. No comment hides any text.
 pub spec fn describes(text: [u8], network: Network) -> Bool {
   lines = lines_in(text)
-  (every line in lines { is_known(row_of(line)) })
+  (every line in lines { is_known(row_of(line)) and not hides_text(line) })
     and describes_sites(rows_with("site", lines), network.sites)
     and describes_regions(rows_with("region", lines), network.regions, network.sites)
 }

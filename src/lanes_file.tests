@@ -41,6 +41,48 @@ test "a file that's all one comment is refused for its stray line breaks, and no
   expect refusal("# lanes\rsite a 100\rregion r1 60 a\r") == stray_break_refusal(1)
 }
 
+// None of these is a space, a tab or a stray break, though most look like one or share its bytes.
+const comment_texts: List<Text> = [
+  "x",
+  "#",
+  "\0",
+  "\x1c",
+  "Å",
+  "…",
+  "\u{a0}",
+  "\u{2027}",
+  "\u{feff}",
+]
+
+test "a comment is refused just if it has text somewhere after a stray line break" {
+  pieces = stray_breaks + [" ", "\t"] + comment_texts
+  var comment = "#", is_broken = false, is_hiding = false
+  for _ in 0..3 {
+    piece = each(pieces)
+    comment.add(piece)
+    if is_broken and comment_texts.has(piece) { is_hiding = true }
+    if stray_breaks.has(piece) { is_broken = true }
+  }
+
+  expect refusal("site a 1\nregion r 1 a{comment}\nsite b 1")
+    == if is_hiding { stray_break_refusal(2) } else { "accepted" }
+}
+
+test "whatever ends a commented line, the next site or region is never left out" (seed: u32) {
+  var rng = random.new(seed)
+  described = random_network(edit rng)
+  lines = untidy_file(described, seed).split('\n').list()
+  joined = rng.below(lines.size)
+  ending = " # note{each(stray_breaks)}{each("", " \t", "\r\u{85}")}"
+  text = lines[..=joined].join("\n") + ending + lines[joined + 1..].join("\n")
+  read = parse(text) catch problem {
+    expect "{problem}" == stray_break_refusal(joined + 1)
+    return
+  }
+
+  expect read == described
+}
+
 test "a number has to be in plain digits" {
   number = each("-1", "+1", "1.5", "1,000", "9k")
   expect refusal("site a 1\nregion r {number} a")
