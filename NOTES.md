@@ -4,7 +4,6 @@
 - **Should unsaved lanes survive a closed terminal or a dropped SSH session?** Here they're lost, since they're only printed to that terminal. A recovery file beside yours would keep them, but the program would then need permission to write other files.
 - **Should a save merge with an edit that was made elsewhere?** Here it's refused, and the screen goes on showing the old figures. The lines that are printed at the end have the old demands, so pasting them would undo a change to those. The program could instead reload the file and reapply your order.
 - **Can you accept that another editor's write is lost if it comes in the instant before a save replaces the file?** Here it is. Only copies of this program on one machine take turns. Keeping each replaced version as a backup would make it recoverable.
-- **Should a carriage return with no line feed end a line?** Here it's a space. So in a file with mixed line endings, a region that follows a comment and such a return is read as part of the comment, and the lanes may be called safe without it. Such a file could be refused instead.
 - **Should an outage's spare leave out sites that the stranded regions can't use?** Here it counts them, so losing fra in the sample shows 147,000 stranded beside 167,000 spare.
 - **Do you have site names of over 24 columns, or far more than a dozen sites?** Here such names are cut in the spare panel and the rounds' list of sites, however wide the screen is, so two may look alike. The spare panel doesn't scroll, and at 80 by 24 it has eight rows. If every loss topples every site, trying the outages takes about 0.2 s for 100 sites, 3 s for 200 and 40 s for 400, after each move.
 
@@ -18,6 +17,8 @@
 7. My work isn't lost, and saving doesn't overwrite somebody else's.
 8. A figure on the screen is never cut short.
 9. Within the limits that README.md gives for the screen, I can always read which site I'm about to move, and where each region's traffic goes.
+10. A site or a region that follows a stray line break is never silently taken for part of a comment.
+11. Whatever the program saves opens again, as the lanes that were on the screen.
 
 ## Other rules
 - A site at exactly its limit stays up, with nothing spare.
@@ -27,8 +28,9 @@
 - Spare capacity is what the surviving sites could still take once an outage has settled.
 - An outage is worse if it strands more queries, or strands as many and topples more sites. The comparison is with the lanes as they were opened or last saved.
 - A file needs at least one site and one region, and a lane needs at least one site, with none twice. Its lines may come in any order, and any byte order marks at its start are ignored and kept.
+- Outside a comment, a carriage return or a form feed is a space, and the other four stray line breaks are refused as control characters.
 - A name is one word with no `#` or control character, and case matters. No two sites share a name, nor do two regions.
-- A save changes only the order of the sites in each lane, so comments and spacing stay, and the file reads back as the lanes on the screen. The sample can't be saved.
+- A save changes only the order of the sites in each lane, so comments and spacing stay. The sample can't be saved.
 - A save is refused if the file has been changed or removed elsewhere. The program doesn't reload it.
 - A save follows a symbolic link. Any other hard link to the file keeps the old lanes.
 - If the disk fails during a save, the file is whole, but may hold the old lanes or the new. Until a save succeeds, a lane that differs from either counts as unsaved, even after an undo. If the file can't be read back after the failure, a later save replaces either version, whoever wrote it.

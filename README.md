@@ -59,6 +59,8 @@ A file has a line for each site, with its limit, and one for each region, with i
     region nordics 15000 ams fra
     region germany 44000 fra ams
 
+A line ends at a line feed, and Windows line endings work too. Some editors also break a line at a carriage return, a vertical tab, a form feed, U+0085, U+2028 or U+2029. Once one of those six has come in a comment, the rest of the line may hold only spaces, tabs and more of the six. Otherwise the file is refused, since that text may not have been meant as a comment. The message gives the line's number, counted by line feeds.
+
 ## What fits on the screen
 At 80 by 24 or larger, with site names of up to 16 columns, region names of any length, and figures of up to seven digits:
 - The selected site in the selected lane is shown whole. A region's name may be shortened, but the selected region's can be read whole if it has up to 40 columns.
@@ -97,7 +99,8 @@ These proofs stop at the answers. Putting them into words, and in the right plac
 Which key does which of these is only tested. So is telling whether a save worked, and whether one that failed may have replaced the file.
 
 **The file**
-- A text is accepted just if it describes a network, and is then read as that network. Reading it never panics. The wording of a refusal is only tested.
+- A text is accepted just if it describes a network, and is then read as that network. Reading it never panics. The wording of a refusal, and its line number, are only tested.
+- A text is refused if a comment has text after a stray line break, so no site or region there is taken for part of the comment.
 - The text that's made for a save differs from the one that was opened only in the words of its lanes, and reads back as the reordered lanes.
 
 That second proof is of a rewrite that finishes, and that's given a reordering of the text's own network. It's only tested that the program passes it the lanes on the screen, that it finishes, and that its text reaches the disk.

@@ -20,14 +20,17 @@ spec fn may_end_line(point: Int) -> Bool { point is 0x0b..=0x0d | 0x85 | 0x2028 
 
 spec fn is_text(point: Int) -> Bool { point != ' ' and point != '\t' and not may_end_line(point) }
 
+spec fn has_text_after_break(points: [Int]) -> Bool {
+  any at, point in points {
+    is_text(point) and any earlier in points[..at] { may_end_line(earlier) }
+  }
+}
+
 // Some of the line's comment could be shown as a line of its own.
 spec fn hides_text(line: [u8]) -> Bool {
   opaque
 
-  points = utf8_chars(comment_in(line))
-  any at, point in points {
-    is_text(point) and any earlier in points[..at] { may_end_line(earlier) }
-  }
+  has_text_after_break(utf8_chars(comment_in(line)))
 }
 
 spec fn begins_with(row: [List<u8>], keyword: [u8]) -> Bool { row.size > 0 and row[0] == keyword }

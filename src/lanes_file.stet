@@ -3,7 +3,7 @@
 //
 //     site NAME LIMIT
 //     region NAME DEMAND SITE...
-part file_format, proofs/round_trip
+part file_format, proofs/hidden_lines, proofs/round_trip
 
 import system
 import ./network {
@@ -57,6 +57,30 @@ fn has_control_char(word: Str) -> Bool {
   word.chars.any(char => char.is_unsafe_to_print())
 }
 
+// An editor may show what follows a stray line break as a line of its own, so there's no telling
+// whether it was meant as part of the comment.
+fn has_text_after_stray_break(line: Str) -> Bool {
+  claim result == hides_text(line)
+
+  comment = line.cut('#').1 else return false
+  var is_after_break = false
+  spec var done: [Int] = []
+  for char in comment.chars {
+    invariant done + utf8_chars(_rest) == utf8_chars(comment) and not has_text_after_break(done)
+    invariant is_after_break == any point in done { may_end_line(point) }
+
+    match char {
+      '\r' | '\x0b' | '\x0c' | '\u{85}' | '\u{2028}' | '\u{2029}' => is_after_break = true
+      ' ' | '\t' => {}
+      else => if is_after_break { return true }
+    }
+
+    spec done = done + [Int(char)]
+  }
+
+  false
+}
+
 spec fn rows_of(lines: [Line]) -> List<List<List<u8>>> { lines.map(line => line.words) }
 
 pub fn parse(text: Str) -> Network {
@@ -85,7 +109,7 @@ pub fn parse(text: Str) -> Network {
 
 // Returns the sites' lines and the regions' lines.
 fn sort_lines(lines: [Str]) -> (List<Line>, List<Line>) {
-  claim succeeds == every line in lines { is_known(row_of(line)) }
+  claim succeeds == every line in lines { is_known(row_of(line)) and not hides_text(line) }
   claim if succeeds {
     rows_of(result.0) == rows_with("site", lines)
       and rows_of(result.1) == rows_with("region", lines)
@@ -93,11 +117,15 @@ fn sort_lines(lines: [Str]) -> (List<Line>, List<Line>) {
 
   var site_lines = List<Line>(), region_lines = List<Line>()
   for index, content in lines {
-    invariant every line in lines[..index] { is_known(row_of(line)) }
+    invariant every line in lines[..index] { is_known(row_of(line)) and not hides_text(line) }
     invariant rows_of(site_lines) == rows_with("site", lines[..index])
     invariant rows_of(region_lines) == rows_with("region", lines[..index])
 
     line = Line { number: index + 1, words: words_of(content) }
+    if has_text_after_stray_break(content) {
+      fail line.invalid("the comment has a stray line break with text after it")
+    }
+
     keyword = line.words.first() else continue
     if line.words.any(word => has_control_char(word)) {
       fail line.invalid("it has a control character")

@@ -33,6 +33,8 @@ pub fn random_network(edit rng: random.Rng) -> Network {
 
 fn one_of(edit rng: random.Rng, choices: [Str]) -> Text { choices[rng.below(choices.size)] }
 
+const broken_comment = "# a\r \x0b\x0c\t\u{85}\u{2028}\u{2029}"
+
 fn untidy_line(edit rng: random.Rng, words: [Text]) -> Text {
   var line = one_of(edit rng, ["", "", " ", "\t"])
   for at, word in words {
@@ -43,7 +45,7 @@ fn untidy_line(edit rng: random.Rng, words: [Text]) -> Text {
     line.add(word)
   }
 
-  line + one_of(edit rng, ["", "", "  ", "#", "# a aa", " # region a 1 a # é\x1b"])
+  line + one_of(edit rng, ["", "", "  ", "#", "# a aa", " # region a 1 a # é\x1b", broken_comment])
 }
 
 fn untidy_number(edit rng: random.Rng, number: Int) -> Text { number.zero_pad(1 + rng.below(3)) }

@@ -78,14 +78,18 @@ proof fn reworded_row(line: [u8], words: [List<u8>]) {
   require words.size == row_of(line).size, not line.has('\n')
   require every word in words { is_word(word) }
   claim row_of(reworded(line, words)) == words and not reworded(line, words).has('\n')
+  claim hides_text(reworded(line, words)) == hides_text(line)
 
   before_comment = line.cut('#').0
   refilled_words(before_comment, words)
   prove reworded(line, words).cut('#').0 == refilled(before_comment, words)
+  prove comment_in(reworded(line, words)) == comment_in(line)
 }
 
 spec fn are_known(lines: [List<u8>]) -> Bool {
-  every line in lines { is_known(row_of(line)) and not line.has('\n') }
+  every line in lines {
+    is_known(row_of(line)) and not hides_text(line) and not line.has('\n')
+  }
 }
 
 // Each of these rows has as many words for its lane as the network's region has sites.
@@ -133,6 +137,7 @@ proof fn relaned_line(line: [u8], network: Network, region: Int) {
 
   spec words = row_of(line)[..first_lane_word] + lane_words(network, region)
   claim row_of(reworded(line, words)) == words and not reworded(line, words).has('\n')
+  claim hides_text(reworded(line, words)) == hides_text(line)
   claim is_known(words) and begins_with(words, "region")
 
   reworded_row(line, words)
