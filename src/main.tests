@@ -358,6 +358,50 @@ test "unsaved lanes are printed, however the program is stopped" with scenarios 
   })
 }
 
+const sample_bytes: [u8] = embed "../examples/world.lanes"
+const sample = sample_bytes.utf8_lossy()
+
+const unsaved_heading = "# These lanes weren't saved. Copy each one's sites into its region's line:"
+
+// All that was printed once the terminal had been put back.
+fn printed_at_end(program: HostProcess) -> Text {
+  output = program.terminal_output()
+  (output.cut_last_text("\x1b[?1049l").1 else panic("it left the full screen")).replace("\r", "")
+}
+
+test "after a demand is raised elsewhere, my lane is printed without the old demand"
+    with scenarios {
+  with_files(() => {
+    write_file("my.lanes", sample)
+    program = open("my.lanes")
+    press(program, "\x1b[C>", "* us-west")
+    raised = sample.replace("46000", "80000")
+    write_file("my.lanes", raised)
+    press(program, "s", "Not saved: the file has been changed elsewhere")
+    program.type_text("qq")
+    expect program.wait_for_exit(1s) == 0 and read_file("my.lanes") == raised
+    expect printed_at_end(program) == "{unsaved_heading}\nus-west: sjc ord sea nrt\n"
+  })
+}
+
+test "unsaved lanes are printed in the file's order, and are refused if they're pasted whole"
+    with scenarios {
+  with_files(() => {
+    program = open("")
+    press(program, "\x1b[B".repeat(9) + "\x1b[C".repeat(3) + "<<", "* germany")
+    press(program, "\x1b[A".repeat(9) + ">", "* us-west")
+    program.type_text("\x03")
+    expect program.wait_for_exit(1s) == 130
+    printed = printed_at_end(program)
+    expect printed == "{unsaved_heading}\nus-west: sjc ord sea nrt\ngermany: fra iad ams lhr\n"
+
+    write_file("pasted.lanes", sample + printed)
+    line_number = sample.count("\n") + 2
+    stderr = "lanes: line {line_number}: expected site or region, but found us-west:\n"
+    expect run_command("pasted.lanes") == CommandResult { exit_code: 2, stderr }
+  })
+}
+
 fn printed_lanes(program: HostProcess) -> List<Text> {
   printed = program.terminal_output().cut_text("# These lanes weren't saved:").1 else ""
   printed.trim().lines().map(line => copy line)
