@@ -7,6 +7,7 @@ import server/scenarios {
   run_command, set_disk_fault, start_command, wait, write_file,
 }
 import ./keys_model { Key, KeysModel }
+import ./network { Region, Site }
 import ./untidy_files { random_network, untidy_file }
 
 const pair = """
@@ -399,6 +400,54 @@ test "unsaved lanes are printed in the file's order, and are refused if they're 
     line_number = sample.count("\n") + 2
     stderr = "lanes: line {line_number}: expected site or region, but found us-west:\n"
     expect run_command("pasted.lanes") == CommandResult { exit_code: 2, stderr }
+  })
+}
+
+// Every limit and demand in a random network is below this.
+const update = 1000
+
+fn with_new_figures(was: Network) -> Network {
+  Network(
+    was.sites.map(site => Site { ..site, limit: site.limit + update }),
+    was.regions.map(region => Region { ..region, demand: region.demand + update }),
+  )
+}
+
+// Moves a site in each lane that has two, and then ends the program with the keys, or by SIGTERM.
+fn printed_after_moves(opened: Network, layout: u32, ending: Text?) -> Text {
+  write_file("any.lanes", untidy_file(opened, layout))
+  program = open("any.lanes")
+  program.type_text("\x1b[D>\x1b[B".repeat(opened.regions.size))
+  wait(1s)
+  if ending is some(keys) { program.type_text(keys) } else { program.signal(:term) }
+  expect program.wait_for_exit(10s) is not none
+  printed_at_end(program)
+}
+
+test "nothing that's printed at the end can put an old demand or limit back" (seed: u32)
+    with scenarios {
+  with_files(() => {
+    var rng = random.new(seed)
+    opened = random_network(edit rng)
+    updated = with_new_figures(opened)
+    endings: List<Text?> = ["qq", "\x03", none]
+    ending = endings[rng.below(endings.size)]
+    printed = printed_after_moves(opened, seed, ending)
+    expect printed.is_empty() == opened.regions.all(region => region.lane.size == 1)
+
+    // Each printed line is pasted over each line of the updated file, and after the last.
+    lines = "{untidy_file(updated, seed)}\n".split('\n').map(line => copy line)
+    for pasted in printed.lines() {
+      for at in 0..lines.size {
+        text = (lines[..at] + [copy pasted] + lines[at + 1..]).join("\n")
+        read = lanes_file.parse(text) catch _ { continue }
+        expect read.sites.all(site => site.limit >= update)
+        expect read.regions.all(region => region.demand >= update)
+      }
+    }
+
+    // Nor could a figure be copied out by hand, since other figures give the same output.
+    expect printed_after_moves(updated, seed, ending) == printed
   })
 }
 
