@@ -2,7 +2,6 @@
 
 ## Open questions
 - **Should unsaved lanes survive a closed terminal or a dropped SSH session?** Here they're lost, since they're only printed to that terminal. A recovery file beside yours would keep them, but the program would then need permission to write other files.
-- **Should a save merge with an edit that was made elsewhere?** Here it's refused, and the screen goes on showing the old figures. The lines that are printed at the end have the old demands, so pasting them would undo a change to those. The program could instead reload the file and reapply your order.
 - **Can you accept that another editor's write is lost if it comes in the instant before a save replaces the file?** Here it is. Only copies of this program on one machine take turns. Keeping each replaced version as a backup would make it recoverable.
 - **Should an outage's spare leave out sites that the stranded regions can't use?** Here it counts them, so losing fra in the sample shows 147,000 stranded beside 167,000 spare.
 - **Do you have site names of over 24 columns, or far more than a dozen sites?** Here such names are cut in the spare panel and the rounds' list of sites, however wide the screen is, so two may look alike. The spare panel doesn't scroll, and at 80 by 24 it has eight rows. If every loss topples every site, trying the outages takes about 0.2 s for 100 sites, 3 s for 200 and 40 s for 400, after each move.
@@ -19,6 +18,7 @@
 9. Within the limits that README.md gives for the screen, I can always read which site I'm about to move, and where each region's traffic goes.
 10. A site or a region that follows a stray line break is never silently taken for part of a comment.
 11. Whatever the program saves opens again, as the lanes that were on the screen.
+12. Nothing that's printed at the end can put an old demand or limit back in my file.
 
 ## Other rules
 - A site at exactly its limit stays up, with nothing spare.
@@ -31,10 +31,10 @@
 - Outside a comment, a carriage return or a form feed is a space, and the other four stray line breaks are refused as control characters.
 - A name is one word with no `#` or control character, and case matters. No two sites share a name, nor do two regions.
 - A save changes only the order of the sites in each lane, so comments and spacing stay. The sample can't be saved.
-- A save is refused if the file has been changed or removed elsewhere. The program doesn't reload it.
+- A save is refused if the file has been changed or removed elsewhere. The program doesn't reload it or merge, so the screen goes on showing the old figures.
 - A save follows a symbolic link. Any other hard link to the file keeps the old lanes.
 - If the disk fails during a save, the file is whole, but may hold the old lanes or the new. Until a save succeeds, a lane that differs from either counts as unsaved, even after an undo. If the file can't be read back after the failure, a later save replaces either version, whoever wrote it.
-- With unsaved changes, q has to be pressed twice. After that, Ctrl-C or SIGTERM, the unsaved lanes are printed as lines for the file.
+- With unsaved changes, q has to be pressed twice. After that, Ctrl-C or SIGTERM, the unsaved lanes are printed, in the order of their regions in the file. With nothing unsaved, nothing is printed.
 - At 80 by 24, the sample shows 13 lanes beside all 13 outages, and every site's spare capacity. Its rounds show all 12 sites with their gauges, beside 16 regions and where they came from.
 - Scrolling through the regions in the rounds also selects that region's lane on the main screen.
 - Undo goes back through every move since the program started, even past a save.

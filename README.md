@@ -61,6 +61,13 @@ A file has a line for each site, with its limit, and one for each region, with i
 
 A line ends at a line feed, and Windows line endings work too. Some editors also break a line at a carriage return, a vertical tab, a form feed, U+0085, U+2028 or U+2029. Once one of those six has come in a comment, the rest of the line may hold only spaces, tabs and more of the six. Otherwise the file is refused, since that text may not have been meant as a comment. The message gives the line's number, counted by line feeds.
 
+A save is refused if the file has been changed elsewhere. If you quit with unsaved lanes, their order is printed, with no demands or limits:
+
+    # These lanes weren't saved. Copy each one's sites into its region's line:
+    us-west: sjc ord sea nrt
+
+A lane's line isn't written as the file's lines are, so the file is refused if you paste one in whole.
+
 ## What fits on the screen
 At 80 by 24 or larger, with site names of up to 16 columns, region names of any length, and figures of up to seven digits:
 - The selected site in the selected lane is shown whole. A region's name may be shortened, but the selected region's can be read whole if it has up to 40 columns.
@@ -110,7 +117,7 @@ That second proof is of a rewrite that finishes, and that's given a reordering o
 
 ## What's only tested
 - **The screens and the report** are compared with a slow model on random networks. At random sizes, each figure in the tables and the spare panel has to be whole, and the right one for its row and column. The lanes, the headline, the status line, a round's totals and what has to fit are checked at 80 by 24 and larger.
-- **The keys** are compared with a plain model on random networks. So are the saved file, byte for byte, and the unsaved lanes that are printed at the end, on files with random spacing and comments.
+- **The keys** are compared with a plain model on random networks. So are the saved file, byte for byte, and the unsaved lanes that are printed at the end, on files with random spacing and comments. What's printed is the same whatever the demands and limits are, and pasting a line of it into a file never puts an old figure back.
 - **A save** is tried against a failing disk, a kill and a power loss at each step, another operator's save, and an edit or a removal elsewhere. What counts as unsaved after a failure is compared with what the file has held. Two copies of this program on one machine take turns, but another editor's write in the instant before the file is replaced would be lost.
 
 ## What's checked at run time

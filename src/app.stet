@@ -1,6 +1,5 @@
 // The state of the interface, and what the operator can do to it. This module knows nothing about
 // the screen or the keys.
-import ./lanes_file
 import ./network { Network, SiteId, is_reordering, is_swap }
 import ./outage { Outage }
 import ./survey { Survey, is_worse }
@@ -223,11 +222,14 @@ pub fn App.ask_to_quit(edit self) -> Bool {
   false
 }
 
-// The lanes that haven't been saved, as lines that could be pasted into the file.
+// A line for each lane that hasn't been saved. It gives only the order, since the file's demands
+// may have changed since they were read.
 pub fn App.unsaved_lines(self) -> List<Text> {
   var lines = List<Text>()
   for at, region in @network().regions {
-    if @is_changed(at) { lines.push(lanes_file.region_line(@network(), region)) }
+    if @is_changed(at) {
+      lines.push("{region.name}: {@network().site_names(region.lane).join(" ")}")
+    }
   }
 
   lines

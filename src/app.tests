@@ -1,3 +1,5 @@
+import ./lanes_file
+
 const three_lanes = "site a 5\nsite b 5\nsite c 5\nregion x 3 a b c\nregion y 3 b\nregion z 2 c a"
 
 type Row = Int where 0 <= it < 3

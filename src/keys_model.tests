@@ -52,12 +52,17 @@ pub fn KeysModel.network(self) -> Network { Network(@opened.sites, @now.regions)
 
 pub fn KeysModel.saved_network(self) -> Network { Network(@opened.sites, @saved) }
 
-pub fn KeysModel.line_of(self, region: Region) -> Text {
-  lane = region.lane.map(site => " {@opened.sites[site].name}").join("")
-  "region {region.name} {region.demand}{lane}"
+fn KeysModel.lane_of(self, region: Region) -> Text {
+  region.lane.map(site => " {@opened.sites[site].name}").join("")
 }
+
+pub fn KeysModel.file_line(self, region: Region) -> Text {
+  "region {region.name} {region.demand}{@lane_of(region)}"
+}
+
+pub fn KeysModel.printed_line(self, region: Region) -> Text { "{region.name}:{@lane_of(region)}" }
 
 // The lines that should be printed if the program ended now.
 pub fn KeysModel.unsaved_lines(self) -> List<Text> {
-  @now.regions.filter(region => not @saved.has(region)).map(region => @line_of(region))
+  @now.regions.filter(region => not @saved.has(region)).map(region => @printed_line(region))
 }

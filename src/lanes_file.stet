@@ -275,10 +275,6 @@ fn parse_rate(line: Line, word: Str, edit total: Int) -> Rate {
   rate
 }
 
-pub fn region_line(of: Network, region: Region) -> Text {
-  "region {region.name} {region.demand} {of.site_names(region.lane).join(" ")}"
-}
-
 // Returns the text with its lanes in the order that `reordered` has them, which has to be the
 // network that the text describes, apart from that order. Comments and spacing are kept.
 pub fn with_lanes(text: Str, reordered: Network) -> Text {

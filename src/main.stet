@@ -89,7 +89,7 @@ fn main() -> u8 {
 
   // However the program ended, the operator's work is left where it can be copied from.
   if state.app.has_changes() {
-    Console.print("# These lanes weren't saved:")
+    Console.print("# These lanes weren't saved. Copy each one's sites into its region's line:")
     for line in state.app.unsaved_lines() { Console.print(line) }
   }
 

@@ -345,23 +345,6 @@ test "wherever a save is cut off, the file is whole, and the next run can save" 
   })
 }
 
-test "unsaved lanes are printed, however the program is stopped" with scenarios {
-  with_files(() => {
-    program = open("pair.lanes")
-    press(program, ">", "* Changed.")
-    keys: Text? = each("qq", "\x03", none)
-    if keys is some(typed) { program.type_text(typed) } else { program.signal(:term) }
-    expect program.wait_for_exit(10s) is not none
-    expect program.terminal_output()
-      .replace("\r", "")
-      .ends_with("# These lanes weren't saved:\nregion north 8 b a\n")
-    expect read_file("pair.lanes") == pair
-  })
-}
-
-const sample_bytes: [u8] = embed "../examples/world.lanes"
-const sample = sample_bytes.utf8_lossy()
-
 const unsaved_heading = "# These lanes weren't saved. Copy each one's sites into its region's line:"
 
 // All that was printed once the terminal had been put back.
@@ -369,6 +352,21 @@ fn printed_at_end(program: HostProcess) -> Text {
   output = program.terminal_output()
   (output.cut_last_text("\x1b[?1049l").1 else panic("it left the full screen")).replace("\r", "")
 }
+
+test "unsaved lanes are printed, however the program is stopped" with scenarios {
+  with_files(() => {
+    program = open("pair.lanes")
+    press(program, ">", "* Changed.")
+    keys: Text? = each("qq", "\x03", none)
+    if keys is some(typed) { program.type_text(typed) } else { program.signal(:term) }
+    expect program.wait_for_exit(10s) is not none
+    expect printed_at_end(program) == "{unsaved_heading}\nnorth: b a\n"
+    expect read_file("pair.lanes") == pair
+  })
+}
+
+const sample_bytes: [u8] = embed "../examples/world.lanes"
+const sample = sample_bytes.utf8_lossy()
 
 test "after a demand is raised elsewhere, my lane is printed without the old demand"
     with scenarios {
@@ -451,9 +449,8 @@ test "nothing that's printed at the end can put an old demand or limit back" (se
   })
 }
 
-fn printed_lanes(program: HostProcess) -> List<Text> {
-  printed = program.terminal_output().cut_text("# These lanes weren't saved:").1 else ""
-  printed.trim().lines().map(line => copy line)
+fn under_heading(lines: [Text]) -> Text {
+  if lines.is_empty() { "" } else { "{unsaved_heading}\n{lines.join("\n")}\n" }
 }
 
 test "on any file, the saved lanes end up in it, and the others are printed" (seed: u32)
@@ -475,7 +472,7 @@ test "on any file, the saved lanes end up in it, and the others are printed" (se
     expect program.wait_for_exit(10s) == 0
     expect read_file("any.lanes") == untidy_file(model.saved_network(), seed)
 
-    expect printed_lanes(program) == unsaved
+    expect printed_at_end(program) == under_heading(unsaved)
   })
 }
 
@@ -503,16 +500,19 @@ test "whatever saves fail, a lane counts as unsaved just if the file may not hav
     }
 
     press_on_both(program, edit model, List.filled(each(0..=2), Key.undo))
-    lines = model.now.regions.map(region => model.line_of(region))
-    unsaved = lines.filter(line => held.any(text => not text.contains(line)))
+    unsaved = model.now.regions.filter(
+      region => held.any(text => not text.contains(model.file_line(region)))
+    )
     wait(1s)
     for region in model.now.regions {
-      expect screen(program).contains("* {region.name}") == unsaved.has(model.line_of(region))
+      expect screen(program).contains("* {region.name}") == unsaved.has(region)
     }
 
     program.type_text("q")
     expect (program.wait_for_exit(1s) is none) == not unsaved.is_empty()
     if not unsaved.is_empty() { program.type_text("q") }
-    expect program.wait_for_exit(1s) == 0 and printed_lanes(program) == unsaved
+    expect program.wait_for_exit(1s) == 0
+    expect printed_at_end(program)
+      == under_heading(unsaved.map(region => model.printed_line(region)))
   })
 }
