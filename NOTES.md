@@ -1,10 +1,7 @@
 # Notes
 
 ## Open questions
-- **Should unsaved lanes survive a closed terminal or a dropped SSH session?** Here they're lost, since they're only printed to that terminal. A recovery file beside yours would keep them, but the program would then need permission to write other files.
-- **Can you accept that another editor's write is lost if it comes in the instant before a save replaces the file?** Here it is. Only copies of this program on one machine take turns. Keeping each replaced version as a backup would make it recoverable.
-- **Should an outage's spare leave out sites that the stranded regions can't use?** Here it counts them, so losing fra in the sample shows 147,000 stranded beside 167,000 spare.
-- **Do you have site names of over 24 columns, or far more than a dozen sites?** Here such names are cut in the spare panel and the rounds' list of sites, however wide the screen is, so two may look alike. The spare panel doesn't scroll, and at 80 by 24 it has eight rows. If every loss topples every site, trying the outages takes about 0.2 s for 100 sites, 3 s for 200 and 40 s for 400, after each move.
+None.
 
 ## Rules that must always hold
 1. A region's traffic all goes to the first surviving site in its lane, and is stranded only if none survives.
@@ -13,7 +10,7 @@
 4. The order in which the regions' lanes are listed never affects the outcome.
 5. The results that I see cover every single-site outage, and are for the lanes as they are now.
 6. Reordering a lane never adds, drops or repeats a site, and changes nothing else.
-7. My work isn't lost, and saving doesn't overwrite somebody else's.
+7. My work isn't lost, and saving doesn't overwrite somebody else's, except as the rules below allow.
 8. A figure on the screen is never cut short.
 9. Within the limits that README.md gives for the screen, I can always read which site I'm about to move, and where each region's traffic goes.
 10. A site or a region that follows a stray line break is never silently taken for part of a comment.
@@ -25,16 +22,19 @@
 - A plan that's overloaded with all sites up is accepted and flagged. Each outage starts with all the other sites up, so an overloaded site withdraws in round 1 of those too.
 - A withdrawn site stays out for the rest of that outage, even once its load has gone.
 - The network comes from a text file, and the program changes only the order within each lane.
-- Spare capacity is what the surviving sites could still take once an outage has settled.
+- Spare capacity is what the surviving sites could still take once an outage has settled. It counts every surviving site, even one that the stranded regions can't use.
 - An outage is worse if it strands more queries, or strands as many and topples more sites. The comparison is with the lanes as they were opened or last saved.
 - A file needs at least one site and one region, and a lane needs at least one site, with none twice. Its lines may come in any order, and any byte order marks at its start are ignored and kept.
 - Outside a comment, a carriage return or a form feed is a space, and the other four stray line breaks are refused as control characters.
 - A name is one word with no `#` or control character, and case matters. No two sites share a name, nor do two regions.
 - A save changes only the order of the sites in each lane, so comments and spacing stay. The sample can't be saved.
 - A save is refused if the file has been changed or removed elsewhere. The program doesn't reload it or merge, so the screen goes on showing the old figures.
+- Another editor's write in the instant before a save replaces the file can be lost, and there are no backups. Only copies of this program on one machine take turns.
 - A save follows a symbolic link. Any other hard link to the file keeps the old lanes.
 - If the disk fails during a save, the file is whole, but may hold the old lanes or the new. Until a save succeeds, a lane that differs from either counts as unsaved, even after an undo. If the file can't be read back after the failure, a later save replaces either version, whoever wrote it.
 - With unsaved changes, q has to be pressed twice. After that, Ctrl-C or SIGTERM, the unsaved lanes are printed, in the order of their regions in the file. With nothing unsaved, nothing is printed.
+- Unsaved lanes are lost if the terminal closes, and there's no recovery file.
+- The program is for about a dozen sites, with names within README.md's limits. It doesn't refuse more, but the spare panel doesn't scroll, a site's name of over 24 columns is cut there and in the rounds' list of sites, and with hundreds of sites a move can take seconds.
 - At 80 by 24, the sample shows 13 lanes beside all 13 outages, and every site's spare capacity. Its rounds show all 12 sites with their gauges, beside 16 regions and where they came from.
 - Scrolling through the regions in the rounds also selects that region's lane on the main screen.
 - Undo goes back through every move since the program started, even past a save.

@@ -68,6 +68,8 @@ A save is refused if the file has been changed elsewhere. If you quit with unsav
 
 A lane's line isn't written as the file's lines are, so the file is refused if you paste one in whole.
 
+**Unsaved lanes are lost if the terminal closes,** as it does when an SSH session drops. There's no recovery file, so save as you go.
+
 ## What fits on the screen
 At 80 by 24 or larger, with site names of up to 16 columns, region names of any length, and figures of up to seven digits:
 - The selected site in the selected lane is shown whole. A region's name may be shortened, but the selected region's can be read whole if it has up to 40 columns.
