@@ -20,21 +20,8 @@ pub proof fn no_line_hides_in_a_comment(
   hidden = keyword.bytes + rest.bytes
   line = before.bytes + stray.bytes + gap.bytes + keyword.bytes + rest.bytes
   prove comment_in(line) == start + (stray.bytes + (gap.bytes + hidden))
-  utf8_chars_join(start, stray.bytes + (gap.bytes + hidden))
   utf8_chars_join(stray, gap.bytes + hidden)
   utf8_chars_join(gap, hidden)
-  prove utf8_chars(stray).size == 1 and may_end_line(utf8_chars(stray)[0])
   prove utf8_chars(hidden).size > 0 and is_text(utf8_chars(hidden)[0])
-  break_then_text(utf8_chars(start), utf8_chars(stray), utf8_chars(gap), utf8_chars(hidden))
   prove hides_text(line)
-}
-
-proof fn break_then_text(start: [Int], stray: [Int], gap: [Int], hidden: [Int]) {
-  require stray.size == 1 and may_end_line(stray[0]), hidden.size > 0 and is_text(hidden[0])
-
-  spec points = start + (stray + (gap + hidden))
-  claim has_text_after_break(points)
-
-  at = start.size + 1 + gap.size
-  prove points[at] == hidden[0] and points[..at][start.size] == stray[0]
 }
