@@ -16,6 +16,10 @@ None.
 10. A site or a region that follows a stray line break is never silently taken for part of a comment.
 11. Whatever the program saves opens again, as the lanes that were on the screen.
 12. Nothing that's printed at the end can put an old demand or limit back in my file.
+13. Taking a suggestion, or all of them, never makes any outage worse, and never changes a first choice unless I allowed it.
+14. I'm told that no single move helps only when no allowed move would make an outage better and none worse.
+15. The order in which the regions are listed never affects what's suggested.
+16. A long search never traps my unsaved lanes.
 
 ## Other rules
 - A site at exactly its limit stays up, with nothing spare.
@@ -23,7 +27,7 @@ None.
 - A withdrawn site stays out for the rest of that outage, even once its load has gone.
 - The network comes from a text file, and the program changes only the order within each lane.
 - Spare capacity is what the surviving sites could still take once an outage has settled. It counts every surviving site, even one that the stranded regions can't use.
-- An outage is worse if it strands more queries, or strands as many and topples more sites. The comparison is with the lanes as they were opened or last saved.
+- An outage is worse if it strands more queries, or strands as many and topples more sites. The status line compares with the lanes as they were opened or last saved, and a suggestion with the lanes as they are now.
 - A file needs at least one site and one region, and a lane needs at least one site, with none twice. Its lines may come in any order, and any byte order marks at its start are ignored and kept.
 - Outside a comment, a carriage return or a form feed is a space, and the other four stray line breaks are refused as control characters.
 - A name is one word with no `#` or control character, and case matters. No two sites share a name, nor do two regions.
@@ -37,5 +41,9 @@ None.
 - The program is for about a dozen sites, with names within README.md's limits. It doesn't refuse more, but the spare panel doesn't scroll, a site's name of over 24 columns is cut there and in the rounds' list of sites, and with hundreds of sites a move can take seconds.
 - At 80 by 24, the sample shows 13 lanes beside all 13 outages, and every site's spare capacity. Its rounds show all 12 sites with their gauges, beside 16 regions and where they came from.
 - Scrolling through the regions in the rounds also selects that region's lane on the main screen.
-- Undo goes back through every move since the program started, even past a save.
+- Undo goes back through every move since the program started, even past a save. One u takes back all that one Enter or one a did in the list of suggestions, and leaves the cursor on the site that moved first.
+- When two neighbors change places, the suggestion names the one that moves earlier, since that's the earlier new place.
+- No network is refused a search. While one is running, the list isn't shown, and only Esc, a, c and Ctrl-C count. Other keys are dropped.
+- a changes no lane until its last search has ended, so Esc, c, Ctrl-C or SIGTERM before then drops the moves that it has found.
+- The main screen's keys, including s and q, do nothing in the list. Selecting a row there doesn't move the main screen's cursor, and c selects the top row again.
 - The exit code is 0 however safe the lanes are, 2 for a wrong argument or a file that can't be read or has a mistake, 1 if the terminal or the output can't be used, and 130 after Ctrl-C.
