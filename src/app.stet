@@ -1,6 +1,6 @@
 // The state of the interface, and what the operator can do to it. This module knows nothing about
 // the screen or the keys.
-import ./network { Network, SiteId, is_reordering, is_swap }
+import ./network { Move, Network, SiteId, is_move, is_reordering, is_swap }
 import ./outage { Outage }
 import ./survey { Survey, is_worse }
 
@@ -8,8 +8,6 @@ pub table Direction | step: Int {
   earlier           | -1
   later             | 1
 }
-
-type Move { region: Size, from: Size, to: Size }
 
 // Why the lanes weren't saved, in words for the operator, and whether the file may hold them
 // anyway.
@@ -39,9 +37,7 @@ pub type App {
   history: ProofOnly<List<Network>>,
 }
   claim @history.size == @moves.size + 1 and @history[@moves.size] == @survey.network
-  claim every at, move in @moves {
-    is_swap(@history[at + 1], @history[at], move.region, move.from, move.to)
-  }
+  claim every at, move in @moves { is_move(@history[at + 1], @history[at], move) }
   // Whatever is done, the lanes are those that were opened, in some order.
   claim every each in @history { is_reordering(each, @history[0]) }
   claim is_reordering(@baseline.network, @history[0])
@@ -157,7 +153,7 @@ pub fn App.move_site(edit self, direction: Direction) {
 
   move = Move { region: @region, from: @place, to: @next_place(direction) else return }
   @follow(move)
-  @survey = survey_after(move, @network())
+  @survey = Frozen.of(Survey(@network().after(move)))
   @moves.push(move)
   @history = proof_only(@history + [@survey.network])
 }
@@ -167,9 +163,9 @@ pub fn App.undo(edit self) {
   claim @history == (old @history)[..max((old @history).size - 1, 1)]
 
   last = @moves.last() else return
-  back = Move { region: last.region, from: last.to, to: last.from }
+  back = last.reversed()
   @follow(back)
-  @survey = survey_after(back, @network())
+  @survey = Frozen.of(Survey(@network().after(back)))
   _ = @moves.pop()
   @history = proof_only(@history[..@history.size - 1])
 }
@@ -182,14 +178,6 @@ fn App.follow(edit self, move: Move) {
   @region = move.region
   @place = move.to
   @notice = none
-}
-
-fn survey_after(move: Move, before: Network) -> Frozen<Survey> {
-  claim is_swap(result.network, before, move.region, move.from, move.to)
-
-  var reordered = copy before
-  reordered.swap_in_lane(move.region, move.from, move.to)
-  Frozen.of(Survey(reordered))
 }
 
 pub fn App.save(edit self, write: fn(Network) fails NotSaved) {

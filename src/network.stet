@@ -73,3 +73,50 @@ pub fn Network.swap_in_lane(edit self, region: Size, first: Size, second: Size) 
 
   @regions[region].lane.swap(first, second)
 }
+
+// Takes the site at one place in a region's lane to another.
+pub data Move { region: Size, from: Size, to: Size }
+
+pub fn Move.reversed(self) -> Move { Move { region: @region, from: @to, to: @from } }
+
+pub spec fn is_within(move: Move, network: Network) -> Bool {
+  move.region < network.regions.size
+    and move.from < network.regions[move.region].lane.size
+    and move.to < network.regions[move.region].lane.size
+}
+
+// Where the site at this place was, before one moved. Those that it passed have shifted by one.
+pub spec fn place_before(place: Int, from: Int, to: Int) -> Int {
+  if place == to { return from }
+  if from <= place < to { place + 1 } else if to < place <= from { place - 1 } else { place }
+}
+
+// The only change is that one site has moved in its lane, and the rest have kept their order.
+pub spec fn is_move(now: Network, was: Network, move: Move) -> Bool {
+  is_reordering(now, was)
+    and is_within(move, was)
+    and (every place, site in now.regions[move.region].lane {
+      site == was.regions[move.region].lane[place_before(place, move.from, move.to)]
+    })
+    and every at, each in was.regions { at == move.region or now.regions[at].lane == each.lane }
+}
+
+pub fn Network.after(self, move: Move) -> Network {
+  proved require is_within(move, self)
+  claim terminates
+  claim never panics
+  claim is_move(result, self, move)
+
+  var moved = copy self, place = move.from
+  while place != move.to {
+    decreases (move.to - place).abs()
+    invariant min(move.from, move.to) <= place <= max(move.from, move.to)
+    invariant is_move(moved, self, Move { ..move, to: place })
+
+    next: Size = if place < move.to { place + 1 } else { place - 1 }
+    moved.swap_in_lane(move.region, place, next)
+    place = next
+  }
+
+  moved
+}
