@@ -215,9 +215,7 @@ pub fn App.ask_to_quit(edit self) -> Bool {
 pub fn App.unsaved_lines(self) -> List<Text> {
   var lines = List<Text>()
   for at, region in @network().regions {
-    if @is_changed(at) {
-      lines.push("{region.name}: {@network().site_names(region.lane).join(" ")}")
-    }
+    if @is_changed(at) { lines.push(@network().lane_line(region)) }
   }
 
   lines

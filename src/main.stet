@@ -1,4 +1,4 @@
-// lanes [--report] [FILE]
+// lanes [--report | --suggest [--first-choices]] [FILE]
 //
 // Shows whether losing one of a resolver's sites would topple others in turn, while the operator
 // reorders each region's lane of fallback sites.
@@ -12,13 +12,18 @@ import ./lanes_file
 import ./network { Network }
 import ./open_file { ChangedElsewhere, OpenFile, Unsettled }
 import ./report
+import ./suggestion { FirstChoices }
 import ./view
 
 // Shows whether losing one site would topple others in turn. With no FILE, it opens a sample.
 data Options {
-  file: cli.File?,  // lines of "site NAME LIMIT" and "region NAME DEMAND SITE..."
-  report: Bool,     // print every outage as text, and exit
+  file: cli.File?,      // lines of "site NAME LIMIT" and "region NAME DEMAND SITE..."
+  report: Bool,         // print every outage as text, and exit
+  suggest: Bool,        // print the moves that would break the chains, and exit
+  first_choices: Bool,  // let --suggest change a region's first choice
 }
+  where not (report and suggest), "--suggest can't be used with --report",
+    suggest or not first_choices, "--first-choices needs --suggest"
 
 Options is cli.Cli { file as "FILE" }
 
@@ -69,15 +74,18 @@ fn run_on_screen(edit state: State) -> ui.Ending {
   ending
 }
 
+fn print_report(text: Str) -> u8 {
+  io.write_stdout(text) catch e { return io.report(1, "lanes: can't print the report: {e}") }
+  0
+}
+
 fn main() -> u8 {
   options = cli.read<Options>("lanes") catch e { return cli.report(e) }
   var state = load(options.file) catch e { return io.report(2, "lanes: {e}") }
-  if options.report {
-    io.write_stdout(report.format(state.app.survey.value)) catch e {
-      return io.report(1, "lanes: can't print the report: {e}")
-    }
-
-    return 0
+  if options.report { return print_report(report.format(state.app.survey.value)) }
+  if options.suggest {
+    first_choices: FirstChoices = if options.first_choices { :allowed } else { :forbidden }
+    return print_report(report.format_suggestions(state.app.survey, first_choices))
   }
 
   exit_code: u8 = match run_on_screen(edit state) {

@@ -115,7 +115,7 @@ test "a wrong argument exits with 2" with scenarios {
 
 test "a report that can't be printed exits with 1" with scenarios {
   with_files(() => {
-    program = start_command("--report pair.lanes")
+    program = start_command(each("--report pair.lanes", "--suggest pair.lanes"))
     program.close_output()
     expect program.wait_for_exit(1s) == 1 and program.stderr().contains("can't print the report")
   })
@@ -141,6 +141,55 @@ test "--report prints every outage, and needs no terminal" with scenarios {
     """
   with_files(() => {
     expect run_command("--report pair.lanes") == CommandResult { stdout }
+  })
+}
+
+test "--suggest prints each move that a would make, between the two headlines" with scenarios {
+  stdout = """
+    Of 12 outages, 3 would topple other sites and 2 would strand queries
+    east-eu: fra lhr ams bom # better: fra, sin
+    se-asia: sin nrt bom sjc # better: sin
+    us-west: sjc ord sea nrt # better: sjc
+    No single outage topples a site or strands a query
+
+    """
+  with_files(() => { expect run_command("--suggest") == CommandResult { stdout } })
+}
+
+test "--suggest changes a first choice only with --first-choices, and writes no file"
+    with scenarios {
+  crowded = "site a 100\nsite b 100\nsite c 100\nregion r2 60 a b c\nregion r1 60 a b c\n"
+  stdout = """
+    Sites are overloaded even with no outage
+    r1: c a b # better: all sites up, a, b
+    r1: c b a # better: c
+    No single outage topples a site or strands a query
+
+    """
+  with_files(() => {
+    write_file("crowded.lanes", crowded)
+    expect run_command("--suggest --first-choices crowded.lanes") == CommandResult { stdout }
+    expect run_command("--suggest crowded.lanes").stdout.lines()[1..]
+      == ["r1: a c b # better: all sites up, a", "Sites are overloaded even with no outage"]
+    expect read_file("crowded.lanes") == crowded
+  })
+}
+
+test "--suggest says so if no move helps" with scenarios {
+  stdout = """
+    Of 2 outages, 1 would topple other sites and 1 would strand queries
+    No single move helps
+
+    """
+  with_files(() => {
+    expect run_command("--suggest pair.lanes") == CommandResult { stdout }
+  })
+}
+
+test "--first-choices needs --suggest, which can't go with --report" with scenarios {
+  with_files(() => {
+    result = run_command(each("--first-choices", "--report --first-choices", "--suggest --report"))
+    expect result.exit_code == 2 and result.stdout == "" and result.stderr.contains("--suggest")
   })
 }
 

@@ -44,6 +44,11 @@ pub fn Network.site_names(self, sites: [SiteId]) -> List<Text> {
   sites.map(site => copy @sites[site].name)
 }
 
+// A region's lane as it's printed, with no demand.
+pub fn Network.lane_line(self, region: Region) -> Text {
+  "{region.name}: {@site_names(region.lane).join(" ")}"
+}
+
 // No lane has gained, lost or repeated a site, and nothing but their order has changed.
 pub spec fn is_reordering(now: Network, was: Network) -> Bool {
   now.sites == was.sites

@@ -1,4 +1,6 @@
-// Every outage as plain text, for a review or a ticket.
+// Every outage, or the suggested moves, as plain text for a review or a ticket.
+import ./advisor { follow_all, nothing_helps }
+import ./suggestion { FirstChoices }
 import ./survey { Survey }
 
 pub fn format(survey: Survey) -> Text {
@@ -41,4 +43,16 @@ fn spare_line(survey: Survey, outage: Size) -> Text {
   }
 
   text + "\n"
+}
+
+pub fn format_suggestions(survey: Frozen<Survey>, first_choices: FirstChoices) -> Text {
+  advice = follow_all(survey, first_choices)
+  var text = "{survey.verdict()}\n"
+  if advice.taken.is_empty() { return "{text}{nothing_helps}\n" }
+  for each in advice.taken {
+    better = survey.outage_names(each.better).join(", ")
+    text.add("{survey.network.lane_line(each.region)} # better: {better}\n")
+  }
+
+  "{text}{advice.search.survey.verdict()}\n"
 }

@@ -17,6 +17,10 @@ pub data ModelMove {
 
 pub fn ModelMove.name(self) -> Text { @after.regions[@region].name }
 
+pub fn ModelMove.lane(self) -> Text {
+  @after.regions[@region].lane.map(site => copy @after.sites[site].name).join(" ")
+}
+
 fn model_move(plan: Network, region: Int, from: Int, to: Int) -> ModelMove? {
   var regions = copy plan.regions
   site = regions[region].lane.remove(from)
@@ -57,6 +61,13 @@ pub fn model_list(plan: Network, may_change_first: Bool) -> List<ModelMove> {
   moves.sort_by(move => max(move.from, move.to) - min(move.from, move.to))
   moves.sort_by(move => (move.stranded, move.toppled, Int(move.is_first_changed)))
   moves.filter(move => moves.first_where(other => other.region == move.region) == move)
+}
+
+// The best move, again and again, until none helps.
+pub fn model_all(plan: Network, may_change_first: Bool) -> List<ModelMove> {
+  moves = model_list(plan, may_change_first)
+  best = moves.first() else return []
+  [copy best] + model_all(best.after, may_change_first)
 }
 
 // UTF-16 would put the last two in the other order.

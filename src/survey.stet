@@ -128,6 +128,10 @@ pub fn Survey.name_of(self, outage: Outage) -> Text {
   if outage.lost is some(site) { @network.sites[site].name } else { "all sites up" }
 }
 
+pub fn Survey.outage_names(self, positions: [Size]) -> List<Text> {
+  positions.map(at => @name_of(@outages[at]))
+}
+
 // An outage is worse if it strands more queries, or strands as many and topples more sites.
 pub spec fn is_worse(outage: Outage, than: Outage) -> Bool {
   more_stranded = outage.settled().stranded - than.settled().stranded

@@ -73,8 +73,8 @@ fn show_changes(app: App) {
   }
 
   effect = app.effect_of_changes()
-  worse = effect.worse.map(at => app.survey.name_of(app.survey.outages[at]))
-  better = effect.better.map(at => app.survey.name_of(app.survey.outages[at]))
+  worse = app.survey.outage_names(effect.worse)
+  better = app.survey.outage_names(effect.better)
   var runs: List<Run> = [Run { text: "* Changed." }]
   if not worse.is_empty() {
     runs.push(Run { text: " Worse: {worse.join(", ")}.", style: look.bad })
