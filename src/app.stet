@@ -1,7 +1,9 @@
 // The state of the interface, and what the operator can do to it. This module knows nothing about
 // the screen or the keys.
+import ./advisor { Advisor }
 import ./network { Move, Network, SiteId, is_move, is_reordering, is_swap }
 import ./outage { Outage }
+import ./suggestion { FirstChoices }
 import ./survey { Survey, is_worse }
 
 pub table Direction | step: Int {
@@ -31,6 +33,10 @@ pub type App {
   // there.
   pub readonly round: Size? = none,
   pub readonly site: SiteId = 0,
+  // While the list of suggestions is open, what fills it and the row that's selected.
+  pub readonly advisor: Advisor? = none,
+  pub readonly suggestion: Size = 0,
+  pub readonly first_choices: FirstChoices = :forbidden,
   pub readonly notice: Notice? = none,
   moves: List<Move> = [],
   // The lanes as they were opened, and then after each of those moves.
@@ -178,6 +184,30 @@ fn App.follow(edit self, move: Move) {
   @region = move.region
   @place = move.to
   @notice = none
+}
+
+pub fn App.open_suggestions(edit self) {
+  @advisor = Advisor(@survey, @first_choices)
+  @suggestion = 0
+}
+
+pub fn App.close_suggestions(edit self) { @advisor = none }
+
+pub fn App.select_suggestion(edit self, row: Size) { @suggestion = row }
+
+// Allows changes of first choice, or forbids them, and starts the list again.
+pub fn App.switch_first_choices(edit self) {
+  @close_suggestions()
+  @first_choices = if @first_choices is :allowed { :forbidden } else { :allowed }
+  @open_suggestions()
+}
+
+pub fn App.is_searching(self) -> Bool { @advisor is some(advice) and not advice.is_done() }
+
+pub fn App.search_further(edit self) {
+  require @is_searching()
+
+  if edit @advisor is some(advice) { advice.step() }
 }
 
 pub fn App.save(edit self, write: fn(Network) fails NotSaved) {

@@ -6,11 +6,15 @@ import ./network { Network, Rate }
 import ./outage { Failure }
 
 pub const plain = Style {}
+pub const bold = Style { bold: true }
 pub const muted = Style { dim: true }
 pub const good = Style { color: :green }
 pub const warning = Style { color: :yellow }
 pub const bad = Style { color: :red }
 pub const failed = Style { color: :red, strike: true }
+
+// A dialog takes this many columns for its border and padding.
+pub const dialog_margin = 4
 
 // A longer name is cut short, to leave room for the numbers beside it.
 const widest_site_name = 24
@@ -78,16 +82,24 @@ pub fn show_table(
   chosen
 }
 
-pub fn show_number(number: Int, style: Style = plain) {
-  ui.label(number.with_commas(), style: style, align: :right)
+// An Int has this method, but an i128 doesn't.
+pub fn with_commas(number: i128) -> Text {
+  if Int.of(number) is some(small) { return small.with_commas() }
+  "{with_commas(number / 1000)},{Int(number % 1000).abs().zero_pad(3)}"
+}
+
+expect with_commas(i128(10.pow(18)) * 20 + 7) == "20,000,000,000,000,000,007"
+
+pub fn show_number(number: i128, style: Style = plain) {
+  ui.label(with_commas(number), style: style, align: :right)
 }
 
 // The line of help at the bottom of a screen: each key, and what it does.
-pub fn show_keys(keys: [(Str, Str)]) {
+pub fn show_keys(keys: [(Str, Str)], gap: Str = "  ") {
   var runs = List<Run>()
   for (key, action) in keys {
-    runs.push(Run { text: key, style: Style { bold: true } })
-    runs.push(Run { text: " {action}  ", style: muted })
+    runs.push(Run { text: key, style: bold })
+    runs.push(Run { text: " {action}{gap}", style: muted })
   }
 
   ui.styled_text(runs)

@@ -8,14 +8,11 @@ import ./network { Network, SiteId }
 import ./routing { Traffic, serving_site }
 import ./survey { link_arrow }
 
-// The dialog takes this many columns for its border and padding.
-const margin = 4
-
 // A longer name is cut short, to leave room for where the region's queries go.
 const widest_region_name = 40
 
 pub fn show(edit app: App, at: Size, screen_columns: Size) {
-  width: Size = max(screen_columns - margin, 0)
+  width: Size = max(screen_columns - look.dialog_margin, 0)
   title = look.whole_words("Round {at + 1} of {app.selected_outage().rounds.size}", width)
   ui.dialog("rounds", title, width: :fill, height: :fill, () => {
     chain = chain_runs(app.survey.links(app.selected_outage()), at)

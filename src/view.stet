@@ -9,6 +9,7 @@ import ./network { Network, Region }
 import ./rounds_view
 import ./routing { serving_site }
 import ./spare_view
+import ./suggestions_view
 
 pub fn show(edit app: App, write: fn(Network) fails NotSaved) {
   headline(app)
@@ -16,19 +17,26 @@ pub fn show(edit app: App, write: fn(Network) fails NotSaved) {
     ui.with_size((width, height) => lanes_and_outages(edit app, Area { width, height }))
     spare_view.show(app.survey.value, app.outage, columns, max_rows: rows / 2)
     if app.round is some(at) { rounds_view.show(edit app, at, columns) }
+    if app.advisor is some(advice) { suggestions_view.show(edit app, advice, columns) }
   })
 
   status_line(app)
-  look.show_keys([
-    ("↑↓", "select"),
-    ("tab", "panel"),
-    ("←→", "site"),
-    ("<>", "move"),
-    ("u", "undo"),
-    ("enter", "rounds"),
-    ("s", "save"),
-    ("q", "quit"),
-  ])
+
+  // With wider gaps, these wouldn't fit on one row of 80 columns.
+  look.show_keys(
+    [
+      ("↑↓", "select"),
+      ("tab", "panel"),
+      ("←→", "site"),
+      ("<>", "move"),
+      ("u", "undo"),
+      ("f", "suggest"),
+      ("enter", "rounds"),
+      ("s", "save"),
+      ("q", "quit"),
+    ],
+    gap: " ",
+  )
   handle_keys(edit app, write)
 }
 
@@ -39,6 +47,7 @@ fn handle_keys(edit app: App, write: fn(Network) fails NotSaved) {
   if ui.is_pressed(:char('<')) or ui.is_pressed(:left, mods: :shift) { app.move_site(:earlier) }
   if ui.is_pressed(:char('>')) or ui.is_pressed(:right, mods: :shift) { app.move_site(:later) }
   if ui.is_pressed(:char('u')) { app.undo() }
+  if ui.is_pressed(:char('f')) { suggestions_view.open(edit app) }
   if ui.is_pressed(:enter) { app.open_rounds() }
   if ui.is_pressed(:char('s')) { app.save(write) }
   if ui.is_pressed(:char('q')) and app.ask_to_quit() { ui.quit() }

@@ -1,0 +1,100 @@
+// The screen that lists each region's best suggestion.
+import extra/term_ui as ui
+import extra/tui
+import ./advisor { Advisor, nothing_helps }
+import ./app { App }
+import ./layout { Area, Column }
+import ./look
+import ./search { Search }
+import ./suggestion { Suggestion, Totals, changes_first_choice }
+
+pub fn open(edit app: App) {
+  app.open_suggestions()
+  keep_searching(edit app)
+}
+
+fn keep_searching(edit app: App) {
+  while app.is_searching() { app.search_further() }
+}
+
+pub fn show(edit app: App, advice: Advisor, screen_columns: Size) {
+  width: Size = max(screen_columns - look.dialog_margin, 0)
+  ui.dialog("suggestions", "Suggestions", width: :fill, height: :fill, () => {
+    show_heading(advice.search, width)
+    if advice.search.found.is_empty() {
+      ui.text("\n{nothing_helps}", style: look.bold)
+      ui.spacer()
+    } else {
+      ui.with_size((_, height) => {
+        app.select_suggestion(moves_table(advice.search.found, app.suggestion, Area {
+          width,
+          height,
+        }))
+      })
+    }
+
+    look.show_keys([("↑↓", "select"), ("c", "first choices"), ("esc", "back")])
+    handle_keys(edit app)
+  })
+}
+
+fn handle_keys(edit app: App) {
+  if ui.is_pressed(:char('c')) {
+    app.switch_first_choices()
+    keep_searching(edit app)
+  }
+
+  if ui.is_pressed(:escape) { app.close_suggestions() }
+}
+
+fn show_heading(search: Search, width: Size) {
+  now = Totals(search.survey.value)
+  harm = "{look.with_commas(now.stranded)} stranded and {now.toppled.with_commas()} toppled"
+  ui.label(look.whole_words("Now: {harm}, added over all the outages", width))
+  ui.text(
+    "Changes of first choice are {search.first_choices.name}",
+    style: if search.first_choices is :allowed { look.warning } else { look.plain },
+  )
+}
+
+const first_choice_mark = "first choice"
+
+fn moves_table(found: [Suggestion], selected: Size, area: Area) -> Size {
+  name_width = found.map(each => tui.display_width(each.region.name)).max() else 0
+  most_stranded = found.map(each => each.totals.stranded).max() else 0
+  has_marks = found.any(each => changes_first_choice(each.move))
+  columns = [
+    look.region_column(name_width),
+    Column {
+      title: "Stranded",
+      width: max("Stranded".size, look.with_commas(most_stranded).size),
+      holds: :figures,
+    },
+    look.number_column("Toppled", found.map(each => each.totals.toppled)),
+    Column {
+      title: "Changes",
+      width: if has_marks { first_choice_mark.size } else { 0 },
+      holds: :vital_text,
+    },
+  ]
+
+  look.show_table(
+    "After each region's best move",
+    area,
+    columns,
+    found.size,
+    selected,
+    (row, column, _) => {
+      each = found[row]
+      match column {
+        0 => ui.label(each.region.name)
+        1 => look.show_number(each.totals.stranded)
+        2 => look.show_number(each.totals.toppled)
+        else => ui.label(
+          if changes_first_choice(each.move) { first_choice_mark } else { "" },
+          style: look.warning,
+        )
+      }
+    },
+  )
+}
