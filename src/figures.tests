@@ -1,8 +1,10 @@
 // A figure on the screen is never cut short, however small the screen is.
 import random
 import ./app { App }
+import ./look
 import ./panels { figures_in }
 import ./screens { Screen, down, europe, random_file, right }
+import ./suggestion { Totals }
 
 test "the main screen and the rounds show each figure whole or not at all" {
   whole = """
@@ -18,7 +20,7 @@ test "the main screen and the rounds show each figure whole or not at all" {
 // Every number that the screen could truly show, including the counts of outages and rounds.
 fn true_figures(app: App) -> List<Text> {
   network = app.network()
-  var numbers = List.filled_by(network.sites.size + 2, count => Int(count))
+  var numbers = List.filled_by(network.sites.size + 2, count => i128(count))
   numbers.push(network.regions.sum(region => region.demand))
   for region in network.regions { numbers.push(region.demand) }
   for outage in app.survey.outages {
@@ -32,7 +34,12 @@ fn true_figures(app: App) -> List<Text> {
     }
   }
 
-  numbers.map(number => number.with_commas())
+  if app.advisor is some(advice) {
+    totals = [Totals(app.survey.value)] + advice.search.found.map(each => each.totals)
+    for each in totals { numbers.extend([each.stranded, each.toppled]) }
+  }
+
+  numbers.map(number => look.with_commas(number))
 }
 
 test "whatever the network, the size and the keys, every figure on the screen is whole" (

@@ -78,7 +78,7 @@ fn up_to(edit rng: random.Rng, largest: Int) -> Int {
 
 // A name has no digits, so it can't be taken for a figure. It begins and ends with its initial,
 // which is nowhere else in it, so no name is part of another.
-fn random_name(edit rng: random.Rng, initial: Char, widest: Int) -> Text {
+pub fn random_name(edit rng: random.Rng, initial: Char, widest: Int) -> Text {
   width = up_to(edit rng, widest)
   if width == 1 { return "{initial}" }
   wide_count = if rng.chance(0.2) { (width - 2) / 2 } else { 0 }

@@ -7,6 +7,7 @@ import ./layout { Area, Column }
 import ./look
 import ./search { Search }
 import ./suggestion { Suggestion, Totals, changes_first_choice }
+import ./survey { Survey }
 
 pub fn open(edit app: App) {
   app.open_suggestions()
@@ -25,12 +26,7 @@ pub fn show(edit app: App, advice: Advisor, screen_columns: Size) {
       ui.text("\n{nothing_helps}", style: look.bold)
       ui.spacer()
     } else {
-      ui.with_size((_, height) => {
-        app.select_suggestion(moves_table(advice.search.found, app.suggestion, Area {
-          width,
-          height,
-        }))
-      })
+      ui.with_size((_, height) => show_list(edit app, advice.search, Area { width, height }))
     }
 
     look.show_keys([("↑↓", "select"), ("c", "first choices"), ("esc", "back")])
@@ -54,6 +50,52 @@ fn show_heading(search: Search, width: Size) {
   ui.text(
     "Changes of first choice are {search.first_choices.name}",
     style: if search.first_choices is :allowed { look.warning } else { look.plain },
+  )
+}
+
+// However much there is to say about the selected move, the table keeps this many rows.
+const fewest_rows = 5
+
+fn show_list(edit app: App, search: Search, area: Area) {
+  room = Area { ..area, height: max(area.height - look.table_height(fewest_rows), area.height / 2) }
+  lines = details(search.survey.value, search.found[app.suggestion], room)
+  rest = Area { ..area, height: area.height - lines.size }
+  app.select_suggestion(moves_table(search.found, app.suggestion, rest))
+  for line in lines { ui.label(line) }
+}
+
+const label_width = "Before: ".size
+
+// In less than this, a place or a count could be cut short.
+const narrowest_details = 26
+
+// Which site moves, its lane before and after, and the outages that get better.
+fn details(survey: Survey, chosen: Suggestion, room: Area) -> List<Text> {
+  if room.width < narrowest_details { return [] }
+  move = chosen.move
+  before = survey.network.site_names(survey.network.regions[move.region].lane)
+  after = survey.network.site_names(chosen.region.lane)
+  var better = survey.outage_names(chosen.better)
+  for at in 1..better.size { better[at - 1].add(",") }
+
+  phrases: List<Text> = [
+    "{chosen.region.name}:",
+    "{before[move.from]} moves",
+    "from place {move.from + 1}",
+    "to place {move.to + 1}",
+  ]
+  var lines = look.wrapped(phrases, room.width)
+  lane_room = Area { ..room, height: max((room.height - lines.size - 1) / 2, 1) }
+  lines += labeled("Before:", before, lane_room) + labeled("After:", after, lane_room)
+  lines += labeled("Better:", better, Area { ..room, height: max(room.height - lines.size, 1) })
+  lines.first_items(room.height)
+}
+
+fn labeled(label: Str, items: [Text], room: Area) -> List<Text> {
+  rows = look.listed(items, Area { ..room, width: room.width - label_width })
+  List.filled_by(
+    rows.size,
+    at => look.fitted(if at == 0 { label } else { "" }, label_width) + rows[at],
   )
 }
 

@@ -1,5 +1,9 @@
-import ./panels { panel_rows }
-import ./screens { Screen, down, sample }
+import random
+import ./network { Network }
+import ./outage_model { model_outages }
+import ./panels { figures_in, is_shortened, panel_rows, read_table }
+import ./screens { Screen, down, random_name, sample, up }
+import ./suggestion_model { ModelMove, model_list, strained_network }
 
 const escape = "\x1b"
 const table_title = "After each region's best move"
@@ -88,4 +92,133 @@ test "at 80 by 24, all the main screen's keys are shown" {
   var screen = Screen(sample())
   expect screen.press("").lines().last()
     == "↑↓ select tab panel ←→ site <> move u undo f suggest enter rounds s save q quit"
+}
+
+// Types the keys, and returns all the words in the dialog, as one line.
+fn words_after(edit screen: Screen, keys: Str) -> Text {
+  screen.press(keys).replace("│", " ").words().list().join(" ")
+}
+
+test "the selected row says which site moves, its lane before and after, and what gets better" {
+  var screen = Screen(each(sample(), with_regions_reversed(sample())))
+  for at, (moved, from, before, after, better) in [
+    ("east-eu: lhr", 3, "fra ams lhr bom", "fra lhr ams bom", "fra, sin"),
+    ("germany: iad", 4, "fra ams lhr iad", "fra iad ams lhr", "fra, sin"),
+    ("se-asia: nrt", 3, "sin bom nrt sjc", "sin nrt bom sjc", "sin"),
+    ("gulf: jnb", 3, "bom fra jnb sin", "bom jnb fra sin", "sin"),
+    ("us-west: ord", 3, "sjc sea ord nrt", "sjc ord sea nrt", "sjc"),
+  ] {
+    text = words_after(edit screen, if at == 0 { "f" } else { down })
+    expect text.contains("{moved} moves from place {from} to place 2")
+    expect text.contains("Before: {before} After: {after} Better: {better} ↑↓")
+  }
+}
+
+test "a move that changes a first choice shows its new lane" {
+  (row, lane) = each([
+    (0, "lhr fra ams bom"),
+    (2, "lhr ams fra iad"),
+    (3, "lhr ams fra"),
+    (4, "jnb bom fra sin"),
+    (7, "ord sea iad"),
+  ])
+  var screen = Screen(sample())
+  expect words_after(edit screen, "fc{down.repeat(row)}").contains("After: {lane} Better:")
+}
+
+test "the list scrolls" {
+  regions = List.filled_by(40, id => "region r{id.zero_pad(2)} 1 a b c\n").join("")
+  var screen = Screen("site a 40\nsite b 39\nsite c 40\n{regions}")
+  for id in 0..40 {
+    expect screen.selected_row(if id == 0 { "f" } else { down }).starts_with("r{id.zero_pad(2)}")
+  }
+
+  expect screen.selected_row(up.repeat(50)).starts_with("r00")
+}
+
+test "with 14 long names the lanes are whole, and the outages that don't fit are counted" {
+  names = List.filled_by(14, id => "a-long-site-{id.zero_pad(4)}")
+  region = "r".repeat(40)
+  var text = "region {region} 2 {names.join(" ")}\n"
+  for id, name in names { text.add("site {name} {if id < 2 { 1 } else { 2 }}\n") }
+
+  // The second site goes out of reach, so it's spared in every outage but its own.
+  after = [names[0], names[2], names[3], names[1]] + names[4..]
+  better = "all sites up, {names[0]}, {names[2]}, and 11 more"
+  var screen = Screen(text)
+  expect words_after(edit screen, "f").contains(
+    "{region}: {names[1]} moves from place 2 to place 4 "
+      + "Before: {names.join(" ")} After: {after.join(" ")} Better: {better} ↑↓"
+  )
+}
+
+// The same network as a file, with names within README.md's limits and figures scaled up.
+fn with_long_names(edit rng: random.Rng, plan: Network, scale: Int) -> Text {
+  var text = "", names = List<Text>()
+  for id, site in plan.sites {
+    names.push(random_name(edit rng, "ABCDE".char_list()[id], 16))
+    text.add("site {names[id]} {site.limit * scale}\n")
+  }
+
+  for at, region in plan.regions {
+    name = random_name(edit rng, "αβγδεζ".char_list()[at], 40)
+    lane = region.lane.map(site => copy names[site]).join(" ")
+    text.add("region {name} {region.demand * scale} {lane}\n")
+  }
+
+  text
+}
+
+fn model_details(plan: Network, move: ModelMove) -> Text {
+  lane = plan.regions[move.region].lane.map(site => copy plan.sites[site].name)
+  "{move.name()}: {lane[move.from]} moves from place {move.from + 1} to place {move.to + 1} "
+    + "Before: {lane.join(" ")} After: {move.lane()} Better: {move.better.join(", ")} ↑↓"
+}
+
+test "on any network and screen, the list shows what a slow model finds, with each figure whole" (
+  seed: u32,
+  may_change_first: Bool,
+  is_usual: Bool,
+) {
+  var rng = random.new(seed)
+  small = strained_network(edit rng)
+  scale = 10.pow(rng.below(if is_usual { 7 } else { 17 }))
+  var screen = Screen(with_long_names(edit rng, small, scale))
+  plan = copy screen.app.network()
+  moves = model_list(plan, may_change_first)
+  stranded = model_outages(plan).sum(outage => outage.stranded)
+  toppled = model_outages(plan).sum(outage => outage.toppled())
+
+  text = screen.press(if may_change_first { "fc" } else { "f" })
+  expect text.contains("Now: {stranded.with_commas()} stranded and {toppled} toppled")
+  expect text.contains("No single move helps") == moves.is_empty()
+
+  var numbers = List.filled_by(plan.sites.size + 2, count => Int(count)) + [stranded, toppled]
+  for move in moves { numbers.extend([move.stranded, move.toppled]) }
+  whole = numbers.map(number => number.with_commas())
+  for selected, move in moves {
+    if not is_usual {
+      screen.session.resize((1 + rng.below(90), 1 + rng.below(30)))
+    }
+
+    shown = words_after(edit screen, if selected == 0 { "" } else { down })
+    expect figures_in(shown).filter(figure => not whole.has(figure)) == []
+    if is_usual { expect shown.contains(model_details(plan, move)) }
+    expect_rows(screen.frame(), moves, selected, is_usual)
+  }
+}
+
+fn expect_rows(frame: tui.Frame, moves: [ModelMove], selected: Int, is_usual: Bool) {
+  list = read_table(frame, table_title, selected, moves.size) else {
+    expect not is_usual
+    return
+  }
+
+  for (at, row) in list.rows {
+    shown =
+      list.expect_figures(row, [("Stranded", moves[at].stranded), ("Toppled", moves[at].toppled)])
+    if not is_usual { continue }
+    expect shown == 2 and is_shortened(row.words()[0], moves[at].name())
+    expect row.text().contains("first choice") == moves[at].is_first_changed
+  }
 }
