@@ -1,4 +1,5 @@
 // Takes suggestions one after another, on its own copy of the lanes, searching again after each.
+import ./network { Network, is_history }
 import ./search { Search }
 import ./suggestion { FirstChoices, Suggestion }
 import ./survey { Survey }
@@ -10,10 +11,14 @@ pub type Advisor {
   // This is of the lanes as those moves leave them.
   pub readonly search: Search,
   pub readonly is_taking_all: Bool = false,
+  // The lanes at first, and then after each move that was taken.
+  pub readonly history: ProofOnly<List<Network>>,
 }
+  claim is_history(@history, @taken.map(each => each.move))
+  claim @history[@taken.size] == @search.survey.network
 
 pub fn Advisor.new(take survey: Frozen<Survey>, first_choices: FirstChoices) -> Advisor {
-  Advisor { search: Search(survey, first_choices) }
+  Advisor { history: proof_only([survey.network]), search: Search(survey, first_choices) }
 }
 
 // Makes one of the moves that the search has found.
@@ -24,6 +29,7 @@ pub fn Advisor.take_one(edit self, row: Size) {
   after = Survey(@search.survey.network.after(chosen.move))
   @taken.push(chosen)
   @search = Search(Frozen.of(after), @search.first_choices)
+  @history = proof_only(@history + [@search.survey.network])
 }
 
 // From now on, each search that ends is followed by its best move, until no move helps.

@@ -1,7 +1,7 @@
 // The state of the interface, and what the operator can do to it. This module knows nothing about
 // the screen or the keys.
 import ./advisor { Advisor }
-import ./network { Move, Network, SiteId, is_move, is_reordering, is_swap }
+import ./network { Move, Network, SiteId, is_history, is_reordering, is_swap }
 import ./outage { Outage }
 import ./suggestion { FirstChoices }
 import ./survey { Survey, is_worse }
@@ -41,11 +41,19 @@ pub type App {
   moves: List<Move> = [],
   // The lanes as they were opened, and then after each of those moves.
   history: ProofOnly<List<Network>>,
+  // How many of those moves came before each change that one undo takes back.
+  undo_points: List<Size> = [],
 }
-  claim @history.size == @moves.size + 1 and @history[@moves.size] == @survey.network
-  claim every at, move in @moves { is_move(@history[at + 1], @history[at], move) }
   // Whatever is done, the lanes are those that were opened, in some order.
-  claim every each in @history { is_reordering(each, @history[0]) }
+  claim is_history(@history, @moves) and @history[@moves.size] == @survey.network
+  claim every at, point in @undo_points {
+    point < @moves.size and every earlier in 0..at { @undo_points[earlier] < point }
+  }
+  claim @moves.is_empty() or @undo_points.first() == 0
+  // The suggestions start from the lanes as they are now.
+  claim if @advisor is some(advice) {
+    advice.history[0] == @survey.network and advice.search.first_choices == @first_choices
+  }
   claim is_reordering(@baseline.network, @history[0])
   claim every each in @unsettled { is_reordering(each.network, @history[0]) }
   // The cursor is always on a site.
@@ -57,8 +65,10 @@ pub type App {
     @survey.network == @baseline.network and @unsettled.is_empty()
   }
   claim every method except [save] { @baseline == old @baseline and @unsettled == old @unsettled }
-  // Only a move or an undo changes the lanes.
-  claim every method except [move_site, undo] { @history == old @history }
+  // Only a move, a suggestion or an undo changes the lanes.
+  claim every method except [move_site, undo, take_suggestion, search_further, adopt] {
+    @history == old @history and @undo_points == old @undo_points
+  }
 
 pub fn App.new(take network: Network) -> App {
   claim result.history == [old network]
@@ -151,32 +161,42 @@ pub fn App.move_site(edit self, direction: Direction) {
   claim if 0 <= to < (old @survey.network).regions[old @region].lane.size {
     is_swap(@survey.network, old @survey.network, old @region, old @place, to)
       and @history == old @history + [@survey.network]
+      and @undo_points == old @undo_points + [(old @moves).size]
       and @region == old @region
       and @place == to
   } else {
-    @survey == old @survey and @history == old @history
+    @survey == old @survey and @history == old @history and @undo_points == old @undo_points
   }
 
   move = Move { region: @region, from: @place, to: @next_place(direction) else return }
   @follow(move)
   @survey = Frozen.of(Survey(@network().after(move)))
+  @undo_points.push(@moves.size)
   @moves.push(move)
   @history = proof_only(@history + [@survey.network])
 }
 
-// Takes back the latest move that hasn't been taken back yet, if there is one.
+// Takes back the latest change that hasn't been taken back yet, if there is one.
 pub fn App.undo(edit self) {
-  claim @history == (old @history)[..max((old @history).size - 1, 1)]
+  claim @history == (old @history)[..((old @undo_points).last() else 0) + 1]
+  claim @undo_points == (old @undo_points)[..max((old @undo_points).size - 1, 0)]
 
-  last = @moves.last() else return
-  back = last.reversed()
-  @follow(back)
-  @survey = Frozen.of(Survey(@network().after(back)))
-  _ = @moves.pop()
-  @history = proof_only(@history[..@history.size - 1])
+  kept = @undo_points.last() else return
+  @follow(@moves[kept].reversed())
+  var lanes = copy @network()
+  for at in reverse kept..@moves.size {
+    invariant lanes == @history[at]
+
+    lanes.move_site(@moves[at].reversed())
+  }
+
+  @survey = Frozen.of(Survey(lanes))
+  _ = @undo_points.pop()
+  @moves.truncate(kept)
+  @history = proof_only(@history[..kept + 1])
 }
 
-// The cursor follows the site that moves.
+// The cursor follows the site that moves, and what was said about the old lanes is dropped.
 fn App.follow(edit self, move: Move) {
   require move.region < @network().regions.size
   require move.to < @network().regions[move.region].lane.size
@@ -184,6 +204,7 @@ fn App.follow(edit self, move: Move) {
   @region = move.region
   @place = move.to
   @notice = none
+  @advisor = none
 }
 
 pub fn App.open_suggestions(edit self) {
@@ -208,6 +229,32 @@ pub fn App.search_further(edit self) {
   require @is_searching()
 
   if edit @advisor is some(advice) { advice.step() }
+  if @advisor is some(advice) and advice.is_done() { @adopt(advice) }
+}
+
+// Makes the selected move, once the list is complete.
+pub fn App.take_suggestion(edit self) {
+  var advice = copy (@advisor else return)
+  if not advice.is_done() or advice.search.found.is_empty() { return }
+  advice.take_one(@suggestion)
+  @adopt(advice)
+}
+
+// The lanes change when the last of the searches ends.
+pub fn App.take_all_suggestions(edit self) {
+  if edit @advisor is some(advice) { advice.take_all() }
+}
+
+// Makes the moves that the advisor has taken, if there are any, as one change.
+fn App.adopt(edit self, advice: Advisor) {
+  proved require advice.history[0] == @survey.network
+
+  last = advice.taken.last() else return
+  @follow(last.move)
+  @survey = advice.search.survey
+  @undo_points.push(@moves.size)
+  @moves += advice.taken.map(each => each.move)
+  @history = proof_only(@history + advice.history[1..])
 }
 
 pub fn App.save(edit self, write: fn(Network) fails NotSaved) {

@@ -1,5 +1,6 @@
 // A plain model of what the main screen's keys do to the lanes, written from README.md.
 import ./network { Network, Region, SiteId }
+import ./suggestion_model { ModelMove, model_all, model_list }
 
 pub table Key | typed: Str {
   up          | "\x1b[A"
@@ -46,6 +47,21 @@ fn KeysModel.move_to(edit self, place: Int) {
   site: SiteId = lane.remove(@now.place)
   lane.insert(place, site)
   @now.place = place
+}
+
+// Enter on a row of the list of suggestions, or a if there's no row.
+pub fn KeysModel.take_suggested(edit self, row: Int?, may_change_first: Bool) {
+  list = model_list(@network(), may_change_first)
+  if list.is_empty() { return }
+  moves: List<ModelMove> = if row is some(at) {
+    [list[min(at, list.size - 1)]]
+  } else {
+    model_all(@network(), may_change_first)
+  }
+
+  last = moves[moves.size - 1]
+  @past.push(Desk { regions: @now.regions, region: moves[0].region, place: moves[0].from })
+  @now = Desk { regions: last.after.regions, region: last.region, place: last.to }
 }
 
 pub fn KeysModel.network(self) -> Network { Network(@opened.sites, @now.regions) }

@@ -417,6 +417,25 @@ test "unsaved lanes are printed, however the program is stopped" with scenarios 
 const sample_bytes: [u8] = embed "../examples/world.lanes"
 const sample = sample_bytes.utf8_lossy()
 
+test "a makes every move that helps, s saves them, and one u takes them all back" with scenarios {
+  with_files(() => {
+    write_file("my.lanes", sample)
+    program = open("my.lanes")
+    press(program, "\x1b[C>fa", "No single outage topples a site or strands a query")
+    expect read_file("my.lanes") == sample
+
+    by_hand = sample.replace("sjc sea ord nrt", "sjc ord sea nrt")
+    cured = by_hand
+      .replace("fra ams lhr bom", "fra lhr ams bom")
+      .replace("sin bom nrt sjc", "sin nrt bom sjc")
+    for (keys, saved) in [("s", cured), ("us", by_hand), ("us", sample)] {
+      program.type_text(keys)
+      wait(1s)
+      expect read_file("my.lanes") == saved
+    }
+  })
+}
+
 test "after a demand is raised elsewhere, my lane is printed without the old demand"
     with scenarios {
   with_files(() => {

@@ -106,22 +106,36 @@ pub spec fn is_move(now: Network, was: Network, move: Move) -> Bool {
     and every at, each in was.regions { at == move.region or now.regions[at].lane == each.lane }
 }
 
-pub fn Network.after(self, move: Move) -> Network {
+pub fn Network.move_site(edit self, move: Move) {
   proved require is_within(move, self)
   claim terminates
   claim never panics
-  claim is_move(result, self, move)
+  claim is_move(self, old self, move)
 
-  var moved = copy self, place = move.from
+  var place = move.from
   while place != move.to {
     decreases (move.to - place).abs()
     invariant min(move.from, move.to) <= place <= max(move.from, move.to)
-    invariant is_move(moved, self, Move { ..move, to: place })
+    invariant is_move(self, old self, Move { ..move, to: place })
 
     next: Size = if place < move.to { place + 1 } else { place - 1 }
-    moved.swap_in_lane(move.region, place, next)
+    @swap_in_lane(move.region, place, next)
     place = next
   }
+}
 
+pub fn Network.after(self, move: Move) -> Network {
+  proved require is_within(move, self)
+  claim is_move(result, self, move)
+
+  var moved = copy self
+  moved.move_site(move)
   moved
+}
+
+// `history` has the lanes at first, and then after each of the moves.
+pub spec fn is_history(history: [Network], moves: [Move]) -> Bool {
+  history.size == moves.size + 1
+    and (every at, move in moves { is_move(history[at + 1], history[at], move) })
+    and every each in history { is_reordering(each, history[0]) }
 }

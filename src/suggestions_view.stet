@@ -29,12 +29,24 @@ pub fn show(edit app: App, advice: Advisor, screen_columns: Size) {
       ui.with_size((_, height) => show_list(edit app, advice.search, Area { width, height }))
     }
 
-    look.show_keys([("↑↓", "select"), ("c", "first choices"), ("esc", "back")])
+    look.show_keys([
+      ("↑↓", "select"),
+      ("enter", "make this move"),
+      ("a", "make all"),
+      ("c", "first choices"),
+      ("esc", "back"),
+    ])
     handle_keys(edit app)
   })
 }
 
 fn handle_keys(edit app: App) {
+  if ui.is_pressed(:enter) { app.take_suggestion() }
+  if ui.is_pressed(:char('a')) {
+    app.take_all_suggestions()
+    keep_searching(edit app)
+  }
+
   if ui.is_pressed(:char('c')) {
     app.switch_first_choices()
     keep_searching(edit app)

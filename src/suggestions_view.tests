@@ -2,7 +2,7 @@ import random
 import ./network { Network }
 import ./outage_model { model_outages }
 import ./panels { figures_in, is_shortened, panel_rows, read_table }
-import ./screens { Screen, down, random_name, sample, up }
+import ./screens { Screen, down, random_name, right, sample, up }
 import ./suggestion_model { ModelMove, model_list, strained_network }
 
 const escape = "\x1b"
@@ -60,6 +60,28 @@ test "c allows changes of first choice, which are marked, until it's pressed aga
   expect rows_after(edit screen, "f") == rows
   expect rows_after(edit screen, "{down.repeat(7)}c") == sample_rows
   expect screen.selected_row("").contains("east-eu")
+}
+
+test "Enter makes the selected move, which one u takes back" {
+  var screen = Screen(sample())
+  text = screen.press("f{down}\r")
+  expect text.contains("* germany 44,000 fra[iad]ams lhr") and text.contains("Better: fra, sin.")
+  expect rows_after(edit screen, "f") == ["se-asia 0 1", "gulf 0 2", "us-west 54,000 3"]
+  _ = screen.press(escape)
+  expect screen.press("u").contains("germany 44,000 fra ams lhr[iad]")
+  expect not screen.app.has_changes()
+}
+
+test "the site that moved last is in view, whichever panel has the focus" {
+  var screen = Screen(sample())
+  _ = screen.press(each("", "\t"))
+  expect screen.press(each("f{down}{down}\r", "{right}>fa")).contains("sin[nrt]bom sjc")
+}
+
+test "q asks again after a suggestion has been taken" {
+  var screen = Screen(sample())
+  expect screen.press("{right}>qf{each("\r", "a")}q").contains("q again to quit")
+  expect not screen.session.has_quit()
 }
 
 const stuck = """

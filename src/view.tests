@@ -1,5 +1,6 @@
 import random
 import ./keys_model { Key, KeysModel }
+import ./suggestion_model { strained_network }
 import ./survey { Survey }
 import ./untidy_files { random_network, untidy_file }
 import ./screens { Screen, dominoes, down, europe, left, right, sample }
@@ -121,6 +122,12 @@ test "q quits at once if the changes were saved or taken back" {
   expect screen.session.has_quit()
 }
 
+fn expect_same(app: App, model: KeysModel) {
+  expect app.survey.value == Survey(model.network())
+  expect app.baseline.value == Survey(model.saved_network())
+  expect (Int(app.region), Int(app.place)) == (model.now.region, model.now.place)
+}
+
 test "on any network, the keys move, undo and save as a plain model does" (seed: u32) {
   var rng = random.new(seed)
   opened = random_network(edit rng)
@@ -129,13 +136,34 @@ test "on any network, the keys move, undo and save as a plain model does" (seed:
     key = Key.all[rng.below(Key.all.size)]
     _ = screen.press(key.typed)
     model.press(key)
-    expect screen.app.survey.value == Survey(model.network())
-    expect screen.app.baseline.value == Survey(model.saved_network())
-    expect (Int(screen.app.region), Int(screen.app.place)) == (model.now.region, model.now.place)
+    expect_same(screen.app, model)
   }
 
   _ = screen.press("q")
   expect screen.session.has_quit() == model.unsaved_lines().is_empty()
+}
+
+test "suggestions mix with moves, undos and saves as a plain model says" (seed: u32) {
+  var rng = random.new(seed)
+  opened = strained_network(edit rng)
+  var screen = Screen(untidy_file(opened, seed)), model = KeysModel(opened), is_allowed = false
+  for _ in 0..16 {
+    if rng.chance(0.3) {
+      is_switched = rng.chance(0.3)
+      row: Int? = if rng.chance(0.5) { rng.below(3) } else { none }
+      _ = screen.press(if is_switched { "fc" } else { "f" })
+      _ = screen.press(if row is some(at) { "{down.repeat(at)}\r" } else { "a" })
+      _ = screen.press("\x1b")  // An empty list is still open.
+      if is_switched { is_allowed = not is_allowed }
+      model.take_suggested(row, is_allowed)
+    } else {
+      key: Key = if rng.chance(0.2) { :undo } else { Key.all[rng.below(Key.all.size)] }
+      _ = screen.press(key.typed)
+      model.press(key)
+    }
+
+    expect_same(screen.app, model)
+  }
 }
 
 type Extent = Int where 1 <= it <= 100
