@@ -39,6 +39,11 @@ pub fn Advisor.is_done(self) -> Bool {
   @search.is_done() and (not @is_taking_all or @search.found.is_empty())
 }
 
+// Whether to say that no single move helps.
+pub fn Advisor.has_found_nothing(self) -> Bool {
+  @search.is_done() and @search.found.is_empty() and @taken.is_empty()
+}
+
 // Each step costs about as much as one move by hand.
 pub fn Advisor.step(edit self) {
   require not @is_done()

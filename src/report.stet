@@ -48,7 +48,7 @@ fn spare_line(survey: Survey, outage: Size) -> Text {
 pub fn format_suggestions(survey: Frozen<Survey>, first_choices: FirstChoices) -> Text {
   advice = follow_all(survey, first_choices)
   var text = "{survey.verdict()}\n"
-  if advice.taken.is_empty() { return "{text}{nothing_helps}\n" }
+  if advice.has_found_nothing() { return "{text}{nothing_helps}\n" }
   for each in advice.taken {
     better = survey.outage_names(each.better).join(", ")
     text.add("{survey.network.lane_line(each.region)} # better: {better}\n")

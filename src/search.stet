@@ -16,6 +16,8 @@ pub fn Search.new(take survey: Frozen<Survey>, first_choices: FirstChoices) -> S
   Search { survey, first_choices }
 }
 
+pub fn Search.regions_done(self) -> Size { @next.region }
+
 pub fn Search.is_done(self) -> Bool { @next.region == @survey.network.regions.size }
 
 pub fn Search.step(edit self) {

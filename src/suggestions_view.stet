@@ -9,59 +9,87 @@ import ./search { Search }
 import ./suggestion { Suggestion, Totals, changes_first_choice }
 import ./survey { Survey }
 
+// A search that ends within its first turn never shows, so keys that were typed ahead of it count.
+// After that, the screen and the keys are attended to between turns.
+const first_turn = 1s
+const later_turn = 100ms
+
 pub fn open(edit app: App) {
   app.open_suggestions()
-  keep_searching(edit app)
+  search_for(edit app, first_turn)
 }
 
-fn keep_searching(edit app: App) {
-  while app.is_searching() { app.search_further() }
+fn search_for(edit app: App, turn: Duration) {
+  deadline = Clock.monotonic() + turn
+  while app.is_searching() and Clock.monotonic() < deadline { app.search_further() }
 }
 
 pub fn show(edit app: App, advice: Advisor, screen_columns: Size) {
   width: Size = max(screen_columns - look.dialog_margin, 0)
   ui.dialog("suggestions", "Suggestions", width: :fill, height: :fill, () => {
-    show_heading(advice.search, width)
-    if advice.search.found.is_empty() {
-      ui.text("\n{nothing_helps}", style: look.bold)
-      ui.spacer()
+    show_heading(app, width)
+    if not advice.is_done() {
+      show_progress(advice, width)
+      look.show_keys([("esc", "back"), ("ctrl-c", "quit")])
+      if ui.every("search", 1ms) { search_for(edit app, later_turn) }
     } else {
-      ui.with_size((_, height) => show_list(edit app, advice.search, Area { width, height }))
+      if advice.has_found_nothing() {
+        ui.text("\n{nothing_helps}", style: look.bold)
+        ui.spacer()
+      } else {
+        ui.with_size((_, height) => show_list(edit app, advice.search, Area { width, height }))
+      }
+
+      look.show_keys([
+        ("↑↓", "select"),
+        ("enter", "make this move"),
+        ("a", "make all"),
+        ("c", "first choices"),
+        ("esc", "back"),
+      ])
     }
 
-    look.show_keys([
-      ("↑↓", "select"),
-      ("enter", "make this move"),
-      ("a", "make all"),
-      ("c", "first choices"),
-      ("esc", "back"),
-    ])
     handle_keys(edit app)
   })
 }
 
 fn handle_keys(edit app: App) {
+  // A key that's held during a long search mustn't pile up turns ahead of a Ctrl-C.
+  turn = if app.is_searching() { 0s } else { first_turn }
   if ui.is_pressed(:enter) { app.take_suggestion() }
   if ui.is_pressed(:char('a')) {
     app.take_all_suggestions()
-    keep_searching(edit app)
+    search_for(edit app, turn)
   }
 
   if ui.is_pressed(:char('c')) {
     app.switch_first_choices()
-    keep_searching(edit app)
+    search_for(edit app, turn)
   }
 
   if ui.is_pressed(:escape) { app.close_suggestions() }
 }
 
-fn show_heading(search: Search, width: Size) {
-  now = Totals(search.survey.value)
+fn show_progress(advice: Advisor, width: Size) {
+  done = advice.search.regions_done().with_commas()
+  regions = advice.search.survey.network.regions.size.with_noun("region", "regions")
+  ui.label("")
+  ui.label(look.whole_words("Searching: {done} of {regions} tried", width), style: look.bold)
+  if advice.is_taking_all {
+    moves = advice.taken.size.with_noun("move", "moves")
+    ui.label(look.whole_words("{moves} so far. No lane changes until all are found.", width))
+  }
+
+  ui.spacer()
+}
+
+fn show_heading(app: App, width: Size) {
+  now = Totals(app.survey.value)
   harm = "{look.with_commas(now.stranded)} stranded and {now.toppled.with_commas()} toppled"
   ui.label(look.whole_words("Now: {harm}, added over all the outages", width))
   ui.text(
-    "Changes of first choice are {search.first_choices.name}",
-    style: if search.first_choices is :allowed { look.warning } else { look.plain },
+    "Changes of first choice are {app.first_choices.name}",
+    style: if app.first_choices is :allowed { look.warning } else { look.plain },
   )
 }
 

@@ -1,3 +1,4 @@
+import clock
 import random
 import ./network { Network }
 import ./outage_model { model_outages }
@@ -242,5 +243,51 @@ fn expect_rows(frame: tui.Frame, moves: [ModelMove], selected: Int, is_usual: Bo
     if not is_usual { continue }
     expect shown == 2 and is_shortened(row.words()[0], moves[at].name())
     expect row.text().contains("first choice") == moves[at].is_first_changed
+  }
+}
+
+// Time passes whenever this is read, so even the sample's search is a long one.
+type HurriedClock { ms: Int = 0 }
+
+HurriedClock is Clock {
+  fn now(self) -> Moment { Moment.epoch() }
+
+  fn monotonic(edit self) -> MonotonicTime {
+    @ms += 10
+    clock.any_tick(@ms)
+  }
+
+  fn monotonic_micros(self) -> Int { @ms * 1000 }
+}
+
+fn wait_for_search(edit screen: Screen, until: fn(Str) -> Bool) {
+  while not until(screen.press("")) {
+    text = screen.press("")
+    expect text.contains("Searching") and not text.contains("No single move helps")
+    screen.session.advance(1ms)
+  }
+}
+
+test "a long search shows its progress, takes no Enter, and ends in the same list"
+    with Clock = HurriedClock {} {
+  var screen = Screen(sample())
+  expect screen.press("f\r").contains("of 18 regions tried")
+  wait_for_search(edit screen, text => text.contains(table_title))
+  expect rows_after(edit screen, "") == sample_rows and not screen.app.has_changes()
+}
+
+test "a long run of a changes the lanes only when it ends, and Esc drops it"
+    with Clock = HurriedClock {} {
+  var screen = Screen(sample())
+  _ = screen.press("{right}>fa")
+  wait_for_search(edit screen, text => text.contains("1 move so far"))
+  expect screen.app.unsaved_lines() == ["us-west: sjc ord sea nrt"]
+  if each(false, true) {
+    _ = screen.press(escape)
+    screen.session.advance(1m)
+    expect screen.press("").contains("* Changed. Better: sjc.") and not screen.app.is_searching()
+  } else {
+    wait_for_search(edit screen, text => text.starts_with("No single outage"))
+    expect screen.app.unsaved_lines().size == 3
   }
 }
