@@ -26,7 +26,7 @@ pub fn Advisor.take_one(edit self, row: Size) {
   require row < @search.found.size
 
   chosen = @search.found[row]
-  after = Survey(@search.survey.network.after(chosen.move))
+  after = @search.survey.after(chosen.move)
   @taken.push(chosen)
   @search = Search(Frozen.of(after), @search.first_choices)
   @history = proof_only(@history + [@search.survey.network])

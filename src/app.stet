@@ -1,7 +1,7 @@
 // The state of the interface, and what the operator can do to it. This module knows nothing about
 // the screen or the keys.
 import ./advisor { Advisor }
-import ./network { Move, Network, SiteId, is_history, is_reordering, is_swap }
+import ./network { Move, Network, SiteId, is_history, is_reordering, is_swap, reverse_undoes }
 import ./outage { Outage }
 import ./suggestion { FirstChoices }
 import ./survey { Survey, is_worse }
@@ -170,7 +170,7 @@ pub fn App.move_site(edit self, direction: Direction) {
 
   move = Move { region: @region, from: @place, to: @next_place(direction) else return }
   @follow(move)
-  @survey = Frozen.of(Survey(@network().after(move)))
+  @survey = Frozen.of(@survey.after(move))
   @undo_points.push(@moves.size)
   @moves.push(move)
   @history = proof_only(@history + [@survey.network])
@@ -188,6 +188,7 @@ pub fn App.undo(edit self) {
     invariant lanes == @history[at]
 
     lanes.move_site(@moves[at].reversed())
+    proof reverse_undoes(@history[at], @history[at + 1], lanes, @moves[at])
   }
 
   @survey = Frozen.of(Survey(lanes))

@@ -126,6 +126,8 @@ pub fn Network.move_site(edit self, move: Move) {
 
 pub fn Network.after(self, move: Move) -> Network {
   proved require is_within(move, self)
+  claim terminates
+  claim never panics
   claim is_move(result, self, move)
 
   var moved = copy self
@@ -138,4 +140,20 @@ pub spec fn is_history(history: [Network], moves: [Move]) -> Bool {
   history.size == moves.size + 1
     and (every at, move in moves { is_move(history[at + 1], history[at], move) })
     and every each in history { is_reordering(each, history[0]) }
+}
+
+pub proof fn reverse_undoes(start: Network, moved: Network, back: Network, move: Move) {
+  require is_move(moved, start, move), is_move(back, moved, move.reversed())
+  claim back == start
+
+  prove every place, site in back.regions[move.region].lane {
+    site == start.regions[move.region].lane[place]
+  } by {
+    spec between = place_before(place, move.to, move.from)
+    prove site == moved.regions[move.region].lane[between]
+    prove place_before(between, move.from, move.to) == place
+  }
+
+  prove back.regions[move.region].lane == start.regions[move.region].lane
+  prove every at, region in start.regions { back.regions[at] == region }
 }

@@ -1,7 +1,7 @@
 // Finds each region's best suggestion. It tries one move at a time, so that the caller can attend
 // to the keys in between.
-import ./network { Move, Network }
-import ./suggestion { FirstChoices, Suggestion, try_move }
+import ./network { Move, Network, is_within }
+import ./suggestion { FirstChoices, Suggestion, helps, is_sound, one_rank, try_move }
 import ./survey { Survey }
 
 pub type Search {
@@ -10,6 +10,40 @@ pub type Search {
   // Each region's best suggestion so far, best first.
   pub readonly found: List<Suggestion> = [],
   next: Move = Move { region: 0, from: 0, to: 0 },
+}
+  claim @next.region == @survey.network.regions.size or is_within(@next, @survey.network)
+  claim every each in @found { is_sound(each, @survey.value, @first_choices) }
+  claim is_ranked(@found)
+  // No region with a move that helps has been passed over, and nor has a better move of its own.
+  claim every move: Move {
+    every after: Survey {
+      if comes_before(move, @next) and helps(move, @survey.value, after, @first_choices) {
+        @found.any(each => each.move.region == move.region)
+      }
+    }
+  }
+  claim every other: Suggestion {
+    if comes_before(other.move, @next) and is_sound(other, @survey.value, @first_choices) {
+      has_as_good(@found, other)
+    }
+  }
+
+// The best is first, and no region is there twice.
+spec fn is_ranked(found: [Suggestion]) -> Bool {
+  found.all_distinct(each => each.move.region) and every at, each in found {
+    every earlier in 0..at { found[earlier].rank() <= each.rank() }
+  }
+}
+
+spec fn has_as_good(found: [Suggestion], other: Suggestion) -> Bool {
+  any each in found {
+    each.move.region == other.move.region and each.rank() <= other.rank()
+  }
+}
+
+// This is the order in which moves are tried.
+spec fn comes_before(move: Move, other: Move) -> Bool {
+  (move.region, move.from, move.to) < (other.region, other.from, other.to)
 }
 
 pub fn Search.new(take survey: Frozen<Survey>, first_choices: FirstChoices) -> Search {
@@ -23,15 +57,29 @@ pub fn Search.is_done(self) -> Bool { @next.region == @survey.network.regions.si
 pub fn Search.step(edit self) {
   require not @is_done()
 
-  move = @next
-  if move.from != move.to and @first_choices.permits(move) {
-    if try_move(@survey.value, move) is some(suggested) { keep_if_best(edit @found, suggested) }
+  if try_move(@survey.value, @next, @first_choices) is some(suggested) {
+    keep_if_best(edit @found, suggested)
+    prove every other: Suggestion {
+      if other.move == @next and is_sound(other, @survey.value, @first_choices) {
+        other.rank() == suggested.rank()
+      }
+    } by {
+      one_rank(other, suggested, @survey.value, @first_choices)
+    }
   }
 
-  @next = move_after(move, @survey.network)
+  @next = move_after(@next, @survey.network)
 }
 
 fn move_after(move: Move, network: Network) -> Move {
+  proved require is_within(move, network)
+  claim result.region == network.regions.size or is_within(result, network)
+  claim every other: Move {
+    if is_within(other, network) and comes_before(other, result) {
+      other == move or comes_before(other, move)
+    }
+  }
+
   places = network.regions[move.region].lane.size
   if move.to + 1 < places { return Move { ..move, to: move.to + 1 } }
   if move.from + 1 < places { return Move { ..move, from: move.from + 1, to: 0 } }
@@ -39,6 +87,14 @@ fn move_after(move: Move, network: Network) -> Move {
 }
 
 fn keep_if_best(edit found: List<Suggestion>, suggested: Suggestion) {
+  proved require is_ranked(found)
+  claim is_ranked(found)
+  claim every each in found { each == suggested or (old found).has(each) }
+  claim has_as_good(found, suggested)
+  claim every other: Suggestion {
+    if has_as_good(old found, other) { has_as_good(found, other) }
+  }
+
   if found.find_where(each => each.move.region == suggested.move.region) is some(at) {
     if found[at].rank() <= suggested.rank() { return }
     found[at] = suggested

@@ -33,7 +33,7 @@ test "shuffling the regions changes no suggestion" (seed: u32, rule: FirstChoice
   var shuffled = copy plan.regions
   rng.shuffle(edit shuffled)
   lists = [plan, Network(plan.sites, shuffled)].map(listed => {
-    found_in(listed, rule).map(each => Suggestion { ..each, move: Move { ..each.move, region: 0 } })
+    found_in(listed, rule).map(each => (each.rank(), copy each.region, copy each.better))
   })
 
   expect lists[0] == lists[1]

@@ -1,15 +1,38 @@
 // Which moves are worth suggesting, and how they're ranked.
-import ./network { Move, Network, Region, is_within }
+part proofs/one_outcome
+
+import ./network { Move, Network, Region, is_move, is_reordering, is_within, place_before }
 import ./outage { toppled_sites }
-import ./survey { Survey, is_worse }
+import ./survey { Survey, is_worse, surveys_agree }
 
 // Whether a suggestion may change a region's first choice.
 pub type FirstChoices = forbidden | allowed
 
 pub fn changes_first_choice(move: Move) -> Bool { move.from == 0 or move.to == 0 }
 
-pub fn FirstChoices.permits(self, move: Move) -> Bool {
-  self is :allowed or not changes_first_choice(move)
+pub spec fn is_allowed(after: Network, before: Network, rule: FirstChoices) -> Bool {
+  is_reordering(after, before)
+    and (rule is :allowed
+      or every at, region in before.regions { after.regions[at].lane[0] == region.lane[0] })
+}
+
+pub spec fn makes_none_worse(after: Survey, before: Survey) -> Bool {
+  after.outages.size == before.outages.size
+    and every at, outage in after.outages { not is_worse(outage, before.outages[at]) }
+}
+
+pub spec fn improves(after: Survey, before: Survey) -> Bool {
+  makes_none_worse(after, before)
+    and any at, outage in after.outages { is_worse(before.outages[at], outage) }
+}
+
+// The move leads from `now` to `after`, is allowed, and makes an outage better and none worse.
+pub spec fn helps(move: Move, now: Survey, after: Survey, rule: FirstChoices) -> Bool {
+  opaque
+
+  is_move(after.network, now.network, move)
+    and is_allowed(after.network, now.network, rule)
+    and improves(after, now)
 }
 
 // The harm done, added over all the outages. Each of them may strand as much as an Int can hold.
@@ -29,16 +52,62 @@ pub fn Totals.new(survey: Survey) -> Totals {
 
 // `region` and `totals` are as the move leaves them. `better` has the positions of the outages that
 // it makes better.
-pub data Suggestion { move: Move, region: Region, totals: Totals, better: List<Size> }
+pub data Suggestion {
+  move: Move,
+  region: Region,
+  totals: Totals,
+  better: List<Size>,
+  after: ProofOnly<Survey>,
+}
 
-// Returns none unless the move makes at least one outage better, and none worse.
-pub fn try_move(now: Survey, move: Move) -> Suggestion? {
+// The move helps, and all that the suggestion says of it is true.
+pub spec fn is_sound(suggested: Suggestion, now: Survey, rule: FirstChoices) -> Bool {
+  opaque
+
+  move = suggested.move
+  outages = suggested.after.outages
+  helps(move, now, suggested.after, rule)
+    and suggested.region == suggested.after.network.regions[move.region]
+    and changes_first_choice(move)
+      == (suggested.region.lane[0] != now.network.regions[move.region].lane[0])
+    and suggested.totals.stranded == outages.sum(each => each.settled().stranded)
+    and suggested.totals.toppled == outages.sum(each => toppled_sites(each))
+    and suggested.better
+      == range_list(0, now.outages.size).filter(at => is_worse(now.outages[at], outages[at]))
+}
+
+pub fn try_move(now: Survey, move: Move, rule: FirstChoices) -> Suggestion? {
   proved require is_within(move, now.network)
+  claim if result is some(suggested) {
+    suggested.move == move and is_sound(suggested, now, rule)
+  } else {
+    every after: Survey { not helps(move, now, after, rule) }
+  }
 
-  after = Survey(now.network.after(move))
+  if move.from == move.to or (rule is :forbidden and changes_first_choice(move)) {
+    prove every after: Survey { not helps(move, now, after, rule) } by {
+      what_helps(move, now, after, rule)
+    }
+
+    return none
+  }
+
+  after = now.after(move)
   better = now.worse_than(after)
-  if better.is_empty() or not after.worse_than(now).is_empty() { return none }
-  Suggestion { move, region: after.network.regions[move.region], totals: Totals(after), better }
+  if better.is_empty() or not after.worse_than(now).is_empty() {
+    prove not improves(after, now)
+    prove every other: Survey { not helps(move, now, other, rule) } by {
+      if helps(move, now, other, rule) { one_outcome(move, now, after, other) }
+    }
+
+    return none
+  }
+
+  prove improves(after, now)
+  proof first_choice_after(move, now.network, after.network)
+  prove helps(move, now, after, rule)
+  region = after.network.regions[move.region]
+  Suggestion { move, region, totals: Totals(after), better, after: proof_only(after) }
 }
 
 // These are compared in turn, and the lowest is the best.

@@ -1,8 +1,10 @@
 // A network, together with what every single-site outage would do to it.
 part proofs/safety
 
-import ./network { Network, SiteId }
-import ./outage { Outage, capacity, fits, follows_rules, simulate_loss, toppled_sites }
+import ./network { Move, Network, SiteId, is_move, is_within }
+import ./outage {
+  Outage, capacity, fits, follows_rules, outages_agree, simulate_loss, toppled_sites,
+}
 import ./routing { adds_up, demand_on, demand_stranded }
 
 // The first outage is the case in which no site fails, and then there's one for each site.
@@ -17,12 +19,33 @@ pub type Survey { pub readonly network: Network, pub readonly outages: List<Outa
   }
 
 pub fn Survey.new(take network: Network) -> Survey {
+  claim terminates
   claim never panics
   claim result.network == old network
 
   var outages: List<Outage> = [simulate_loss(network, none)]
   for site in 0..network.sites.size { outages.push(simulate_loss(network, site)) }
   Survey { network, outages }
+}
+
+pub proof fn surveys_agree(a: Survey, b: Survey) {
+  require a.network.sites == b.network.sites, is_permutation(a.network.regions, b.network.regions)
+  claim a.outages == b.outages
+
+  prove every at, each in a.outages { each == b.outages[at] } by {
+    prove at == 0
+      or (a.outages[(at - 1) + 1].lost == at - 1 and b.outages[(at - 1) + 1].lost == at - 1)
+    outages_agree(each, b.outages[at], a.network, b.network)
+  }
+}
+
+pub fn Survey.after(self, move: Move) -> Survey {
+  proved require is_within(move, @network)
+  claim terminates
+  claim never panics
+  claim is_move(result.network, @network, move)
+
+  Survey(@network.after(move))
 }
 
 // What the surviving sites could still take, once an outage has settled: their limits, less all the

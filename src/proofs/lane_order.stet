@@ -6,8 +6,14 @@ pub proof fn lane_order_is_ignored(a: Network, b: Network, lost: SiteId?) {
   require a.sites == b.sites, is_permutation(a.regions, b.regions)
   claim simulate_loss(a, lost) == simulate_loss(b, lost)
 
-  first = simulate_loss(a, lost)
-  second = simulate_loss(b, lost)
+  outages_agree(simulate_loss(a, lost), simulate_loss(b, lost), a, b)
+}
+
+pub proof fn outages_agree(first: Outage, second: Outage, a: Network, b: Network) {
+  require a.sites == b.sites, is_permutation(a.regions, b.regions), first.lost == second.lost
+  require follows_rules(first, a.sites, a.regions), follows_rules(second, b.sites, b.regions)
+  claim first == second
+
   shorter = min(first.rounds.size, second.rounds.size)
   rounds_agree(first, second, a.sites, a.regions, b.regions, shorter)
 }
