@@ -1,7 +1,9 @@
 // Takes suggestions one after another, on its own copy of the lanes, searching again after each.
 import ./network { Network, is_history }
 import ./search { Search }
-import ./suggestion { FirstChoices, Suggestion }
+import ./suggestion {
+  FirstChoices, Suggestion, does_no_harm, no_move_helps, one_outcome, still_no_harm,
+}
 import ./survey { Survey }
 
 pub const nothing_helps = "No single move helps"
@@ -13,12 +15,19 @@ pub type Advisor {
   pub readonly is_taking_all: Bool = false,
   // The lanes at first, and then after each move that was taken.
   pub readonly history: ProofOnly<List<Network>>,
+  pub readonly start: ProofOnly<Survey>,
 }
+  claim does_no_harm(@search.survey.value, @start, @search.first_choices)
+  claim if @taken.is_empty() { @search.survey.value == @start }
   claim is_history(@history, @taken.map(each => each.move))
-  claim @history[@taken.size] == @search.survey.network
+  claim @history[0] == @start.network and @history[@taken.size] == @search.survey.network
 
 pub fn Advisor.new(take survey: Frozen<Survey>, first_choices: FirstChoices) -> Advisor {
-  Advisor { history: proof_only([survey.network]), search: Search(survey, first_choices) }
+  Advisor {
+    history: proof_only([survey.network]),
+    start: proof_only(survey.value),
+    search: Search(survey, first_choices),
+  }
 }
 
 // Makes one of the moves that the search has found.
@@ -27,6 +36,8 @@ pub fn Advisor.take_one(edit self, row: Size) {
 
   chosen = @search.found[row]
   after = @search.survey.after(chosen.move)
+  proof one_outcome(chosen.move, @search.survey.value, after, chosen.after)
+  proof still_no_harm(@start, @search.survey.value, chosen, @search.first_choices)
   @taken.push(chosen)
   @search = Search(Frozen.of(after), @search.first_choices)
   @history = proof_only(@history + [@search.survey.network])
@@ -41,6 +52,8 @@ pub fn Advisor.is_done(self) -> Bool {
 
 // Whether to say that no single move helps.
 pub fn Advisor.has_found_nothing(self) -> Bool {
+  claim if result { no_move_helps(@start, @search.first_choices) }
+
   @search.is_done() and @search.found.is_empty() and @taken.is_empty()
 }
 
@@ -53,6 +66,9 @@ pub fn Advisor.step(edit self) {
 
 // Takes all the suggestions, without a pause.
 pub fn follow_all(take survey: Frozen<Survey>, first_choices: FirstChoices) -> Advisor {
+  claim result.start == old survey.value and result.search.first_choices == first_choices
+  claim no_move_helps(result.search.survey.value, first_choices)
+
   var advisor = Advisor(survey, first_choices)
   advisor.take_all()
   while not advisor.is_done() { advisor.step() }

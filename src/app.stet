@@ -1,9 +1,11 @@
 // The state of the interface, and what the operator can do to it. This module knows nothing about
 // the screen or the keys.
 import ./advisor { Advisor }
-import ./network { Move, Network, SiteId, is_history, is_reordering, is_swap, reverse_undoes }
+import ./network {
+  Move, Network, SiteId, is_history, is_move, is_reordering, is_swap, reverse_undoes,
+}
 import ./outage { Outage }
-import ./suggestion { FirstChoices }
+import ./suggestion { FirstChoices, does_no_harm, no_move_helps }
 import ./survey { Survey, is_worse }
 
 pub table Direction | step: Int {
@@ -52,8 +54,11 @@ pub type App {
   claim @moves.is_empty() or @undo_points.first() == 0
   // The suggestions start from the lanes as they are now.
   claim if @advisor is some(advice) {
-    advice.history[0] == @survey.network and advice.search.first_choices == @first_choices
+    advice.start == @survey.value
+      and advice.search.first_choices == @first_choices
+      and (advice.is_taking_all or advice.taken.is_empty())
   }
+  claim every method except [switch_first_choices] { @first_choices == old @first_choices }
   claim is_reordering(@baseline.network, @history[0])
   claim every each in @unsettled { is_reordering(each.network, @history[0]) }
   // The cursor is always on a site.
@@ -71,7 +76,7 @@ pub type App {
   }
 
 pub fn App.new(take network: Network) -> App {
-  claim result.history == [old network]
+  claim result.history == [old network] and result.first_choices is :forbidden
 
   start = Frozen.of(Survey(network))
   App { survey: start, baseline: start, history: proof_only([start.network]) }
@@ -165,7 +170,7 @@ pub fn App.move_site(edit self, direction: Direction) {
       and @region == old @region
       and @place == to
   } else {
-    @survey == old @survey and @history == old @history and @undo_points == old @undo_points
+    @survey == old @survey and is_no_change(self, old self)
   }
 
   move = Move { region: @region, from: @place, to: @next_place(direction) else return }
@@ -226,8 +231,23 @@ pub fn App.switch_first_choices(edit self) {
 
 pub fn App.is_searching(self) -> Bool { @advisor is some(advice) and not advice.is_done() }
 
+// One undo would restore the lanes as they were, and leave the same changes to undo.
+spec fn is_one_change(now: App, was: App) -> Bool {
+  now.undo_points == was.undo_points + [was.moves.size] and was.history.is_prefix_of(now.history)
+}
+
+spec fn is_no_change(now: App, was: App) -> Bool {
+  now.undo_points == was.undo_points and now.history == was.history
+}
+
 pub fn App.search_further(edit self) {
   require @is_searching()
+  claim does_no_harm(@survey.value, old @survey.value, @first_choices)
+  claim is_no_change(self, old self)
+    or (old @advisor is some(advice)
+      and advice.is_taking_all
+      and is_one_change(self, old self)
+      and no_move_helps(@survey.value, @first_choices))
 
   if edit @advisor is some(advice) { advice.step() }
   if @advisor is some(advice) and advice.is_done() { @adopt(advice) }
@@ -235,6 +255,15 @@ pub fn App.search_further(edit self) {
 
 // Makes the selected move, once the list is complete.
 pub fn App.take_suggestion(edit self) {
+  claim does_no_harm(@survey.value, old @survey.value, @first_choices)
+  claim if old @advisor is some(shown)
+      and shown.is_done()
+      and shown.search.found.get(old @suggestion) is some(chosen) {
+    is_move(@survey.network, old @survey.network, chosen.move) and is_one_change(self, old self)
+  } else {
+    is_no_change(self, old self)
+  }
+
   var advice = copy (@advisor else return)
   if not advice.is_done() or advice.search.found.is_empty() { return }
   advice.take_one(@suggestion)
@@ -248,7 +277,7 @@ pub fn App.take_all_suggestions(edit self) {
 
 // Makes the moves that the advisor has taken, if there are any, as one change.
 fn App.adopt(edit self, advice: Advisor) {
-  proved require advice.history[0] == @survey.network
+  proved require advice.start == @survey.value
 
   last = advice.taken.last() else return
   @follow(last.move)

@@ -1,7 +1,7 @@
 // Finds each region's best suggestion. It tries one move at a time, so that the caller can attend
 // to the keys in between.
 import ./network { Move, Network, is_within }
-import ./suggestion { FirstChoices, Suggestion, helps, is_sound, one_rank, try_move }
+import ./suggestion { FirstChoices, Suggestion, helps, is_sound, no_move_helps, one_rank, try_move }
 import ./survey { Survey }
 
 pub type Search {
@@ -52,7 +52,17 @@ pub fn Search.new(take survey: Frozen<Survey>, first_choices: FirstChoices) -> S
 
 pub fn Search.regions_done(self) -> Size { @next.region }
 
-pub fn Search.is_done(self) -> Bool { @next.region == @survey.network.regions.size }
+pub fn Search.is_done(self) -> Bool {
+  claim if result {
+    @found.is_empty() == no_move_helps(@survey.value, @first_choices)
+  }
+
+  prove if @found.first() is some(best) {
+    helps(best.move, @survey.value, best.after, @first_choices)
+  }
+
+  @next.region == @survey.network.regions.size
+}
 
 pub fn Search.step(edit self) {
   require not @is_done()

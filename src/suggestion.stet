@@ -35,6 +35,25 @@ pub spec fn helps(move: Move, now: Survey, after: Survey, rule: FirstChoices) ->
     and improves(after, now)
 }
 
+pub spec fn no_move_helps(now: Survey, rule: FirstChoices) -> Bool {
+  every move: Move {
+    every after: Survey { not helps(move, now, after, rule) }
+  }
+}
+
+// What has to hold however many suggestions are taken.
+pub spec fn does_no_harm(after: Survey, before: Survey, rule: FirstChoices) -> Bool {
+  makes_none_worse(after, before) and is_allowed(after.network, before.network, rule)
+}
+
+pub proof fn still_no_harm(start: Survey, now: Survey, taken: Suggestion, rule: FirstChoices) {
+  require does_no_harm(now, start, rule), is_sound(taken, now, rule)
+  claim does_no_harm(taken.after, start, rule)
+
+  prove helps(taken.move, now, taken.after, rule)
+  prove does_no_harm(taken.after, now, rule)
+}
+
 // The harm done, added over all the outages. Each of them may strand as much as an Int can hold.
 pub data Totals { stranded: i128, toppled: Int }
 
