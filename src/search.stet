@@ -1,8 +1,12 @@
 // Finds each region's best suggestion. It tries one move at a time, so that the caller can attend
 // to the keys in between.
-import ./network { Move, Network, is_within }
-import ./suggestion { FirstChoices, Suggestion, helps, is_sound, no_move_helps, one_rank, try_move }
-import ./survey { Survey }
+part proofs/region_order
+
+import ./network { Move, Network, is_move, is_within }
+import ./suggestion {
+  FirstChoices, Rank, Suggestion, helps, is_allowed, is_sound, no_move_helps, one_rank, try_move,
+}
+import ./survey { Survey, surveys_agree }
 
 pub type Search {
   pub readonly survey: Frozen<Survey>,
