@@ -43,7 +43,7 @@ None.
 - Scrolling through the regions in the rounds also selects that region's lane on the main screen.
 - Undo goes back through every move since the program started, even past a save. One u takes back all that one Enter or one a did in the list of suggestions, and leaves the cursor on the site that moved first.
 - When two neighbors change places, the suggestion names the one that moves earlier, since that's the earlier new place.
-- No network is refused a search. While one is running, the list isn't shown, and only Esc, a, c and Ctrl-C count. Other keys are dropped.
+- No network is refused a search. Keys that are typed ahead count if it ends within a second. During a longer one, the list isn't shown, and of its keys only Esc, a and c count. Others, such as Enter or s, are dropped.
 - a changes no lane until its last search has ended, so Esc, c, Ctrl-C or SIGTERM before then drops the moves that it has found.
 - The main screen's keys, including s and q, do nothing in the list. Selecting a row there doesn't move the main screen's cursor, and c selects the top row again.
 - The exit code is 0 however safe the lanes are, 2 for a wrong argument or a file that can't be read or has a mistake, 1 if the terminal or the output can't be used, and 130 after Ctrl-C.

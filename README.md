@@ -1,6 +1,6 @@
 # Resolver Fallback Lanes
 
-A full-screen terminal program for the operators of a name resolver. Each region has a *lane*: the sites that it will use, in order of preference. As you reorder a lane, the program tries every single-site outage, withdraws overloaded sites round by round, and shows the chains of failure and the spare capacity that remains.
+A full-screen terminal program for the operators of a name resolver. Each region has a *lane*: the sites that it will use, in order of preference. As you reorder a lane, the program tries every single-site outage, withdraws overloaded sites round by round, and shows the chains of failure and the spare capacity that remains. It can also suggest the moves that break those chains.
 
 ```text
  Of 12 outages, 2 would topple other sites and 2 would strand queries
@@ -26,7 +26,7 @@ A full-screen terminal program for the operators of a name resolver. Each region
 │jnb out, round 3    bom out, round 1    sin lost            nrt ━━━━━━       0│
 ╰──────────────────────────────────────────────────────────────────────────────╯
 * Changed. Better: sjc.
-↑↓ select  tab panel  ←→ site  <> move  u undo  enter rounds  s save  q quit
+↑↓ select tab panel ←→ site <> move u undo f suggest enter rounds s save q quit
 ```
 
 `fra → ams → lhr → iad+bom` means that losing fra overloads ams, which withdraws and overloads lhr, and then iad and bom withdraw together.
@@ -38,6 +38,7 @@ A full-screen terminal program for the operators of a name resolver. Each region
     cp examples/world.lanes my.lanes
     tmp/main my.lanes               # opens a file, which s saves
     tmp/main --report my.lanes      # prints every round of every outage as text
+    tmp/main --suggest my.lanes     # prints the moves that would break the chains
 
 In the sample, losing sjc topples sea. Press → and then `>` to have us-west try ord before sea, and that chain is gone.
 
@@ -47,7 +48,8 @@ In the sample, losing sjc topples sea. Press → and then `>` to have us-west tr
 | Tab | Switch between the two panels |
 | ← → | Select a site in the lane |
 | `<` `>`, or Shift with ← → | Move that site earlier or later |
-| u | Undo a move |
+| u | Undo a move, or all that one Enter or one a did in the suggestions |
+| f | List the suggestions |
 | Enter | Step through the selected outage with ← →, and go back with Esc |
 | s | Save the lanes |
 | q | Quit |
@@ -70,14 +72,40 @@ A lane's line isn't written as the file's lines are, so the file is refused if y
 
 **Unsaved lanes are lost if the terminal closes,** as it does when an SSH session drops. There's no recovery file, so save as you go.
 
+## Suggestions
+A suggestion moves one site to another place in its lane, and the rest keep their order. Compared with the lanes as they are now, saved or not, it makes at least one outage better and none worse. "All sites up" counts as an outage.
+
+f lists each region's best suggestion, best first, with the stranded queries and toppled sites that it would leave, added over all the outages. Moves are ranked by those two totals, and then by keeping the first choice, the fewest places moved, the region's name by code points, the earliest new place and the earliest old place.
+
+| Key | What it does in the list |
+|-|-|
+| ↑ ↓ | Select a move, to see its lane before and after, and the outages that get better |
+| Enter | Make that move |
+| a | Make the best move, search again, and go on until no move helps |
+| c | Allow or forbid changes of first choice. They start forbidden |
+| Esc | Go back, changing no lane |
+
+**Safe lanes may exist even when no single move helps.** Reaching them may take several moves together, of which the first does nothing or makes an outage worse.
+
+`--suggest` prints what a would do, and writes no file. Add `--first-choices` to allow changes of first choice. For the sample, it prints:
+
+    Of 12 outages, 3 would topple other sites and 2 would strand queries
+    east-eu: fra lhr ams bom # better: fra, sin
+    se-asia: sin nrt bom sjc # better: sin
+    us-west: sjc ord sea nrt # better: sjc
+    No single outage topples a site or strands a query
+
+With 12 sites and 100 regions with lanes of six, the list opens within a second. No network is refused a search, but ten times the regions take about a hundred times as long, and a searches again after each move. A search that takes over a second shows its progress. Esc then abandons it, and Ctrl-C quits and prints your unsaved lanes as usual. Either waits for the move that's being tried, which takes about as long as a move by hand.
+
 ## What fits on the screen
 At 80 by 24 or larger, with site names of up to 16 columns, region names of any length, and figures of up to seven digits:
 - The selected site in the selected lane is shown whole. A region's name may be shortened, but the selected region's can be read whole if it has up to 40 columns.
 - In the rounds, each site's row shows its name whole, with its load, limit and spare, or why it's down. Each region's row shows whole the site that it goes to, or "stranded". The site that a region came from is shown if there's room.
+- In the suggestions, the selected row's region and the site that moves are shown whole, within those same limits. So is its lane before and after, if it has up to 14 sites. A longer lane, or a list of outages that doesn't fit, may end by saying how many more there are.
 
 To make room, the two panels may go one above the other, or the selected region and its lane may get a line above them. Long lists scroll.
 
-At any size, a demand, load, limit, spare or stranded figure is shown whole or not at all.
+At any size, a demand, load, limit, spare, stranded or toppled figure is shown whole or not at all.
 
 ## What's proved
 These hold for every network. A network has at least one site and one region, and no two sites or two regions share a name. Each lane has at least one site, and none twice. The limits add up to at most 2^63 − 1, and so do the demands.
@@ -101,11 +129,20 @@ These proofs stop at the answers. Putting them into words, and in the right plac
 
 **Moving and undoing**
 - A move swaps the selected site with its neighbor and changes nothing else in the network. At the end of a lane it changes no lane.
-- Undo restores the lanes as they were before the latest move that hasn't been undone.
+- Undo restores the lanes as they were before the latest change that hasn't been undone. A change is a move by hand, a suggestion that was taken, or all that one a took.
 - After any moves and undos, each lane has just the sites that it was opened with, and the cursor is on one of them.
 - A first request to quit is refused just if the lanes differ from the saved ones, or from any that a failed save may have left in the file. Only a save changes which lanes count as saved.
 
 Which key does which of these is only tested. So is telling whether a save worked, and whether one that failed may have replaced the file.
+
+**Suggestions**
+- Each one moves one site in one lane, makes an outage better and none worse, and changes a first choice only if that's allowed. Its new lane, its totals, the outages that it makes better and whether it changes a first choice are all right.
+- A finished list has one row for each region that has such a move. That's the region's best, and the rows are best first. That the ranking is the one given above is only tested.
+- Taking one suggestion, or all of them, never makes any outage worse, and never changes a first choice unless that's allowed. Once all have been taken, no move helps.
+- A search ends with nothing just if no allowed move would make an outage better and none worse.
+- Listing the regions in another order gives a list of the same moves, in the same order and with the same totals, so long as there's memory to try each move.
+
+It's only tested that a takes the top row each time and comes to an end, and that the screen and `--suggest` say what the search found.
 
 **The file**
 - A text is accepted just if it describes a network, and is then read as that network. Reading it never panics. The wording of a refusal, and its line number, are only tested.
@@ -120,7 +157,8 @@ That second proof is of a rewrite that finishes, and that's given a reordering o
 ## What's only tested
 - **The screens and the report** are compared with a slow model on random networks. At random sizes, each figure in the tables and the spare panel has to be whole, and the right one for its row and column. The lanes, the headline, the status line, a round's totals and what has to fit are checked at 80 by 24 and larger.
 - **The keys** are compared with a plain model on random networks. So are the saved file, byte for byte, and the unsaved lanes that are printed at the end, on files with random spacing and comments. What's printed is the same whatever the demands and limits are, and pasting a line of it into a file never puts an old figure back.
+- **The list of suggestions and `--suggest`** are compared with a slow model on random networks, and so are Enter and a among other moves, undos and saves. A script times the list on the built program, and stops a long search by Ctrl-C and by SIGTERM.
 - **A save** is tried against a failing disk, a kill and a power loss at each step, another operator's save, and an edit or a removal elsewhere. What counts as unsaved after a failure is compared with what the file has held. Two copies of this program on one machine take turns, but another editor's write in the instant before the file is replaced would be lost.
 
 ## What's checked at run time
-The screens' indexes and arithmetic are checked as the program runs. So is that each lane in a rewritten file has as many sites as before, which is checked before anything is written.
+The screens' indexes and arithmetic, and the sums in a suggestion's totals, are checked as the program runs. So is that each lane in a rewritten file has as many sites as before, which is checked before anything is written.
