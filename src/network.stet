@@ -115,7 +115,6 @@ pub fn Network.move_site(edit self, move: Move) {
   var place = move.from
   while place != move.to {
     decreases (move.to - place).abs()
-    invariant min(move.from, move.to) <= place <= max(move.from, move.to)
     invariant is_move(self, old self, Move { ..move, to: place })
 
     next: Size = if place < move.to { place + 1 } else { place - 1 }
@@ -148,12 +147,5 @@ pub proof fn reverse_undoes(start: Network, moved: Network, back: Network, move:
 
   prove every place, site in back.regions[move.region].lane {
     site == start.regions[move.region].lane[place]
-  } by {
-    spec between = place_before(place, move.to, move.from)
-    prove site == moved.regions[move.region].lane[between]
-    prove place_before(between, move.from, move.to) == place
   }
-
-  prove back.regions[move.region].lane == start.regions[move.region].lane
-  prove every at, region in start.regions { back.regions[at] == region }
 }

@@ -51,7 +51,6 @@ pub proof fn still_no_harm(start: Survey, now: Survey, taken: Suggestion, rule: 
   claim does_no_harm(taken.after, start, rule)
 
   prove helps(taken.move, now, taken.after, rule)
-  prove does_no_harm(taken.after, now, rule)
 }
 
 // The harm done, added over all the outages. Each of them may strand as much as an Int can hold.

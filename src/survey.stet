@@ -33,8 +33,6 @@ pub proof fn surveys_agree(a: Survey, b: Survey) {
   claim a.outages == b.outages
 
   prove every at, each in a.outages { each == b.outages[at] } by {
-    prove at == 0
-      or (a.outages[(at - 1) + 1].lost == at - 1 and b.outages[(at - 1) + 1].lost == at - 1)
     outages_agree(each, b.outages[at], a.network, b.network)
   }
 }

@@ -5,8 +5,6 @@ pub proof fn one_outcome(move: Move, now: Survey, a: Survey, b: Survey) {
   require is_move(a.network, now.network, move), is_move(b.network, now.network, move)
   claim a == b
 
-  prove a.network.regions[move.region].lane == b.network.regions[move.region].lane
-  prove every at, region in a.network.regions { region == b.network.regions[at] }
   prove a.network.regions == b.network.regions
 
   surveys_agree(a, b)
@@ -23,10 +21,6 @@ proof fn first_choice_after(move: Move, now: Network, after: Network) {
   require is_move(after, now, move), move.from != move.to
   claim changes_first_choice(move)
     == (after.regions[move.region].lane[0] != now.regions[move.region].lane[0])
-
-  lane = now.regions[move.region].lane
-  prove after.regions[move.region].lane[0] == lane[place_before(0, move.from, move.to)]
-  prove lane.all_distinct(site => site)
 }
 
 proof fn what_helps(move: Move, now: Survey, after: Survey, rule: FirstChoices) {

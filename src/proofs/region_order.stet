@@ -33,7 +33,6 @@ pub proof fn region_order_is_ignored(a: Search, b: Search) {
   prove every row, rank in ranks(b) { ranks(a).has(rank) } by { is_in_both(b, a, row) }
 
   has_no_ties(a)
-  has_no_ties(b)
   same_members_sorted(ranks(a), ranks(b), (first, second) => first < second)
 }
 
@@ -44,7 +43,6 @@ proof fn names_differ(search: Search) {
   prove every each in search.found {
     each.move.region < regions.size and each.region.name == regions[each.move.region].name
   } by {
-    prove is_sound(each, search.survey.value, search.first_choices)
     prove is_move(each.after.network, search.survey.network, each.move)
   }
 }
@@ -64,8 +62,6 @@ proof fn is_in_both(a: Search, b: Search, row: Int) {
   at = b.found.find_where(each => is_as_good(each, mine)) else return
   is_matched(b.found[at], b.survey.value, a)
   names_differ(a)
-  prove is_as_good(mine, b.found[at])
-  prove ranks(b)[at] == ranks(a)[row]
 }
 
 spec fn is_as_good(one: Suggestion, other: Suggestion) -> Bool {
@@ -80,10 +76,8 @@ proof fn is_matched(mine: Suggestion, now: Survey, other: Search) {
   relisted = other.survey.value
   prove is_move(mine.after.network, now.network, mine.move)
   region = now.network.regions[mine.move.region]
-  prove relisted.network.regions.has(region)
   at = relisted.network.regions.find(region) else return
   move = Move { ..mine.move, region: at }
-  prove is_within(move, relisted.network)
   after = relisted.after(move)
   twin = Suggestion { ..mine, move, after: proof_only(after) }
   twin_is_sound(mine, now, twin, relisted, other.first_choices)
@@ -114,20 +108,13 @@ proof fn twin_is_sound(
 
   only_one_changes(mine.after.network, now.network, mine.move)
   only_one_changes(twin.after.network, relisted.network, twin.move)
-  prove is_permutation(
-    now.network.regions.with_item_at(mine.move.region, mine.region),
-    relisted.network.regions.with_item_at(twin.move.region, mine.region),
-  )
   surveys_agree(now, relisted)
   surveys_agree(mine.after, twin.after)
   prove helps(mine.move, now, mine.after, rule)
-  prove is_allowed(twin.after.network, relisted.network, rule)
   prove helps(twin.move, relisted, twin.after, rule)
 }
 
 proof fn only_one_changes(after: Network, now: Network, move: Move) {
   require is_move(after, now, move)
   claim after.regions == now.regions.with_item_at(move.region, after.regions[move.region])
-
-  prove every at, each in now.regions { at == move.region or after.regions[at] == each }
 }
