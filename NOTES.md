@@ -1,7 +1,7 @@
 # Notes
 
 ## Open questions
-None.
+- **What should r do with unsaved lanes?** The ticket doesn't say, and dropping them would break rule 7. So r asks first, as q does, and a second r reloads and sets them aside to be printed at the end. Would you rather have them carried over into the reloaded lanes?
 
 ## Rules that must always hold
 1. A region's traffic all goes to the first surviving site in its lane, and is stranded only if none survives.
@@ -20,6 +20,9 @@ None.
 14. I'm told that no single move helps only when no allowed move would make an outage better and none worse.
 15. The order in which the regions are listed never affects what's suggested.
 16. A long search never traps my unsaved lanes.
+17. After a reload, every result is for the reloaded network, and no old demand or limit remains.
+18. A reload that fails changes nothing but the status line.
+19. Reloading never writes to the file.
 
 ## Other rules
 - A site at exactly its limit stays up, with nothing spare.
@@ -27,21 +30,25 @@ None.
 - A withdrawn site stays out for the rest of that outage, even once its load has gone.
 - The network comes from a text file, and the program changes only the order within each lane.
 - Spare capacity is what the surviving sites could still take once an outage has settled. It counts every surviving site, even one that the stranded regions can't use.
-- An outage is worse if it strands more queries, or strands as many and topples more sites. The status line compares with the lanes as they were opened or last saved, and a suggestion with the lanes as they are now.
+- An outage is worse if it strands more queries, or strands as many and topples more sites. The status line compares with the lanes as they were opened, last reloaded or last saved, and a suggestion with the lanes as they are now.
 - A file needs at least one site and one region, and a lane needs at least one site, with none twice. Its lines may come in any order, and any byte order marks at its start are ignored and kept.
 - Outside a comment, a carriage return or a form feed is a space, and the other four stray line breaks are refused as control characters.
 - A name is one word with no `#` or control character, and case matters. No two sites share a name, nor do two regions.
 - A save changes only the order of the sites in each lane, so comments and spacing stay. The sample can't be saved.
-- A save is refused if the file has been changed or removed elsewhere. The program doesn't reload it or merge, so the screen goes on showing the old figures.
+- A save is refused if the file has been changed or removed elsewhere since it was opened, reloaded or saved. The screen goes on showing the old figures until r reloads it, and nothing is ever merged.
+- If a reload would drop an unsaved lane, r has to be pressed twice. It doesn't ask about a lane that the file now has, unless a failed save may have left the file's lanes where a power loss would undo them. A file that can't be reloaded is reported at the first r.
+- The lanes that a reload drops are printed at the end, oldest first and each once, under a heading of their own, unless a later save has written that same lane. q doesn't ask about them again.
+- "Not reloaded" takes one row, so that the panels stay as they are. It leaves out the file's name, and a long reason is shortened by whole words. Only a regular file is reloaded, since reading a pipe again could wait forever.
+- A reload also keeps the site that's selected in the rounds, by name, or selects the first if it has gone.
 - Another editor's write in the instant before a save replaces the file can be lost, and there are no backups. Only copies of this program on one machine take turns.
 - A save follows a symbolic link. Any other hard link to the file keeps the old lanes.
-- If the disk fails during a save, the file is whole, but may hold the old lanes or the new. Until a save succeeds, a lane that differs from either counts as unsaved, even after an undo. If the file can't be read back after the failure, a later save replaces either version, whoever wrote it.
-- With unsaved changes, q has to be pressed twice. After that, Ctrl-C or SIGTERM, the unsaved lanes are printed, in the order of their regions in the file. With nothing unsaved, nothing is printed.
-- Unsaved lanes are lost if the terminal closes, and there's no recovery file.
+- If the disk fails during a save, the file is whole, but may hold the old lanes or the new. Until a save or a reload succeeds, a lane that differs from either counts as unsaved, even after an undo. If the file can't be read back after the failure, a later save replaces either version, whoever wrote it.
+- With unsaved changes, q has to be pressed twice. After that, Ctrl-C or SIGTERM, the unsaved lanes are printed, in the order of their regions in the file. With nothing unsaved or dropped by a reload, nothing is printed.
+- Unsaved lanes, and those that a reload dropped, are lost if the terminal closes, and there's no recovery file.
 - The program is for about a dozen sites, with names within README.md's limits. It doesn't refuse more, but the spare panel doesn't scroll, a site's name of over 24 columns is cut there and in the rounds' list of sites, and with hundreds of sites a move can take seconds.
 - At 80 by 24, the sample shows 13 lanes beside all 13 outages, and every site's spare capacity. Its rounds show all 12 sites with their gauges, beside 16 regions and where they came from.
 - Scrolling through the regions in the rounds also selects that region's lane on the main screen.
-- Undo goes back through every move since the program started, even past a save. One u takes back all that one Enter or one a did in the list of suggestions, and leaves the cursor on the site that moved first.
+- Undo goes back through every move since the program started or last reloaded, even past a save. One u takes back all that one Enter or one a did in the list of suggestions, and leaves the cursor on the site that moved first.
 - When two neighbors change places, the suggestion names the one that moves earlier, since that's the earlier new place.
 - No network is refused a search. Keys that are typed ahead count if it ends within a second. During a longer one, the list isn't shown, and of its keys only Esc, a and c count. Others, such as Enter or s, are dropped.
 - a changes no lane until its last search has ended, so Esc, c, Ctrl-C or SIGTERM before then drops the moves that it has found.
