@@ -18,11 +18,16 @@ pub table Direction | step: Int {
 pub data NotSaved { reason: Text, may_be_in_file: Bool = false }
 
 // What the status line has to say, until a lane changes again.
-pub type Notice = saved | not_saved(reason: Text) | confirm_quit
+pub type Notice =
+  | saved
+  | not_saved(reason: Text)
+  | reloaded
+  | not_reloaded(reason: Text)
+  | confirm_quit
 
 pub type App {
-  // The lanes as they are now, and as they were when opened or last saved. These are frozen because
-  // the whole App is copied for each key.
+  // The lanes as they are now, and as they were when opened, reloaded or last saved. These are
+  // frozen because the whole App is copied for each key.
   pub readonly survey: Frozen<Survey>,
   pub readonly baseline: Frozen<Survey>,
   // The lanes that failed saves since then may have left in the file.
@@ -41,12 +46,12 @@ pub type App {
   pub readonly first_choices: FirstChoices = :forbidden,
   pub readonly notice: Notice? = none,
   moves: List<Move> = [],
-  // The lanes as they were opened, and then after each of those moves.
+  // The lanes as they were opened or reloaded, and then after each of those moves.
   history: ProofOnly<List<Network>>,
   // How many of those moves came before each change that one undo takes back.
   undo_points: List<Size> = [],
 }
-  // Whatever is done, the lanes are those that were opened, in some order.
+  // Whatever is done, the lanes are those that were opened or reloaded, in some order.
   claim is_history(@history, @moves) and @history[@moves.size] == @survey.network
   claim every at, point in @undo_points {
     point < @moves.size and every earlier in 0..at { @undo_points[earlier] < point }
@@ -65,13 +70,16 @@ pub type App {
   claim @region < @survey.network.regions.size
     and @place < @survey.network.regions[@region].lane.size
   claim @outage < @survey.outages.size and @site < @survey.network.sites.size
-  // "Saved." is never shown beside unsaved lanes, and only a save makes lanes count as saved.
+  // "Saved." is never shown beside unsaved lanes, and only a save or a reload changes which lanes
+  // count as saved.
   claim if @notice is some(:saved) {
     @survey.network == @baseline.network and @unsettled.is_empty()
   }
-  claim every method except [save] { @baseline == old @baseline and @unsettled == old @unsettled }
-  // Only a move, a suggestion or an undo changes the lanes.
-  claim every method except [move_site, undo, take_suggestion, search_further, adopt] {
+  claim every method except [save, reload] {
+    @baseline == old @baseline and @unsettled == old @unsettled
+  }
+  // Only a move, a suggestion, an undo or a reload changes the lanes.
+  claim every method except [move_site, undo, take_suggestion, search_further, adopt, reload] {
     @history == old @history and @undo_points == old @undo_points
   }
 
@@ -304,6 +312,19 @@ pub fn App.save(edit self, write: fn(Network) fails NotSaved) {
   @unsettled.clear()
   @notice = :saved
 }
+
+// Starts again from the network that the file now describes. Returns false if it didn't.
+pub fn App.reload(edit self, take fresh: Network) -> Bool {
+  if @has_changes() {
+    @refuse_reload("some lanes aren't saved.")
+    return false
+  }
+
+  self = App { ..App(fresh), first_choices: @first_choices, notice: :reloaded }
+  true
+}
+
+pub fn App.refuse_reload(edit self, take reason: Text) { @notice = :not_reloaded(reason) }
 
 // Returns true if the program should end. With unsaved changes, the operator has to ask twice.
 pub fn App.ask_to_quit(edit self) -> Bool {

@@ -28,7 +28,7 @@ data Options {
 Options is cli.Cli { file as "FILE" }
 
 // Only OpenFile reads or writes a file.
-claim never uses files except [OpenFile.read, OpenFile.save]
+claim never uses files except [OpenFile.read, OpenFile.read_again, OpenFile.save]
 
 // How long the program has to finish after a signal such as SIGTERM.
 const time_to_stop = 5s
@@ -61,11 +61,23 @@ fn save(edit file: OpenFile?, reordered: Network) {
   }
 }
 
+// The file's new text is kept only along with its network, or a save would overwrite an edit that
+// was never on the screen.
+fn reload(edit app: App, edit file: OpenFile?) {
+  edit open = file else return app.refuse_reload("this is the sample.")
+  fresh = open.read_again() catch e { return app.refuse_reload("{e.reason}") }
+  described = fresh.network() catch e { return app.refuse_reload("{e}") }
+  if app.reload(described) { open = fresh }
+}
+
 // Takes over the terminal, runs the view until it ends, and then puts the terminal back.
 fn run_on_screen(edit state: State) -> ui.Ending {
   (ending, received) = terminal.full_screen(time_to_stop, screen => with ScreenIo = screen.io() {
     ui.run(edit state, (edit draft, edit provider) => with ui.View = edit provider {
-      view.show(edit draft.app, reordered => save(edit draft.file, reordered))
+      view.show(edit draft.app, (edit app, action) => match action {
+        :save => app.save(reordered => save(edit draft.file, reordered))
+        :reload => reload(edit app, edit draft.file)
+      })
     })
   })
 

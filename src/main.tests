@@ -584,3 +584,145 @@ test "whatever saves fail, a lane counts as unsaved just if the file may not hav
       == under_heading(unsaved.map(region => model.printed_line(region)))
   })
 }
+
+const small = "site a 100\nsite b 100\nsite c 100\nregion r1 60 a b c\nregion r2 30 b c\n"
+
+fn open_small() -> HostProcess {
+  write_file("small.lanes", small)
+  open("small.lanes")
+}
+
+// Types the keys, and returns the screen's rows once it has settled, with each run of spaces as
+// one.
+fn rows_after(program: HostProcess, keys: Str) -> List<Text> {
+  program.type_text(keys)
+  wait(1s)
+  screen(program).lines().map(line => line.words().list().join(" "))
+}
+
+const status_row = 22
+
+fn with_status(take rows: List<Text>, status: Str) -> List<Text> {
+  rows[status_row] = status
+  rows
+}
+
+test "r shows the results for an edited limit, and a save then keeps the edits" with scenarios {
+  with_files(() => {
+    write_file("my.lanes", sample)
+    program = open("my.lanes")
+    edited = sample.replace("sea   60000", "sea   80000") + "# sea has grown\n"
+    write_file("my.lanes", edited)
+    rows = rows_after(program, "r")
+    expect rows[status_row] == "Reloaded." and read_file("my.lanes") == edited
+    expect rows[0] == "Of 12 outages, 2 would topple other sites and 2 would strand queries"
+    expect rows[3].ends_with("│all sites up 0 515,000 │") and rows[5].ends_with("│sjc 0 425,000 │")
+
+    list = rows_after(program, "f").join("\n")
+    expect list.contains("Now: 391,000 stranded and 11 toppled")
+    names = lanes_file.parse(sample).regions.map(region => copy region.name)
+    expect names.filter(name => list.contains("│{name} "))
+      == ["germany", "east-eu", "gulf", "se-asia"]
+
+    expect rows_after(program, "\x1b")[status_row] == "Reloaded."
+    expect rows_after(program, "\x1b[C>")[status_row].starts_with("* Changed.")
+    expect rows_after(program, "s")[status_row] == "Saved."
+    expect read_file("my.lanes") == edited.replace("sjc sea ord nrt", "sjc ord sea nrt")
+  })
+}
+
+test "u goes back no further than a reload, which leaves nothing unsaved" with scenarios {
+  with_files(() => {
+    program = open_small()
+    press(program, ">s", "Saved.")
+    saved = small.replace("a b c", "b a c")
+    expect read_file("small.lanes") == saved
+    write_file("small.lanes", saved.replace("r1 60", "r1 50"))
+    rows = rows_after(program, "ru")
+    expect rows[3].starts_with("│ r1 50 [b]a c ") and rows[status_row] == "Reloaded."
+    program.type_text("q")
+    expect program.wait_for_exit(1s) == 0 and printed_at_end(program) == ""
+  })
+}
+
+test "a file that has a mistake or has gone isn't reloaded, until it's put right" with scenarios {
+  with_files(() => {
+    program = open_small()
+    before = rows_after(program, "")
+    write_file("small.lanes", small.replace("30 b c", "30 b x"))
+    expect rows_after(program, "r")
+      == with_status(before, "Not reloaded: line 5: there's no site named x")
+
+    remove_file("small.lanes")
+    expect rows_after(program, "r") == with_status(before, "Not reloaded: no such file or folder")
+    expect read_file("small.lanes") is none
+
+    write_file("small.lanes", small.replace("a 100", "a 120"))
+    rows = rows_after(program, "r")
+    expect rows[status_row] == "Reloaded." and rows[3].contains("all sites up 0 230")
+  })
+}
+
+test "after a reload fails, a save still spares the edit, and u still works" with scenarios {
+  with_files(() => {
+    program = open_small()
+    opened = rows_after(program, "")
+    moved = rows_after(program, ">")
+    edited: List<u8> = each(copy "".bytes, concat([small, "site d"]), concat([small, [0xff]]))
+    write_file("small.lanes", edited)
+    rows = rows_after(program, each("r", "rr"))
+    expect rows[status_row].starts_with("Not reloaded: ")
+    expect rows == with_status(moved, rows[status_row])
+
+    press(program, "s", "Not saved: the file has been changed elsewhere")
+    expect scenarios.read_file_bytes("small.lanes") == edited
+    expect rows_after(program, "u") == opened
+  })
+}
+
+test "a long reason takes no room from the panels, and no figure in it is cut" with scenarios {
+  with_files(() => {
+    write_file("my.lanes", sample)
+    program = open("my.lanes")
+    before = rows_after(program, "")
+    write_file("my.lanes", sample.replace("60000", "9".repeat(20)))
+    expect rows_after(program, "r")
+      == with_status(before, "Not reloaded: line 4: {"9".repeat(20)} takes the total past …")
+  })
+}
+
+test "r does nothing in the rounds or the list of suggestions" with scenarios {
+  with_files(() => {
+    program = open_small()
+    rounds = rows_after(program, "\r")
+    write_file("small.lanes", small.replace("a 100", "a 120"))
+    expect rows_after(program, "r") == rounds
+    expect rounds.any(row => row.contains("│a ") and row.contains(" 60 100 40"))
+
+    _ = rows_after(program, "\x1b")
+    list = rows_after(program, "f")
+    expect rows_after(program, "r") == list
+    expect rows_after(program, "\x1b")[3].contains("all sites up 0 210")
+    expect rows_after(program, "r")[3].contains("all sites up 0 230")
+  })
+}
+
+test "the sample can't be reloaded" with scenarios {
+  with_files(() => {
+    program = open("")
+    before = rows_after(program, each("", "\t\x1b[B>"))
+    expect rows_after(program, "r") == with_status(before, "Not reloaded: this is the sample.")
+  })
+}
+
+test "r doesn't drop an unsaved lane, or let a save overwrite the edit" with scenarios {
+  with_files(() => {
+    program = open_small()
+    moved = rows_after(program, ">")
+    edited = small.replace("r1 60", "r1 50")
+    write_file("small.lanes", edited)
+    expect rows_after(program, "r") == with_status(moved, "Not reloaded: some lanes aren't saved.")
+    press(program, "s", "Not saved: the file has been changed elsewhere")
+    expect read_file("small.lanes") == edited
+  })
+}

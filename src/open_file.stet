@@ -3,8 +3,8 @@ import io
 import ./lanes_file
 import ./network { Network }
 
-// `text` is what the file held when it was opened, and `known` has the version that this run left
-// there. It has several only if a save failed and the file then couldn't be read.
+// `text` is what the file held when it was last read, and `known` has the version that this run
+// found or left there. It has several only if a save failed and the file then couldn't be read.
 pub type OpenFile { path: Path, text: Text, known: List<Text> }
 
 pub data ChangedElsewhere {}
@@ -15,6 +15,15 @@ pub data Unsettled { problem: io.Error }
 pub fn OpenFile.read(take path: Path) -> OpenFile {
   text = io.read_text(path)
   OpenFile { path, text, known: [text] }
+}
+
+// The file as it is now. Reading a pipe for a second time could wait forever, so that's refused.
+pub fn OpenFile.read_again(self) -> OpenFile {
+  if io.stat(@path) is some(found) and found.kind is not :file | :folder {
+    fail io.error(@path, :not_file)
+  }
+
+  OpenFile.read(@path)
 }
 
 pub fn OpenFile.network(self) -> Network { lanes_file.parse(@text) }

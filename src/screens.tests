@@ -38,15 +38,20 @@ const sample_bytes: [u8] = embed "../examples/world.lanes"
 
 pub fn sample() -> Text { sample_bytes.utf8_lossy() }
 
-pub data Screen { app: App, session: ui.Session }
+// `file` is the text that r reloads.
+pub data Screen { app: App, session: ui.Session, file: Text }
 
 pub fn Screen.new(text: Str, size: (Int, Int) = (80, 24)) -> Screen {
-  Screen { app: App(lanes_file.parse(text)), session: ui.Session.new(size) }
+  Screen { app: App(lanes_file.parse(text)), session: ui.Session.new(size), file: text }
 }
 
 pub fn Screen.frame(edit self) -> tui.Frame {
   @session.render((edit provider) => with ui.View = edit provider {
-    view.show(edit @app, _ => {})
+    view.show(edit @app, (edit app, action) => match action {
+      :save => app.save(_ => {})
+      :reload =>
+        _ = app.reload(lanes_file.parse(@file) catch _ { panic("the test's file is valid") })
+    })
   })
 }
 

@@ -114,7 +114,7 @@ test "the main screen's keys do nothing in the list" {
 test "at 80 by 24, all the main screen's keys are shown" {
   var screen = Screen(sample())
   expect screen.press("").lines().last()
-    == "↑↓ select tab panel ←→ site <> move u undo f suggest enter rounds s save q quit"
+    == "↑↓←→ pick tab panel <> move u undo f suggest enter rounds s save r reload q quit"
 }
 
 // Types the keys, and returns all the words in the dialog, as one line.

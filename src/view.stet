@@ -2,16 +2,18 @@
 // change the state only inside a handler.
 import extra/term_ui as ui
 import extra/tui { Run, Style }
-import ./app { App, NotSaved }
+import ./app { App }
 import ./layout { Area, Column }
 import ./look
-import ./network { Network, Region }
+import ./network { Region }
 import ./rounds_view
 import ./routing { serving_site }
 import ./spare_view
 import ./suggestions_view
 
-pub fn show(edit app: App, write: fn(Network) fails NotSaved) {
+pub type FileAction = save | reload
+
+pub fn show(edit app: App, use_file: fn(edit App, FileAction)) {
   headline(app)
   ui.with_size((columns, rows) => {
     ui.with_size((width, height) => lanes_and_outages(edit app, Area { width, height }))
@@ -22,26 +24,26 @@ pub fn show(edit app: App, write: fn(Network) fails NotSaved) {
 
   status_line(app)
 
-  // With wider gaps, these wouldn't fit on one row of 80 columns.
+  // With wider gaps or longer labels, these wouldn't fit on one row of 80 columns.
   look.show_keys(
     [
-      ("↑↓", "select"),
+      ("↑↓←→", "pick"),
       ("tab", "panel"),
-      ("←→", "site"),
       ("<>", "move"),
       ("u", "undo"),
       ("f", "suggest"),
       ("enter", "rounds"),
       ("s", "save"),
+      ("r", "reload"),
       ("q", "quit"),
     ],
     gap: " ",
   )
-  handle_keys(edit app, write)
+  handle_keys(edit app, use_file)
 }
 
 // These work whichever panel has the focus, so a lane can be reordered while watching one outage.
-fn handle_keys(edit app: App, write: fn(Network) fails NotSaved) {
+fn handle_keys(edit app: App, use_file: fn(edit App, FileAction)) {
   if ui.is_pressed(:left) { app.move_cursor(:earlier) }
   if ui.is_pressed(:right) { app.move_cursor(:later) }
   if ui.is_pressed(:char('<')) or ui.is_pressed(:left, mods: :shift) { app.move_site(:earlier) }
@@ -49,7 +51,8 @@ fn handle_keys(edit app: App, write: fn(Network) fails NotSaved) {
   if ui.is_pressed(:char('u')) { app.undo() }
   if ui.is_pressed(:char('f')) { suggestions_view.open(edit app) }
   if ui.is_pressed(:enter) { app.open_rounds() }
-  if ui.is_pressed(:char('s')) { app.save(write) }
+  if ui.is_pressed(:char('s')) { use_file(edit app, :save) }
+  if ui.is_pressed(:char('r')) { use_file(edit app, :reload) }
   if ui.is_pressed(:char('q')) and app.ask_to_quit() { ui.quit() }
 }
 
@@ -67,6 +70,11 @@ fn status_line(app: App) {
   match app.notice {
     some(:saved) => ui.label("Saved.", style: look.good)
     some(:not_saved(reason)) => ui.text("Not saved: {reason}", style: look.bad)
+    some(:reloaded) => ui.label("Reloaded.", style: look.good)
+    // This doesn't wrap, since a second row would be taken from the panels.
+    some(:not_reloaded(reason)) => ui.with_size(height: :fixed(1), (width, _) => {
+      ui.label(look.whole_words("Not reloaded: {reason}", width), style: look.bad)
+    })
     some(:confirm_quit) =>
       ui.text("Some lanes aren't saved. Press s to save, or q again to quit.", style: look.warning)
     none => show_changes(app)
