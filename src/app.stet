@@ -320,8 +320,40 @@ pub fn App.reload(edit self, take fresh: Network) -> Bool {
     return false
   }
 
-  self = App { ..App(fresh), first_choices: @first_choices, notice: :reloaded }
+  (region, place) = @cursor_in(fresh)
+  outage = @outage_in(fresh)
+  site = @site_in(fresh, @site) else 0
+  self = App {
+    ..App(fresh),
+    region,
+    place,
+    outage,
+    site,
+    first_choices: @first_choices,
+    notice: :reloaded,
+  }
+
   true
+}
+
+// The position that one of these sites has in another network.
+fn App.site_in(self, other: Network, site: SiteId) -> SiteId? {
+  other.find_site(@network().sites[site].name)
+}
+
+// The selected region and its selected site, or the first of each that has gone.
+fn App.cursor_in(self, other: Network) -> (Size, Size) {
+  selected = @network().regions[@region]
+  region = other.find_region(selected.name) else return (0, 0)
+  site = @site_in(other, selected.lane[@place]) else return (region, 0)
+  (region, other.regions[region].lane.find(site) else 0)
+}
+
+// The selected outage, or "all sites up" if its site has gone.
+fn App.outage_in(self, other: Network) -> Size {
+  lost = @selected_outage().lost else return 0
+  site = @site_in(other, lost) else return 0
+  site + 1
 }
 
 pub fn App.refuse_reload(edit self, take reason: Text) { @notice = :not_reloaded(reason) }

@@ -8,6 +8,7 @@ import server/scenarios {
 }
 import ./keys_model { Key, KeysModel }
 import ./network { Region, Site }
+import ./screens { small }
 import ./untidy_files { random_network, untidy_file }
 
 const pair = """
@@ -585,8 +586,6 @@ test "whatever saves fail, a lane counts as unsaved just if the file may not hav
   })
 }
 
-const small = "site a 100\nsite b 100\nsite c 100\nregion r1 60 a b c\nregion r2 30 b c\n"
-
 fn open_small() -> HostProcess {
   write_file("small.lanes", small)
   open("small.lanes")
@@ -639,7 +638,7 @@ test "u goes back no further than a reload, which leaves nothing unsaved" with s
     expect read_file("small.lanes") == saved
     write_file("small.lanes", saved.replace("r1 60", "r1 50"))
     rows = rows_after(program, "ru")
-    expect rows[3].starts_with("│ r1 50 [b]a c ") and rows[status_row] == "Reloaded."
+    expect rows[3].starts_with("│ r1 50 b[a]c ") and rows[status_row] == "Reloaded."
     program.type_text("q")
     expect program.wait_for_exit(1s) == 0 and printed_at_end(program) == ""
   })

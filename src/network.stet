@@ -44,6 +44,14 @@ pub fn Network.site_names(self, sites: [SiteId]) -> List<Text> {
   sites.map(site => copy @sites[site].name)
 }
 
+pub fn Network.find_site(self, name: Str) -> SiteId? {
+  @sites.find_where(site => site.name == name)
+}
+
+pub fn Network.find_region(self, name: Str) -> Size? {
+  @regions.find_where(region => region.name == name)
+}
+
 // A region's lane as it's printed, with no demand.
 pub fn Network.lane_line(self, region: Region) -> Text {
   "{region.name}: {@site_names(region.lane).join(" ")}"

@@ -23,6 +23,8 @@ pub const dominoes = """
   region west 1200 d
   """
 
+pub const small = "site a 100\nsite b 100\nsite c 100\nregion r1 60 a b c\nregion r2 30 b c\n"
+
 // Its names are too long for everything to fit side by side in 80 columns.
 pub const europe = """
   site frankfurt-1 900000

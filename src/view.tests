@@ -3,7 +3,7 @@ import ./keys_model { Key, KeysModel }
 import ./suggestion_model { strained_network }
 import ./survey { Survey }
 import ./untidy_files { random_network, untidy_file }
-import ./screens { Screen, dominoes, down, europe, left, right, sample }
+import ./screens { Screen, dominoes, down, europe, left, right, sample, small, up }
 
 // The words on the screen that are drawn in this style.
 fn words_in(edit screen: Screen, is_wanted: fn(Style) -> Bool) -> List<Text> {
@@ -200,4 +200,77 @@ test "the headline is green only while the lanes are safe" {
   expect screen.frame().runs()[0][0].style.color == :green
   expect screen.press("{right}>").starts_with("Of 3 outages, 1 would topple")
   expect screen.frame().runs()[0][0].style.color == :yellow
+}
+
+// In the small file, these keys select c in r2's lane, and the loss of b.
+const to_c_and_b = "{down}{right}\t{down}{down}"
+
+const rearranged = """
+  site d 50
+  site c 100
+  site a 100
+  site b 100
+  region r2 50 c d b
+  region r0 10 d a
+  region r1 60 a b c
+  """
+
+test "a reload keeps the region, the cursor, the outage and the panel, by name" {
+  var screen = Screen(small)
+  _ = screen.press(to_c_and_b)
+  screen.file = rearranged
+  text = screen.press("r")
+  expect text.starts_with("Of 4 outages, 1 would topple other sites and 0 would strand queries")
+  expect text.contains("│c → d ") and text.contains("r2 50 [c]d b") and not text.contains("*")
+  expect screen.selected_row("").words().list() == ["b", "0", "130"]
+  expect screen.selected_row(up).starts_with("a ")
+}
+
+test "if the region and the outage's site have gone, a reload selects the first of each" {
+  var screen = Screen(small)
+  _ = screen.press(to_c_and_b)
+  screen.file = "site a 100\nregion r1 60 a\n"
+  text = screen.press("r")
+  expect text.starts_with("Of 1 outage, 0 would topple other sites and 1 would strand queries")
+  expect text.contains("r1 60 [a]")
+  expect screen.selected_row("").words().list().join(" ") == "all sites up 0 40"
+}
+
+test "the cursor goes to the first site if its region has gone, or its lane has lost the site" {
+  var screen = Screen(small)
+  _ = screen.press(to_c_and_b)
+  (file, row) = each(
+    (small.replace("r2", "r3"), "r1 60 [a]b c"),
+    (small.replace("30 b c", "30 b a"), "r2 30 [b]a"),
+  )
+  screen.file = file
+  expect screen.press("r").contains(row)
+}
+
+test "a reload keeps the site in the rounds, and whether first choices may change" {
+  var screen = Screen(small)
+  for keys in ["\r{down}", "\x1b", "fc", "\x1b"] { _ = screen.press(keys) }
+  screen.file = rearranged
+  expect screen.selected_row("r\r").starts_with("b ")
+  _ = screen.press("\x1b")
+  expect screen.press("f").contains("Changes of first choice are allowed")
+}
+
+test "the panel keeps the focus when a reload puts one panel above the other" {
+  var screen = Screen(small)
+  _ = screen.press("\t")
+  screen.file = europe
+  expect screen.selected_row("r{down}").starts_with("frankfurt-1")
+  screen.file = small
+  expect screen.selected_row("r{down}").starts_with("a ")
+}
+
+test "the selected region is in view, however far a reload moves it" {
+  others = List.filled_by(60, id => "region other{id} 0 a\n").join("")
+  var screen = Screen(small)
+  _ = screen.press(each("{down}{right}", to_c_and_b))
+  for file in [others + small, small + others, others + small, copy small] {
+    screen.file = file
+    expect screen.press("r").contains("r2 30 b[c]")
+  }
 }
