@@ -23,6 +23,7 @@ pub type Notice =
   | not_saved(reason: Text)
   | reloaded
   | not_reloaded(reason: Text)
+  | confirm_reload
   | confirm_quit
 
 pub type App {
@@ -32,6 +33,8 @@ pub type App {
   pub readonly baseline: Frozen<Survey>,
   // The lanes that failed saves since then may have left in the file.
   unsettled: List<Frozen<Survey>> = [],
+  // The unsaved lanes that reloads have replaced, as they'll be printed at the end.
+  pub readonly set_aside: List<Text> = [],
   // The selected region, the selected place in its lane, and the selected outage.
   pub readonly region: Size = 0,
   pub readonly place: Size = 0,
@@ -310,21 +313,26 @@ pub fn App.save(edit self, write: fn(Network) fails NotSaved) {
 
   @baseline = @survey
   @unsettled.clear()
+  @set_aside = @network().missing_lanes(@set_aside)
   @notice = :saved
 }
 
-// Starts again from the network that the file now describes. Returns false if it didn't.
+// Starts again from the network that the file now describes. If that would drop an unsaved lane,
+// the operator has to ask twice, and the first request returns false.
 pub fn App.reload(edit self, take fresh: Network) -> Bool {
-  if @has_changes() {
-    @refuse_reload("some lanes aren't saved.")
+  dropped = @lanes_dropped_by(fresh)
+  if not dropped.is_empty() and @notice is not some(:confirm_reload) {
+    @notice = :confirm_reload
     return false
   }
 
+  for line in dropped { @set_aside.push_unique(line) }
   (region, place) = @cursor_in(fresh)
   outage = @outage_in(fresh)
   site = @site_in(fresh, @site) else 0
   self = App {
     ..App(fresh),
+    set_aside: @set_aside,
     region,
     place,
     outage,
@@ -334,6 +342,11 @@ pub fn App.reload(edit self, take fresh: Network) -> Bool {
   }
 
   true
+}
+
+// After a failed save, a lane isn't safe even in the file, since a power loss could undo it.
+fn App.lanes_dropped_by(self, fresh: Network) -> List<Text> {
+  if @unsettled.is_empty() { fresh.missing_lanes(@unsaved_lines()) } else { @unsaved_lines() }
 }
 
 // The position that one of these sites has in another network.

@@ -108,6 +108,11 @@ fn main() -> u8 {
   }
 
   // However the program ended, the operator's work is left where it can be copied from.
+  if not state.app.set_aside.is_empty() {
+    Console.print("# A reload replaced these unsaved lanes. Their sites may have changed since:")
+    for line in state.app.set_aside { Console.print(line) }
+  }
+
   if state.app.has_changes() {
     Console.print("# These lanes weren't saved. Copy each one's sites into its region's line:")
     for line in state.app.unsaved_lines() { Console.print(line) }

@@ -714,14 +714,88 @@ test "the sample can't be reloaded" with scenarios {
   })
 }
 
-test "r doesn't drop an unsaved lane, or let a save overwrite the edit" with scenarios {
+const reload_question =
+  "Some lanes aren't saved. Press r again to reload, and print them when you quit."
+
+const set_aside_heading =
+  "# A reload replaced these unsaved lanes. Their sites may have changed since:"
+
+test "a first r doesn't drop an unsaved lane, or let a save overwrite the edit" with scenarios {
   with_files(() => {
     program = open_small()
     moved = rows_after(program, ">")
     edited = small.replace("r1 60", "r1 50")
     write_file("small.lanes", edited)
-    expect rows_after(program, "r") == with_status(moved, "Not reloaded: some lanes aren't saved.")
+    expect rows_after(program, "r") == with_status(moved, reload_question)
     press(program, "s", "Not saved: the file has been changed elsewhere")
     expect read_file("small.lanes") == edited
+  })
+}
+
+test "a second r reloads, and the lanes that it drops are printed however the program ends"
+    with scenarios {
+  with_files(() => {
+    program = open_small()
+    press(program, ">r", reload_question)
+    edited = small.replace("r1 60", "r1 50")
+    write_file("small.lanes", edited)
+    rows = rows_after(program, "ru")
+    expect rows[3].starts_with("│ r1 50 [a]b c ") and rows[status_row] == "Reloaded."
+
+    keys: Text? = each("q", "rq", "sq", "\x03", none)
+    if keys is some(typed) { program.type_text(typed) } else { program.signal(:term) }
+    expect program.wait_for_exit(10s) is not none and read_file("small.lanes") == edited
+    expect printed_at_end(program) == "{set_aside_heading}\nr1: b a c\n"
+  })
+}
+
+test "a dropped lane is printed once, before the unsaved lanes, unless it has been saved since"
+    with scenarios {
+  with_files(() => {
+    program = open_small()
+    program.type_text(">rr>rr>>rr\x1b[B>rr>s\x1b[A\x1b[D>qq")
+    expect program.wait_for_exit(10s) == 0
+    expect printed_at_end(program)
+      == "{set_aside_heading}\nr1: b a c\nr1: b c a\n{unsaved_heading}\nr1: b a c\n"
+  })
+}
+
+test "r doesn't ask about an unsaved lane that the file now has" with scenarios {
+  with_files(() => {
+    program = open_small()
+    press(program, ">", "* r1")
+    write_file("small.lanes", "site new 1\n" + small.replace("60 a b c", "50 b a c"))
+    press(program, "r", "Reloaded.")
+    program.type_text("q")
+    expect program.wait_for_exit(1s) == 0 and printed_at_end(program) == ""
+  })
+}
+
+test "a lane that only a failed save has put in the file is set aside too" with scenarios {
+  with_files(() => {
+    program = open_small()
+    press(program, ">", "* r1")
+    save_with_fault(program, :error_after(1))
+    expect read_file("small.lanes") == small.replace("a b c", "b a c")
+    press(program, "r", reload_question)
+    press(program, "r", "Reloaded.")
+    program.type_text("q")
+    expect program.wait_for_exit(1s) == 0
+    expect printed_at_end(program) == "{set_aside_heading}\nr1: b a c\n"
+  })
+}
+
+test "an operator whose save lost the race can reload, and then save beside the other's lane"
+    with scenarios {
+  with_files(() => {
+    first = open_small()
+    second = open("small.lanes")
+    first.type_text(">s")
+    second.type_text("\x1b[B>s")
+    wait(5s)
+    loser = if screen(first).contains("Saved.") { second } else { first }
+    expect screen(loser).contains("changed elsewhere")
+    press(loser, "rr>s", "Saved.")
+    expect read_file("small.lanes") == small.replace("60 a b", "60 b a").replace("30 b c", "30 c b")
   })
 }

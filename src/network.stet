@@ -57,6 +57,13 @@ pub fn Network.lane_line(self, region: Region) -> Text {
   "{region.name}: {@site_names(region.lane).join(" ")}"
 }
 
+// Those of the printed lanes that this network doesn't have.
+pub fn Network.missing_lanes(self, lines: [Text]) -> List<Text> {
+  if lines.is_empty() { return [] }
+  own = Set.of(@regions.map(region => @lane_line(region)))
+  lines.filter(line => not own.has(line))
+}
+
 // No lane has gained, lost or repeated a site, and nothing but their order has changed.
 pub spec fn is_reordering(now: Network, was: Network) -> Bool {
   now.sites == was.sites

@@ -75,6 +75,10 @@ fn status_line(app: App) {
     some(:not_reloaded(reason)) => ui.with_size(height: :fixed(1), (width, _) => {
       ui.label(look.whole_words("Not reloaded: {reason}", width), style: look.bad)
     })
+    some(:confirm_reload) => ui.text(
+      "Some lanes aren't saved. Press r again to reload, and print them when you quit.",
+      style: look.warning,
+    )
     some(:confirm_quit) =>
       ui.text("Some lanes aren't saved. Press s to save, or q again to quit.", style: look.warning)
     none => show_changes(app)

@@ -274,3 +274,10 @@ test "the selected region is in view, however far a reload moves it" {
     expect screen.press("r").contains("r2 30 b[c]")
   }
 }
+
+test "r and q each ask for themselves, and r asks again after another change" {
+  var screen = Screen(small)
+  text = screen.press(each(">qr", ">r>r", ">rqr"))
+  expect text.contains("r again to reload") and text.contains("* r1")
+  expect screen.press("q").contains("q again to quit") and not screen.session.has_quit()
+}
