@@ -18,7 +18,13 @@ pub table Key | typed: Str {
 pub data Desk { regions: List<Region>, region: Int = 0, place: Int = 0 }
 
 // `past` has the whole desk as it was before each move.
-pub data KeysModel { opened: Network, now: Desk, saved: List<Region>, past: List<Desk> = [] }
+pub data KeysModel {
+  opened: Network,
+  now: Desk,
+  saved: List<Region>,
+  past: List<Desk> = [],
+  set_aside: List<Text> = [],
+}
 
 pub fn KeysModel.new(opened: Network) -> KeysModel {
   KeysModel { opened, now: Desk { regions: opened.regions }, saved: opened.regions }
@@ -33,7 +39,10 @@ pub fn KeysModel.press(edit self, key: Key) {
     :later | :shift_right => @move_to(@now.place + 1)
     :earlier | :shift_left => @move_to(@now.place - 1)
     :undo => @now = @past.pop() else return
-    :save => @saved = @now.regions
+    :save => {
+      @saved = @now.regions
+      @set_aside = @set_aside.filter(line => @saved.all(region => @printed_line(region) != line))
+    }
   }
 
   @now.region = @now.region.clamp(0, @now.regions.size - 1)
@@ -47,6 +56,29 @@ fn KeysModel.move_to(edit self, place: Int) {
   site: SiteId = lane.remove(@now.place)
   lane.insert(place, site)
   @now.place = place
+}
+
+// r, pressed twice in case it asks, when the file describes this network.
+pub fn KeysModel.reload(edit self, fresh: Network) {
+  var next = KeysModel { ..KeysModel(fresh), set_aside: @set_aside }
+  for line in @unsaved_lines() {
+    if fresh.regions.all(region => next.printed_line(region) != line) {
+      next.set_aside.push_unique(line)
+    }
+  }
+
+  selected = @now.regions[@now.region]
+  for at, region in fresh.regions {
+    if region.name != selected.name { continue }
+    next.now.region = at
+    for place, site in region.lane {
+      if fresh.sites[site].name == @opened.sites[selected.lane[@now.place]].name {
+        next.now.place = place
+      }
+    }
+  }
+
+  self = next
 }
 
 // Enter on a row of the list of suggestions, or a if there's no row.

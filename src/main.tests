@@ -9,7 +9,7 @@ import server/scenarios {
 import ./keys_model { Key, KeysModel }
 import ./network { Region, Site }
 import ./screens { small }
-import ./untidy_files { random_network, untidy_file }
+import ./untidy_files { edited_network, random_network, untidy_file }
 
 const pair = """
   site a 20  # the larger one
@@ -518,8 +518,8 @@ test "nothing that's printed at the end can put an old demand or limit back" (se
   })
 }
 
-fn under_heading(lines: [Text]) -> Text {
-  if lines.is_empty() { "" } else { "{unsaved_heading}\n{lines.join("\n")}\n" }
+fn under_heading(lines: [Text], heading: Str = unsaved_heading) -> Text {
+  if lines.is_empty() { "" } else { "{heading}\n{lines.join("\n")}\n" }
 }
 
 test "on any file, the saved lanes end up in it, and the others are printed" (seed: u32)
@@ -797,5 +797,34 @@ test "an operator whose save lost the race can reload, and then save beside the 
     expect screen(loser).contains("changed elsewhere")
     press(loser, "rr>s", "Saved.")
     expect read_file("small.lanes") == small.replace("60 a b", "60 b a").replace("30 b c", "30 c b")
+  })
+}
+
+test "among edits elsewhere and reloads, no edit is overwritten and no lane is lost" (seed: u32)
+    with scenarios {
+  with_files(() => {
+    var rng = random.new(seed)
+    var model = KeysModel(random_network(edit rng)), layout = seed
+    write_file("any.lanes", untidy_file(model.opened, layout))
+    program = open("any.lanes")
+    for at in 0..3 {
+      if at > 0 {
+        fresh = edited_network(edit rng, model.network())
+        layout +%= 1
+        write_file("any.lanes", untidy_file(fresh, layout))
+        program.type_text("rr")
+        model.reload(fresh)
+      }
+
+      press_on_both(program, edit model, List.filled_by(8, _ => Key.all[rng.below(Key.all.size)]))
+      wait(1s)
+      expect read_file("any.lanes") == untidy_file(model.saved_network(), layout)
+    }
+
+    unsaved = model.unsaved_lines()
+    program.type_text(if unsaved.is_empty() { "q" } else { "qq" })
+    expect program.wait_for_exit(10s) == 0
+    expect printed_at_end(program)
+      == under_heading(model.set_aside, set_aside_heading) + under_heading(unsaved)
   })
 }

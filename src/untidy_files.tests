@@ -31,6 +31,35 @@ pub fn random_network(edit rng: random.Rng) -> Network {
   Network(sites, regions)
 }
 
+// The network after somebody's edit. Sites and regions come, go and change order, every figure is
+// new, and some lanes are as they were.
+pub fn edited_network(edit rng: random.Rng, was: Network) -> Network {
+  if rng.chance(0.2) { return random_network(edit rng) }
+
+  var site_names = was.sites.map(site => copy site.name)
+  site_names.push_unique(names[rng.below(names.size)])
+  sites = most_of(edit rng, site_names).map(name => Site { name, limit: rng.below(40) })
+  var region_names = was.regions.map(region => copy region.name)
+  region_names.push_unique(names[rng.below(names.size)])
+  regions = most_of(edit rng, region_names).map(name => {
+    var lane = List<SiteId>()
+    if was.regions.first_where(region => region.name == name) is some(before) {
+      lane = before.lane.filter_map(id => sites.find_where(site => site.name == was.sites[id].name))
+    }
+
+    if lane.is_empty() or rng.chance(0.2) { lane.push_unique(rng.below(sites.size)) }
+    if rng.chance(0.3) { rng.shuffle(edit lane) }
+    Region { name, demand: rng.below(12), lane }
+  })
+
+  Network(sites, regions)
+}
+
+// All of them, or all but one, in any order.
+fn most_of(edit rng: random.Rng, all: [Text]) -> List<Text> {
+  rng.sample(all, max(all.size - rng.below(2), 1))
+}
+
 fn one_of(edit rng: random.Rng, choices: [Str]) -> Text { choices[rng.below(choices.size)] }
 
 const broken_comment = "# a\r \x0b\x0c\t\u{85}\u{2028}\u{2029}"

@@ -2,7 +2,7 @@ import random
 import ./keys_model { Key, KeysModel }
 import ./suggestion_model { strained_network }
 import ./survey { Survey }
-import ./untidy_files { random_network, untidy_file }
+import ./untidy_files { edited_network, random_network, untidy_file }
 import ./screens { Screen, dominoes, down, europe, left, right, sample, small, up }
 
 // The words on the screen that are drawn in this style.
@@ -280,4 +280,35 @@ test "r and q each ask for themselves, and r asks again after another change" {
   text = screen.press(each(">qr", ">r>r", ">rqr"))
   expect text.contains("r again to reload") and text.contains("* r1")
   expect screen.press("q").contains("q again to quit") and not screen.session.has_quit()
+}
+
+test "after a reload, the screen is as if the file had just been opened at the same place" (
+  seed: u32,
+) {
+  var rng = random.new(seed)
+  opened = random_network(edit rng)
+  var screen = Screen(untidy_file(opened, seed)), model = KeysModel(opened)
+  for _ in 0..3 {
+    for _ in 0..6 {
+      key = Key.all[rng.below(Key.all.size)]
+      screen.session.send_keys(key.typed)
+      model.press(key)
+    }
+
+    _ = screen.press("\t{up.repeat(rng.below(3))}{down.repeat(rng.below(5))}\t")
+    expect_same(screen.app, model)
+    lost = screen.app.selected_outage().lost.map(site => copy model.opened.sites[site].name)
+    fresh = edited_network(edit rng, model.network())
+    screen.file = untidy_file(fresh, seed)
+    _ = screen.press("rr")
+    model.reload(fresh)
+    expect_same(screen.app, model)
+    expect screen.app.set_aside == model.set_aside
+
+    outage = 1 + (fresh.sites.find_where(site => lost == site.name) else -1)
+    var reopened = Screen(screen.file)
+    _ = reopened.press(down.repeat(model.now.region) + right.repeat(model.now.place))
+    _ = reopened.press("\t{down.repeat(outage)}\t")
+    expect screen.frame().runs()[..22] == reopened.frame().runs()[..22]
+  }
 }
