@@ -2,7 +2,7 @@
 // the screen or the keys.
 import ./advisor { Advisor }
 import ./network {
-  Move, Network, SiteId, is_history, is_move, is_reordering, is_swap, reverse_undoes,
+  Move, Network, SiteId, has_lane, is_history, is_move, is_reordering, is_swap, reverse_undoes,
 }
 import ./outage { Outage }
 import ./suggestion { FirstChoices, does_no_harm, no_move_helps }
@@ -73,13 +73,13 @@ pub type App {
   claim @region < @survey.network.regions.size
     and @place < @survey.network.regions[@region].lane.size
   claim @outage < @survey.outages.size and @site < @survey.network.sites.size
-  // "Saved." is never shown beside unsaved lanes, and only a save or a reload changes which lanes
-  // count as saved.
-  claim if @notice is some(:saved) {
+  // Neither "Saved." nor "Reloaded." is shown beside unsaved lanes, and only a save or a reload
+  // changes which lanes count as saved or are set aside.
+  claim if @notice is some(:saved) | some(:reloaded) {
     @survey.network == @baseline.network and @unsettled.is_empty()
   }
   claim every method except [save, reload] {
-    @baseline == old @baseline and @unsettled == old @unsettled
+    @baseline == old @baseline and @unsettled == old @unsettled and @set_aside == old @set_aside
   }
   // Only a move, a suggestion, an undo or a reload changes the lanes.
   claim every method except [move_site, undo, take_suggestion, search_further, adopt, reload] {
@@ -305,6 +305,11 @@ pub fn App.save(edit self, write: fn(Network) fails NotSaved) {
     @baseline == old @baseline and every each in old @unsettled { @unsettled.has(each) }
   }
 
+  // A lane that was set aside is forgotten only once it has been saved.
+  claim every line in old @set_aside {
+    @set_aside.has(line) or (@notice is some(:saved) and has_lane(@survey.network, line))
+  }
+
   write(@network()) catch failure {
     if failure.may_be_in_file { @unsettled.push(@survey) }
     @notice = :not_saved(failure.reason)
@@ -317,9 +322,63 @@ pub fn App.save(edit self, write: fn(Network) fails NotSaved) {
   @notice = :saved
 }
 
+pub spec fn is_same_but_notice(now: App, was: App) -> Bool {
+  identical(now, App { ..was, notice: now.notice })
+}
+
+// The region and the site with the same names are selected, or the first of each that has gone.
+spec fn keeps_cursor(now: App, was: App) -> Bool {
+  lanes = now.survey.network
+  selected = was.survey.network.regions[was.region]
+  site_name = was.survey.network.sites[selected.lane[was.place]].name
+  if every region in lanes.regions { region.name != selected.name } {
+    return now.region == 0 and now.place == 0
+  }
+
+  lane = lanes.regions[now.region].lane
+  lanes.regions[now.region].name == selected.name
+    and if any site in lane { lanes.sites[site].name == site_name } {
+      lanes.sites[lane[now.place]].name == site_name
+    } else {
+      now.place == 0
+    }
+}
+
+// The loss of the site with the same name is selected, or else "all sites up".
+spec fn keeps_outage(now: App, was: App) -> Bool {
+  lost = now.survey.outages[now.outage].lost
+  was_lost = was.survey.outages[was.outage].lost else return lost is none
+  every id, site in now.survey.network.sites {
+    (lost == id) == (site.name == was.survey.network.sites[was_lost].name)
+  }
+}
+
 // Starts again from the network that the file now describes. If that would drop an unsaved lane,
 // the operator has to ask twice, and the first request returns false.
 pub fn App.reload(edit self, take fresh: Network) -> Bool {
+  spec was = old self
+  claim if not was.has_changes() or was.notice is some(:confirm_reload) { result }
+  claim if result {
+    @survey.network == old fresh
+      and @baseline == @survey
+      and @history == [old fresh]
+      and @notice is some(:reloaded)
+      and keeps_cursor(self, was)
+      and keeps_outage(self, was)
+  } else {
+    @notice is some(:confirm_reload) and is_same_but_notice(self, was)
+  }
+
+  // No unsaved lane leaves the screen unless the operator was asked, and it's then set aside.
+  claim every at, region in was.survey.network.regions {
+    line = was.survey.network.lane_line(region)
+    not was.is_changed(at)
+      or has_lane(@survey.network, line)
+      or (was.notice is some(:confirm_reload) and @set_aside.has(line))
+  }
+
+  claim every line in was.set_aside { @set_aside.has(line) }
+
   dropped = @lanes_dropped_by(fresh)
   if not dropped.is_empty() and @notice is not some(:confirm_reload) {
     @notice = :confirm_reload
@@ -386,6 +445,12 @@ pub fn App.ask_to_quit(edit self) -> Bool {
 // A line for each lane that hasn't been saved. It gives only the order, since the file's demands
 // may have changed since they were read.
 pub fn App.unsaved_lines(self) -> List<Text> {
+  claim every at, region in @survey.network.regions {
+    if @is_changed(at) { result.has(@survey.network.lane_line(region)) }
+  }
+
+  claim if not @has_changes() { result.is_empty() }
+
   var lines = List<Text>()
   for at, region in @network().regions {
     if @is_changed(at) { lines.push(@network().lane_line(region)) }

@@ -7,7 +7,7 @@ import io
 import screen_io { ScreenIo }
 import terminal
 import extra/term_ui as ui
-import ./app { App, NotSaved }
+import ./app { App, NotSaved, is_same_but_notice }
 import ./lanes_file
 import ./network { Network }
 import ./open_file { ChangedElsewhere, OpenFile, Unsettled }
@@ -64,6 +64,17 @@ fn save(edit file: OpenFile?, reordered: Network) {
 // The file's new text is kept only along with its network, or a save would overwrite an edit that
 // was never on the screen.
 fn reload(edit app: App, edit file: OpenFile?) {
+  claim never uses files except [io.stat, io.read_text]
+  claim before App.reload(_, loaded) {
+    any OpenFile.read_again returned current { current.is_source_of(loaded) }
+  }
+
+  claim if app.notice is some(:reloaded) {
+    file is some(source) and source.is_source_of(app.survey.network)
+  } else {
+    is_same_but_notice(app, old app) and identical(file, old file)
+  }
+
   edit open = file else return app.refuse_reload("this is the sample.")
   fresh = open.read_again() catch e { return app.refuse_reload("{e.reason}") }
   described = fresh.network() catch e { return app.refuse_reload("{e}") }

@@ -57,8 +57,15 @@ pub fn Network.lane_line(self, region: Region) -> Text {
   "{region.name}: {@site_names(region.lane).join(" ")}"
 }
 
+pub spec fn has_lane(network: Network, line: Text) -> Bool {
+  any region in network.regions { network.lane_line(region) == line }
+}
+
 // Those of the printed lanes that this network doesn't have.
 pub fn Network.missing_lanes(self, lines: [Text]) -> List<Text> {
+  claim every line in lines { result.has(line) or has_lane(self, line) }
+  claim every line in result { lines.has(line) and not has_lane(self, line) }
+
   if lines.is_empty() { return [] }
   own = Set.of(@regions.map(region => @lane_line(region)))
   lines.filter(line => not own.has(line))

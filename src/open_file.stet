@@ -19,11 +19,21 @@ pub fn OpenFile.read(take path: Path) -> OpenFile {
 
 // The file as it is now. Reading a pipe for a second time could wait forever, so that's refused.
 pub fn OpenFile.read_again(self) -> OpenFile {
+  claim if succeeds {
+    result.known == [result.text]
+      and any io.read_text(from, _) returned text { from == @path and text == result.text }
+  }
+
   if io.stat(@path) is some(found) and found.kind is not :file | :folder {
     fail io.error(@path, :not_file)
   }
 
   OpenFile.read(@path)
+}
+
+// A save would start from a text that describes this network, and replace no other text.
+pub spec fn OpenFile.is_source_of(self, network: Network) -> Bool {
+  lanes_file.describes(@text, network) and @known == [@text]
 }
 
 pub fn OpenFile.network(self) -> Network { lanes_file.parse(@text) }
