@@ -36,7 +36,7 @@
 - A name is one word with no `#` or control character, and case matters. No two sites share a name, nor do two regions.
 - A save changes only the order of the sites in each lane, so comments and spacing stay. The sample can't be saved.
 - A save is refused if the file has been changed or removed elsewhere since it was opened, reloaded or saved. The screen goes on showing the old figures until r reloads it, and nothing is ever merged.
-- If a reload would drop an unsaved lane, r has to be pressed twice. It doesn't ask about a lane that the file now has, unless a failed save may have left the file's lanes where a power loss would undo them. A file that can't be reloaded is reported at the first r.
+- If a reload would drop an unsaved lane, r has to be pressed twice. It doesn't ask about a lane that the file now has, except after a failed save that may have replaced the file, since a power loss could undo that. A file that can't be reloaded is reported at the first r.
 - The lanes that a reload drops are printed at the end, oldest first and each once, under a heading of their own, unless a later save has written that same lane. q doesn't ask about them again.
 - "Not reloaded" takes one row, so that the panels stay as they are. It leaves out the file's name, and a long reason is shortened by whole words. Only a regular file is reloaded, since reading a pipe again could wait forever.
 - A reload also keeps the site that's selected in the rounds, by name, or selects the first if it has gone.

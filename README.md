@@ -26,7 +26,7 @@ A full-screen terminal program for the operators of a name resolver. Each region
 │jnb out, round 3    bom out, round 1    sin lost            nrt ━━━━━━       0│
 ╰──────────────────────────────────────────────────────────────────────────────╯
 * Changed. Better: sjc.
-↑↓ select tab panel ←→ site <> move u undo f suggest enter rounds s save q quit
+↑↓←→ pick tab panel <> move u undo f suggest enter rounds s save r reload q quit
 ```
 
 `fra → ams → lhr → iad+bom` means that losing fra overloads ams, which withdraws and overloads lhr, and then iad and bom withdraw together.
@@ -36,7 +36,7 @@ A full-screen terminal program for the operators of a name resolver. Each region
     stet build
     tmp/main                        # opens a made-up resolver with a dozen sites
     cp examples/world.lanes my.lanes
-    tmp/main my.lanes               # opens a file, which s saves
+    tmp/main my.lanes               # opens a file, which s saves and r reloads
     tmp/main --report my.lanes      # prints every round of every outage as text
     tmp/main --suggest my.lanes     # prints the moves that would break the chains
 
@@ -52,6 +52,7 @@ In the sample, losing sjc topples sea. Press → and then `>` to have us-west tr
 | f | List the suggestions |
 | Enter | Step through the selected outage with ← →, and go back with Esc |
 | s | Save the lanes |
+| r | Reload the file |
 | q | Quit |
 
 A file has a line for each site, with its limit, and one for each region, with its demand and its lane. The numbers are whole queries per second, and `#` begins a comment.
@@ -63,7 +64,7 @@ A file has a line for each site, with its limit, and one for each region, with i
 
 A line ends at a line feed, and Windows line endings work too. Some editors also break a line at a carriage return, a vertical tab, a form feed, U+0085, U+2028 or U+2029. Once one of those six has come in a comment, the rest of the line may hold only spaces, tabs and more of the six. Otherwise the file is refused, since that text may not have been meant as a comment. The message gives the line's number, counted by line feeds.
 
-A save is refused if the file has been changed elsewhere. If you quit with unsaved lanes, their order is printed, with no demands or limits:
+A save is refused if the file has been changed elsewhere, until you reload it. If you quit with unsaved lanes, their order is printed, with no demands or limits:
 
     # These lanes weren't saved. Copy each one's sites into its region's line:
     us-west: sjc ord sea nrt
@@ -71,6 +72,16 @@ A save is refused if the file has been changed elsewhere. If you quit with unsav
 A lane's line isn't written as the file's lines are, so the file is refused if you paste one in whole.
 
 **Unsaved lanes are lost if the terminal closes,** as it does when an SSH session drops. There's no recovery file, so save as you go.
+
+## Reloading
+On the main screen, r reads the file again and shows the network that it now describes. From then on, the status line compares with the reloaded lanes, a save keeps the reloaded figures, comments and spacing, and u goes back no further.
+
+The same region, site and outage stay selected, by name. For one that has gone, the first region, the lane's first site or "all sites up" is selected. If the file can't be read or has a mistake, the status line says why, and nothing else changes.
+
+A reload doesn't carry unsaved lanes over. If it would drop one, r has to be pressed twice, and that lane is printed when the program ends, unless you've saved the same lane by then:
+
+    # A reload replaced these unsaved lanes. Their sites may have changed since:
+    us-west: sjc ord sea nrt
 
 ## Suggestions
 A suggestion moves one site to another place in its lane, and the rest keep their order. Compared with the lanes as they are now, saved or not, it makes at least one outage better and none worse. "All sites up" counts as an outage.
@@ -130,10 +141,20 @@ These proofs stop at the answers. Putting them into words, and in the right plac
 **Moving and undoing**
 - A move swaps the selected site with its neighbor and changes nothing else in the network. At the end of a lane it changes no lane.
 - Undo restores the lanes as they were before the latest change that hasn't been undone. A change is a move by hand, a suggestion that was taken, or all that one a took.
-- After any moves and undos, each lane has just the sites that it was opened with, and the cursor is on one of them.
-- A first request to quit is refused just if the lanes differ from the saved ones, or from any that a failed save may have left in the file. Only a save changes which lanes count as saved.
+- After any moves and undos, each lane has just the sites that it was opened or reloaded with, and the cursor is on one of them.
+- A first request to quit is refused just if the lanes differ from the saved ones, or from any that a failed save may have left in the file. Only a save or a reload changes which lanes count as saved.
 
 Which key does which of these is only tested. So is telling whether a save worked, and whether one that failed may have replaced the file.
+
+**Reloading**
+- After a reload, the lanes, the results and the lanes that count as saved are those of the text that was just read. A save starts from that text, and there's nothing to undo.
+- The region, the cursor and the outage are kept by name, as described above. Whether first choices may change stays as it was.
+- A reload that fails, or that asks first, changes nothing but the status line's message.
+- Reloading never writes to a file.
+- An unsaved lane is replaced only after you've been asked. It's then set aside until a save writes that same lane.
+- A network that has been read is always taken if no lane is unsaved, or if you've been asked.
+
+It's only tested that a good file gets that far, that the panel keeps the focus, and that the lanes which were set aside are printed.
 
 **Suggestions**
 - Each one moves one site in one lane, makes an outage better and none worse, and changes a first choice only if that's allowed. Its new lane, its totals, the outages that it makes better and whether it changes a first choice are all right.
@@ -158,6 +179,7 @@ That second proof is of a rewrite that finishes, and that's given a reordering o
 - **The screens and the report** are compared with a slow model on random networks. At random sizes, each figure in the tables and the spare panel has to be whole, and the right one for its row and column. The lanes, the headline, the status line, a round's totals and what has to fit are checked at 80 by 24 and larger.
 - **The keys** are compared with a plain model on random networks. So are the saved file, byte for byte, and the unsaved lanes that are printed at the end, on files with random spacing and comments. What's printed is the same whatever the demands and limits are, and pasting a line of it into a file never puts an old figure back.
 - **The list of suggestions and `--suggest`** are compared with a slow model on random networks, and so are Enter and a among other moves, undos and saves. A script times the list on the built program, and stops a long search by Ctrl-C and by SIGTERM.
+- **Reloads** are mixed with random edits, moves and saves, and compared with the plain model and with the screen of a file that has just been opened. A script reloads 120,000 regions, a link and a named pipe in the built program.
 - **A save** is tried against a failing disk, a kill and a power loss at each step, another operator's save, and an edit or a removal elsewhere. What counts as unsaved after a failure is compared with what the file has held. Two copies of this program on one machine take turns, but another editor's write in the instant before the file is replaced would be lost.
 
 ## What's checked at run time
