@@ -121,22 +121,23 @@ At any size, a demand, load, limit, spare, stranded or toppled figure is shown w
 ## What's proved
 These hold for every network. A network has at least one site and one region, and no two sites or two regions share a name. Each lane has at least one site, and none twice. The limits add up to at most 2^63 − 1, and so do the demands.
 
+The proofs stop at the answers. Putting them into words, in the right place on the screen or in what's printed, is only tested. So is which key does what.
+
 **The rounds**
 - A region's traffic all goes to the first surviving site in its lane, and is stranded only if none survives.
 - Served and stranded queries add up exactly to demand, in every round.
 - All the sites that are overloaded in a round withdraw together, and no others. The rounds always end, and they end as soon as no site is above its limit.
 - Listing the regions in another order changes no round of any outage.
-- The results cover every single-site outage, and always belong to the lanes that are held with them.
+- The results cover every single-site outage, and are always for the lanes as they are now.
 - Working out the rounds and the spare capacity never overflows or panics.
 
 **What you act on**
 - A site's spare is its limit less the demand that goes to it. An outage's spare is the surviving sites' limits less all the demand that isn't stranded, and is never negative.
 - The count of toppled sites is of those that end up down, apart from the one that was lost.
 - The round in which a site is said to have withdrawn is the one round in which it's above its limit. It's up until then, and down from then on.
-- The lanes are called safe just if no site is overloaded with all sites up, and no single loss overloads a site or strands a query. Otherwise the headline's counts are of the outages that topple a site and that strand a query, unless a site is overloaded with no outage.
+- The lanes are called safe just if no site is overloaded with all sites up, and no single loss overloads a site or strands a query.
+- If a site is overloaded with all sites up, the headline says so. For other unsafe lanes, it counts the outages that topple a site, and those that strand a query.
 - An outage is called worse than in the saved lanes just if it strands more, or strands as much and topples more sites. Better is the reverse.
-
-These proofs stop at the answers. Putting them into words, and in the right place on the screen or in the report, is only tested.
 
 **Moving and undoing**
 - A move swaps the selected site with its neighbor and changes nothing else in the network. At the end of a lane it changes no lane.
@@ -144,17 +145,17 @@ These proofs stop at the answers. Putting them into words, and in the right plac
 - After any moves and undos, each lane has just the sites that it was opened or reloaded with, and the cursor is on one of them.
 - A first request to quit is refused just if the lanes differ from the saved ones, or from any that a failed save may have left in the file. Only a save or a reload changes which lanes count as saved.
 
-Which key does which of these is only tested. So is telling whether a save worked, and whether one that failed may have replaced the file.
+Telling whether a save worked, and whether one that failed may have replaced the file, is only tested. So is that q and r ask again if you've changed a lane since they last asked.
 
 **Reloading**
-- After a reload, the lanes, the results and the lanes that count as saved are those of the text that was just read. A save starts from that text, and there's nothing to undo.
+- After a reload, the lanes, the results and the lanes that count as saved are those of the text that was just read. There's nothing to undo.
 - The region, the cursor and the outage are kept by name, as described above. Whether first choices may change stays as it was.
 - A reload that fails, or that asks first, changes nothing but the status line's message.
 - Reloading never writes to a file.
-- An unsaved lane is replaced only after you've been asked. It's then set aside until a save writes that same lane.
-- A network that has been read is always taken if no lane is unsaved, or if you've been asked.
+- A lane that's found to be unsaved, and not in the reloaded file, is replaced only after you've been asked. It's then set aside for printing, until a save writes that same lane.
+- Once the file has been read and accepted, the reload goes ahead if no lane is unsaved, or if you've been asked.
 
-It's only tested that a good file gets that far, that the panel keeps the focus, and that the lanes which were set aside are printed.
+Finding the unsaved lanes, telling whether the file has the same lane, and printing those that were set aside are only tested. It's also only tested that r accepts every good file, and that you stay in the same panel.
 
 **Suggestions**
 - Each one moves one site in one lane, makes an outage better and none worse, and changes a first choice only if that's allowed. Its new lane, its totals, the outages that it makes better and whether it changes a first choice are all right.
@@ -163,14 +164,14 @@ It's only tested that a good file gets that far, that the panel keeps the focus,
 - A search ends with nothing just if no allowed move would make an outage better and none worse.
 - Listing the regions in another order gives a list of the same moves, in the same order and with the same totals, so long as there's memory to try each move.
 
-It's only tested that a takes the top row each time and comes to an end, and that the screen and `--suggest` say what the search found.
+It's only tested that the a key takes the top row each time, and comes to an end.
 
 **The file**
 - A text is accepted just if it describes a network, and is then read as that network. Reading it never panics. The wording of a refusal, and its line number, are only tested.
 - A text is refused if a comment has text after a stray line break, so no site or region there is taken for part of the comment.
-- The text that's made for a save differs from the one that was opened only in the words of its lanes, and reads back as the reordered lanes.
+- Rewriting a file's text with its lanes reordered changes only the sites' order in those lanes, and the new text reads back as the reordered lanes.
 
-That second proof is of a rewrite that finishes, and that's given a reordering of the text's own network. It's only tested that the program passes it the lanes on the screen, that it finishes, and that its text reaches the disk.
+The rest of a save is only tested: that it starts from the text that was last opened or reloaded, that it uses the lanes on the screen, that the rewrite finishes, that the new text reaches the disk, and that it's refused after an edit elsewhere.
 
 **The screen**
 - The widths that are chosen for a table's columns fit in the room that it's given, and a column of figures gets the width that it asks for or none. Measuring the figures and drawing them are only tested.
