@@ -25,3 +25,44 @@ Each of these slips was made in a copy, and all 186 claims were still proved. RE
 - `App.is_changed` with `and` in place of `or`, so that r drops unsaved lanes with no question, and they aren't printed.
 - `Network.lane_line` giving a count in place of the sites, so that a reload takes any order of a lane for the same lane.
 - `OpenFile.save` starting from an empty text in place of the one that was read.
+
+## 2027-01-07, a second look at the same program (ae4b0fd)
+**One bug was found.**
+
+### Bug: an Esc that's typed during a search is lost, along with the key after it
+This can make a move that you backed out of, skip a save, or swallow Ctrl-C.
+
+**Input.** The sample with 400 more regions, on which f took 0.6 s to open the list:
+
+    cp examples/world.lanes big.lanes
+    for i in $(seq 400); do echo "region x$i 1 sea sjc ord iad gru lhr"; done >> big.lanes
+    tmp/main big.lanes
+
+Type each row's keys in a new run, 0.2 s apart, so that Esc and the next key both come before the list opens. On a faster machine, add regions.
+
+| Keys | The right answer | What the program did |
+|-|-|-|
+| f, Esc, ↓, Enter | The rounds open, and no lane changes | It took the top suggestion: east-eu became `fra lhr ams bom`, with "* Changed. Better: fra, sin." |
+| `>`, f, Esc, s | "Saved.", with us-west's new lane in the file | The list stayed open, and the file wasn't written |
+| `>`, f, Esc, Ctrl-C | It prints the unsaved lane, and exits with 130 | It went on running, with the list open |
+| f, and once the list is open, a, Esc, ↓ (a took 1.5 s) | The main screen, with no lane changed | It made all the moves, with "* Changed. Better: sjc, fra, sin." |
+
+**Why those are right.** NOTES.md says that keys typed ahead count if the search ends within a second, that Esc counts during a longer one, and that Esc before a's last search has ended drops its moves. README.md says that Esc goes back, "changing no lane", and that Ctrl-C quits during a search. The first three rows give the right answer on the plain sample. The first two also do on this file with the keys 1.2 s apart, and the last does without its ↓.
+
+The first three rows each failed in three tries of three, and also with just 100 regions that have lanes of 12. With 5,000 more regions in place of the 400, and the keys 0.3 s apart, the third row was still searching 10 s later, though Ctrl-C without the Esc quit. No saved work is lost, and u takes the unwanted moves back.
+
+### What else was tried
+All of this was on the built program, and showed no bug.
+- A failing disk, which the last review left out: errors injected into a save's syncs, rename, lock, chown and chmod, and a limit on the file's size. The file stayed whole, the status line was true to it, and q asked when a failed save had replaced it. An edit elsewhere during the save's sync was kept, and the save refused.
+- A file name of 255 bytes, and a file's owner, mode and extended attribute, which a save kept. I ran as root, so I didn't try a save that permissions forbid.
+- A file given through a pipe, redirected input and output, `TERM=dumb` and `NO_COLOR`.
+- The rounds and the suggestions on screens as small as 1 by 1, and the panel's focus after a resize or a reload that rearranges the panels.
+- Figures that add up to 2^63 − 1, a demand of 0, lanes that are overloaded with all sites up, and names with emoji, Persian or a `+`.
+
+### For the owner to decide
+NOTES.md allows each of these, and the last review doesn't list them.
+1. **Esc doesn't stop an a that ends within a second.** With 200 more regions in the file above, a took 0.5 s. An Esc 0.1 s after it was ignored, and all the moves were made. NOTES.md says both that Esc drops them and that it counts as typed ahead. Which should win?
+2. **An outage's spare counts sites that the stranded regions can't use.** With `site a 100`, `site b 100`, `site c 1000`, `region r1 60 a b` and `region r2 60 b a`, losing a strands every query and shows 1,000 spare.
+3. **Sites whose names begin with the same 23 columns can look alike.** `resolver.frankfurt.example-1` and `-2` are both `resolver.frankfurt.exam…` in the spare panel and in the rounds' list of sites.
+4. **The spare panel can't show every site of a larger network.** At 80 by 24, with 20 sites that have names of 16 columns, the last four are left out, and only a `…` in the border says so.
+5. **An edit in the instant before a save replaces the file is lost, and the status line says "Saved."** With the rename delayed, a limit that was raised from 100 to 120 went back to 100.
