@@ -8,7 +8,7 @@ import server/scenarios {
 }
 import ./keys_model { Key, KeysModel }
 import ./network { Region, Site }
-import ./screens { small }
+import ./screens { down, escape, small }
 import ./untidy_files { edited_network, random_network, untidy_file }
 
 const pair = """
@@ -826,5 +826,15 @@ test "among edits elsewhere and reloads, no edit is overwritten and no lane is l
     expect program.wait_for_exit(10s) == 0
     expect printed_at_end(program)
       == under_heading(model.set_aside, set_aside_heading) + under_heading(unsaved)
+  })
+}
+
+test "an Esc that's typed ahead of the list counts, and so do the keys after it" with scenarios {
+  with_files(() => {
+    program = open("")
+    press(program, "f{escape}{down}\r", "Round 1 of 1")
+    expect rows_after(program, escape)[4].starts_with("│ us-mid 31,000 [ord]")
+    program.type_text("q")
+    expect program.wait_for_exit(1s) == 0 and printed_at_end(program) == ""
   })
 }

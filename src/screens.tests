@@ -10,6 +10,7 @@ pub const up = "\x1b[A"
 pub const down = "\x1b[B"
 pub const right = "\x1b[C"
 pub const left = "\x1b[D"
+pub const escape = "\x1b"
 
 // Losing a topples b and then c, unless north prefers d to b.
 pub const dominoes = """

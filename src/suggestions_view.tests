@@ -3,10 +3,9 @@ import random
 import ./network { Network }
 import ./outage_model { model_outages }
 import ./panels { figures_in, is_shortened, panel_rows, read_table }
-import ./screens { Screen, down, random_name, right, sample, up }
+import ./screens { Screen, down, escape, random_name, right, sample, up }
 import ./suggestion_model { ModelMove, model_list, strained_network }
 
-const escape = "\x1b"
 const table_title = "After each region's best move"
 
 // Types the keys, and returns the list's rows.

@@ -25,6 +25,18 @@ def press(terminal, keys, text):
     return time.monotonic() - start
 
 
+# Returns the exit code, and the lines that were printed once the terminal had been put back.
+def wait_for_end(program, terminal):
+    start, output = time.monotonic(), b""
+    while True:
+        assert time.monotonic() - start < 10, f"it didn't end, but showed {output[-2000:]}"
+        has_ended = program.poll() is not None
+        if select.select([terminal], [], [], 0.1)[0]:
+            output += os.read(terminal, 65536)
+        elif has_ended:
+            return program.returncode, output.split(b"\x1b[?1049l")[-1].decode().splitlines()
+
+
 @contextlib.contextmanager
 def running(path):
     terminal, far_end = pty.openpty()
