@@ -838,3 +838,39 @@ test "an Esc that's typed ahead of the list counts, and so do the keys after it"
     expect program.wait_for_exit(1s) == 0 and printed_at_end(program) == ""
   })
 }
+
+// Keys that do something on at least one of the three screens.
+const working_keys: List<Text> = [escape, escape, "f", "c", "\r", "\t", down, ">", "u", "s", "r"]
+
+// The screen and the file, once the keys have been typed with this long between them.
+fn outcome_of(keys: [Text], gap: Duration) -> (List<Text>, Text?) {
+  write_file("my.lanes", sample)
+  program = open("my.lanes")
+  for key in keys {
+    program.type_text(key)
+    if gap > 0s { wait(gap) }
+  }
+
+  (rows_after(program, ""), read_file("my.lanes"))
+}
+
+test "keys do the same whether they arrive together or apart" (seed: u32) with scenarios {
+  with_files(() => {
+    var rng = random.new(seed)
+    keys = List.filled_by(8, _ => copy working_keys[rng.below(working_keys.size)])
+    expect outcome_of(keys, 0s) == outcome_of(keys, 1s)
+  })
+}
+
+test "Esc leaves the list and the rounds, whichever key arrives with it" with scenarios {
+  with_files(() => {
+    opening: Text = each("f", "\r")
+    program = open_small()
+    for byte in u8(' ')..='~' {
+      // These would open a screen again, or quit.
+      if byte is 'f' | 'q' { continue }
+      expect not rows_after(program, opening).any(row => row.contains("Outages"))
+      expect rows_after(program, "{escape}{Char(byte)}")[1].contains("Outages")
+    }
+  })
+}
