@@ -23,6 +23,7 @@
 17. After a reload, every result is for the reloaded network, and no old demand or limit remains.
 18. A reload that fails changes nothing but the status line.
 19. Reloading never writes to the file.
+20. Once Esc has abandoned a search, that search changes no lane, and the keys after it aren't lost.
 
 ## Other rules
 - A site at exactly its limit stays up, with nothing spare.

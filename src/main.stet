@@ -8,6 +8,7 @@ import screen_io { ScreenIo }
 import terminal
 import extra/term_ui as ui
 import ./app { App, NotSaved, is_same_but_notice }
+import ./keyboard
 import ./lanes_file
 import ./network { Network }
 import ./open_file { ChangedElsewhere, OpenFile, Unsettled }
@@ -83,8 +84,9 @@ fn reload(edit app: App, edit file: OpenFile?) {
 
 // Takes over the terminal, runs the view until it ends, and then puts the terminal back.
 fn run_on_screen(edit state: State) -> ui.Ending {
+  options = ui.Options { uses_alt: keyboard.uses_alt }
   (ending, received) = terminal.full_screen(time_to_stop, screen => with ScreenIo = screen.io() {
-    ui.run(edit state, (edit draft, edit provider) => with ui.View = edit provider {
+    ui.run(edit state, options, (edit draft, edit provider) => with ui.View = edit provider {
       view.show(edit draft.app, (edit app, action) => match action {
         :save => app.save(reordered => save(edit draft.file, reordered))
         :reload => reload(edit app, edit draft.file)

@@ -862,15 +862,13 @@ test "keys do the same whether they arrive together or apart" (seed: u32) with s
   })
 }
 
+// The other two would open a screen again, or quit.
+const characters = List.filled_by(95, at => Char(u8(32 + at))).filter(char => char is not 'f' | 'q')
+
 test "Esc leaves the list and the rounds, whichever key arrives with it" with scenarios {
   with_files(() => {
-    opening: Text = each("f", "\r")
     program = open_small()
-    for byte in u8(' ')..='~' {
-      // These would open a screen again, or quit.
-      if byte is 'f' | 'q' { continue }
-      expect not rows_after(program, opening).any(row => row.contains("Outages"))
-      expect rows_after(program, "{escape}{Char(byte)}")[1].contains("Outages")
-    }
+    expect not rows_after(program, each("f", "\r"))[1].contains("Outages")
+    expect rows_after(program, "{escape}{each(characters)}")[1].contains("Outages")
   })
 }

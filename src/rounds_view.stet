@@ -2,6 +2,7 @@
 import extra/term_ui as ui
 import extra/tui { Run, Style }
 import ./app { App }
+import ./keyboard
 import ./layout { Area, Column, Split }
 import ./look
 import ./network { Network, SiteId }
@@ -30,7 +31,7 @@ pub fn show(edit app: App, at: Size, screen_columns: Size) {
     look.show_keys([("←→", "round"), ("↑↓", "scroll"), ("tab", "panel"), ("esc", "back")])
     if ui.is_pressed(:left) { app.step_round(:earlier) }
     if ui.is_pressed(:right) { app.step_round(:later) }
-    if ui.is_pressed(:escape) or ui.is_pressed(:enter) or ui.is_pressed(:char('q')) {
+    if keyboard.is_escape_pressed() or ui.is_pressed(:enter) or ui.is_pressed(:char('q')) {
       app.close_rounds()
     }
   })

@@ -3,6 +3,7 @@ import random
 import extra/term_ui as ui
 import extra/tui
 import ./app { App }
+import ./keyboard
 import ./lanes_file
 import ./view
 
@@ -60,13 +61,13 @@ pub fn Screen.frame(edit self) -> tui.Frame {
 
 // Types the keys, and returns what's on the screen, with each run of spaces as one.
 pub fn Screen.press(edit self, keys: Str) -> Text {
-  @session.send_keys(keys)
+  @session.send_keys(keys, keyboard.uses_alt)
   @frame().text().lines().map(line => line.words().list().join(" ")).join("\n")
 }
 
 // Types the keys, and returns the selected row of the panel that has the focus.
 pub fn Screen.selected_row(edit self, keys: Str) -> Text {
-  @session.send_keys(keys)
+  @session.send_keys(keys, keyboard.uses_alt)
 
   // In the rounds, a link in the chain above the panels is highlighted too.
   highlighted = ui.highlighted_text(@frame())

@@ -3,6 +3,7 @@ import extra/term_ui as ui
 import extra/tui
 import ./advisor { Advisor, nothing_helps }
 import ./app { App }
+import ./keyboard
 import ./layout { Area, Column }
 import ./look
 import ./search { Search }
@@ -67,7 +68,7 @@ fn handle_keys(edit app: App) {
     search_for(edit app, turn)
   }
 
-  if ui.is_pressed(:escape) { app.close_suggestions() }
+  if keyboard.is_escape_pressed() { app.close_suggestions() }
 }
 
 fn show_progress(advice: Advisor, width: Size) {

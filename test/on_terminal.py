@@ -1,5 +1,5 @@
 # Helpers for the scripts that run the built program on a terminal.
-import contextlib, fcntl, os, pty, select, struct, subprocess, termios, time
+import contextlib, fcntl, os, pty, re, select, struct, subprocess, termios, time
 
 
 # The lanes form a ring, in which any loss topples all the other sites, one in each round. That's
@@ -14,11 +14,11 @@ def write_ring(regions, demand=10):
     return "ring.lanes"
 
 
-# Types the keys, and returns how many seconds pass until the program writes the text.
+# Types the keys, and returns how many seconds pass until the program writes the text, in any styles.
 def press(terminal, keys, text):
     start, output = time.monotonic(), b""
     os.write(terminal, keys.encode())
-    while text.encode() not in output:
+    while text.encode() not in re.sub(rb"\x1b\[[0-9;]*m", b"", output):
         assert time.monotonic() - start < 10, f"it didn't show {text}, but {output[-2000:]}"
         if select.select([terminal], [], [], 1)[0]:
             output += os.read(terminal, 65536)
