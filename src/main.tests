@@ -872,3 +872,24 @@ test "Esc leaves the list and the rounds, whichever key arrives with it" with sc
     expect rows_after(program, "{escape}{each(characters)}")[1].contains("Outages")
   })
 }
+
+// The sample, with this many more regions.
+fn open_big(added: Int) -> HostProcess {
+  regions = List.filled_by(added, at => "region x{at + 1} 1 sea sjc ord iad gru lhr\n")
+  write_file("big.lanes", sample + regions.join(""))
+  open("big.lanes")
+}
+
+test "Esc stops a quick a, and an s that's typed ahead saves its moves" with scenarios {
+  with_files(() => {
+    program = open_big(200)
+    before = rows_after(program, "")
+    press(program, "f", "east-eu")
+    expect rows_after(program, "a{escape}") == before
+
+    _ = rows_after(program, "f")
+    rows = rows_after(program, "as")
+    expect rows[0] == "No single outage topples a site or strands a query"
+    expect rows[status_row] == "Saved."
+  })
+}

@@ -61,3 +61,13 @@ for added in [400, 5000]:
         type_apart(terminal, [">", "f", ESC])
         press(terminal, "s", "Saved.")
         assert big.read_text() == text.replace("sjc sea ord nrt", "sea sjc ord nrt")
+
+# With the first of these, a takes under a second.
+for added in [200, 400]:
+    write_big(added)
+    with running(big) as (program, terminal):
+        press(terminal, "f", "make all")
+        type_apart(terminal, ["a", ESC])
+        press(terminal, DOWN, "[ord]")
+        type_apart(terminal, "q")
+        assert wait_for_end(program, terminal) == (0, [])
