@@ -81,8 +81,9 @@ pub type App {
   claim every method except [save, reload] {
     @baseline == old @baseline and @unsettled == old @unsettled and @set_aside == old @set_aside
   }
-  // Only a move, a suggestion, an undo or a reload changes the lanes.
-  claim every method except [move_site, undo, take_suggestion, search_further, adopt, reload] {
+  // Only a move, a suggestion, an undo or a reload changes the lanes. A search never does, since no
+  // key can be read while it runs.
+  claim every method except [move_site, undo, take_suggestion, adopt, reload] {
     @history == old @history and @undo_points == old @undo_points
   }
 

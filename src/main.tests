@@ -840,7 +840,21 @@ test "an Esc that's typed ahead of the list counts, and so do the keys after it"
 }
 
 // Keys that do something on at least one of the three screens.
-const working_keys: List<Text> = [escape, escape, "f", "c", "\r", "\t", down, ">", "u", "s", "r"]
+const working_keys: List<Text> = [
+  escape,
+  escape,
+  "f",
+  "a",
+  "a",
+  "c",
+  "\r",
+  "\t",
+  down,
+  ">",
+  "u",
+  "s",
+  "r",
+]
 
 // The screen and the file, once the keys have been typed with this long between them.
 fn outcome_of(keys: [Text], gap: Duration) -> (List<Text>, Text?) {
@@ -854,11 +868,19 @@ fn outcome_of(keys: [Text], gap: Duration) -> (List<Text>, Text?) {
   (rows_after(program, ""), read_file("my.lanes"))
 }
 
-test "keys do the same whether they arrive together or apart" (seed: u32) with scenarios {
+test "keys do the same together as apart, except that an Esc cancels the a before it" (seed: u32)
+    with scenarios {
   with_files(() => {
     var rng = random.new(seed)
-    keys = List.filled_by(8, _ => copy working_keys[rng.below(working_keys.size)])
-    expect outcome_of(keys, 0s) == outcome_of(keys, 1s)
+    var keys: List<Text> = if rng.chance(0.5) { ["f", "a"] } else { [] }
+    for _ in 0..8 { keys.push(working_keys[rng.below(working_keys.size)]) }
+    var meant = List<Text>()
+    for key in keys {
+      while key == escape and meant.last() == "a" { _ = meant.pop() }
+      meant.push(key)
+    }
+
+    expect outcome_of(keys, 0s) == outcome_of(meant, 1s)
   })
 }
 

@@ -246,13 +246,13 @@ fn expect_rows(frame: tui.Frame, moves: [ModelMove], selected: Int, is_usual: Bo
 }
 
 // Time passes whenever this is read, so even the sample's search is a long one.
-type HurriedClock { ms: Int = 0 }
+type HurriedClock { ms: Int = 0, step_ms: Int = 10 }
 
 HurriedClock is Clock {
   fn now(self) -> Moment { Moment.epoch() }
 
   fn monotonic(edit self) -> MonotonicTime {
-    @ms += 10
+    @ms += @step_ms
     clock.any_tick(@ms)
   }
 
@@ -289,4 +289,24 @@ test "a long run of a changes the lanes only when it ends, and Esc drops it"
     wait_for_search(edit screen, text => text.starts_with("No single outage"))
     expect screen.app.unsaved_lines().size == 3
   }
+}
+
+test "an Esc that's typed during any turn of a changes no lane, and the next key counts" (seed: u32)
+    with Clock = HurriedClock {} {
+  var rng = random.new(seed)
+  Clock.step_ms = [0, 2, 10, 30][rng.below(4)]
+  var screen = Screen(with_long_names(edit rng, strained_network(edit rng), 1))
+  _ = screen.press(if rng.chance(0.5) { "fca" } else { "fa" })
+
+  // A key is read when the turn in which it was typed has ended.
+  for _ in 0..rng.below(100) {
+    if not screen.app.is_searching() { break }
+    screen.session.advance(1ms)
+    _ = screen.frame()
+  }
+
+  _ = screen.press(escape + down)
+  screen.session.advance(1m)
+  expect screen.press("").contains("Outages") and screen.app.region == 1
+  expect not screen.app.has_changes()
 }
