@@ -52,6 +52,6 @@
 - Undo goes back through every move since the program started or last reloaded, even past a save. One u takes back all that one Enter or one a did in the list of suggestions, and leaves the cursor on the site that moved first.
 - When two neighbors change places, the suggestion names the one that moves earlier, since that's the earlier new place.
 - No network is refused a search. Keys that are typed ahead count if it ends within a second. During a longer one, the list isn't shown, and of its keys only Esc, a and c count. Others, such as Enter or s, are dropped.
-- a changes no lane until its last search has ended, so Esc, c, Ctrl-C or SIGTERM before then drops the moves that it has found.
+- a changes no lane until its last search has ended and the next key has been read, or about 75 ms have passed with none. If that key is Esc, the moves are dropped, however short the search. Another a is ignored, and any other key makes the moves and then counts on the main screen. During a search of over a second, c and Ctrl-C drop them too, and SIGTERM always does.
 - The main screen's keys, including s and q, do nothing in the list. Selecting a row there doesn't move the main screen's cursor, and c selects the top row again.
 - The exit code is 0 however safe the lanes are, 2 for a wrong argument or a file that can't be read or has a mistake, 1 if the terminal or the output can't be used, and 130 after Ctrl-C.

@@ -96,7 +96,7 @@ f lists each region's best suggestion, best first, with the stranded queries and
 | Enter | Make that move |
 | a | Make the best move, search again, and go on until no move helps |
 | c | Allow or forbid changes of first choice. They start forbidden |
-| Esc | Go back, changing no lane |
+| Esc | Go back, changing no lane. As the next key after a, it stops a, however short the search |
 
 **Safe lanes may exist even when no single move helps.** Reaching them may take several moves together, of which the first does nothing or makes an outage worse.
 
@@ -163,10 +163,11 @@ Finding the unsaved lanes, telling whether the file has the same lane, and print
 - Each one moves one site in one lane, makes an outage better and none worse, and changes a first choice only if that's allowed. Its new lane, its totals, the outages that it makes better and whether it changes a first choice are all right.
 - A finished list has one row for each region that has such a move. That's the region's best, and the rows are best first. That the ranking is the one given above is only tested.
 - Taking one suggestion, or all of them, never makes any outage worse, and never changes a first choice unless that's allowed. Once all have been taken, no move helps.
+- Searching changes no lane. The moves that a finds are made afterward, and not once the list has been closed.
 - A search ends with nothing just if no allowed move would make an outage better and none worse.
 - Listing the regions in another order gives a list of the same moves, in the same order and with the same totals, so long as there's memory to try each move.
 
-It's only tested that the a key takes the top row each time, and comes to an end.
+It's only tested that the a key takes the top row each time, that it comes to an end, and that an Esc is read before its moves are made.
 
 **The file**
 - A text is accepted just if it describes a network, and is then read as that network. Reading it never panics. The wording of a refusal, and its line number, are only tested.
@@ -181,6 +182,7 @@ The rest of a save is only tested: that it starts from the text that was last op
 ## What's only tested
 - **The screens and the report** are compared with a slow model on random networks. At random sizes, each figure in the tables and the spare panel has to be whole, and the right one for its row and column. The lanes, the headline, the status line, a round's totals and what has to fit are checked at 80 by 24 and larger.
 - **The keys** are compared with a plain model on random networks. So are the saved file, byte for byte, and the unsaved lanes that are printed at the end, on files with random spacing and comments. What's printed is the same whatever the demands and limits are, and pasting a line of it into a file never puts an old figure back.
+- **Keys that are typed ahead** are compared with the same keys typed slowly. Esc is tried with each character after it, and in each turn of a search, and a script types it during the built program's searches.
 - **The list of suggestions and `--suggest`** are compared with a slow model on random networks, and so are Enter and a among other moves, undos and saves. A script times the list on the built program, and stops a long search by Ctrl-C and by SIGTERM.
 - **Reloads** are mixed with random edits, moves and saves, and compared with the plain model and with the screen of a file that has just been opened. A script reloads 120,000 regions, a link and a named pipe in the built program.
 - **A save** is tried against a failing disk, a kill and a power loss at each step, another operator's save, and an edit or a removal elsewhere. What counts as unsaved after a failure is compared with what the file has held. Two copies of this program on one machine take turns, but another editor's write in the instant before the file is replaced would be lost.

@@ -50,6 +50,9 @@ pub fn Advisor.is_done(self) -> Bool {
   @search.is_done() and (not @is_taking_all or @search.found.is_empty())
 }
 
+// Whether the last search has ended, after at least one move was taken.
+pub fn Advisor.has_moves_ready(self) -> Bool { @is_done() and not @taken.is_empty() }
+
 // Whether to say that no single move helps.
 pub fn Advisor.has_found_nothing(self) -> Bool {
   claim if result { no_move_helps(@start, @search.first_choices) }

@@ -83,7 +83,7 @@ pub type App {
   }
   // Only a move, a suggestion, an undo or a reload changes the lanes. A search never does, since no
   // key can be read while it runs.
-  claim every method except [move_site, undo, take_suggestion, adopt, reload] {
+  claim every method except [move_site, undo, take_suggestion, make_moves, adopt, reload] {
     @history == old @history and @undo_points == old @undo_points
   }
 
@@ -254,15 +254,8 @@ spec fn is_no_change(now: App, was: App) -> Bool {
 
 pub fn App.search_further(edit self) {
   require @is_searching()
-  claim does_no_harm(@survey.value, old @survey.value, @first_choices)
-  claim is_no_change(self, old self)
-    or (old @advisor is some(advice)
-      and advice.is_taking_all
-      and is_one_change(self, old self)
-      and no_move_helps(@survey.value, @first_choices))
 
   if edit @advisor is some(advice) { advice.step() }
-  if @advisor is some(advice) and advice.is_done() { @adopt(advice) }
 }
 
 // Makes the selected move, once the list is complete.
@@ -282,9 +275,23 @@ pub fn App.take_suggestion(edit self) {
   @adopt(advice)
 }
 
-// The lanes change when the last of the searches ends.
+// The lanes change only at `make_moves`, once the last of the searches has ended.
 pub fn App.take_all_suggestions(edit self) {
   if edit @advisor is some(advice) { advice.take_all() }
+}
+
+// Makes all the moves that those searches found. Once the list has been closed, there are none.
+pub fn App.make_moves(edit self) {
+  claim does_no_harm(@survey.value, old @survey.value, @first_choices)
+  claim if old @advisor is some(advice) and advice.has_moves_ready() {
+    advice.is_taking_all
+      and is_one_change(self, old self)
+      and no_move_helps(@survey.value, @first_choices)
+  } else {
+    is_no_change(self, old self)
+  }
+
+  if @advisor is some(advice) and advice.has_moves_ready() { @adopt(advice) }
 }
 
 // Makes the moves that the advisor has taken, if there are any, as one change.

@@ -59,10 +59,17 @@ pub fn Screen.frame(edit self) -> tui.Frame {
   })
 }
 
-// Types the keys, and returns what's on the screen, with each run of spaces as one.
+// Types the keys, and returns what's on the screen, with each run of spaces as one. If a has found
+// its moves, time passes until they're made.
 pub fn Screen.press(edit self, keys: Str) -> Text {
   @session.send_keys(keys, keyboard.uses_alt)
-  @frame().text().lines().map(line => line.words().list().join(" ")).join("\n")
+  var frame = @frame()
+  while @app.advisor is some(advice) and advice.has_moves_ready() {
+    @session.advance(5ms)
+    frame = @frame()
+  }
+
+  frame.text().lines().map(line => line.words().list().join(" ")).join("\n")
 }
 
 // Types the keys, and returns the selected row of the panel that has the focus.

@@ -27,6 +27,7 @@ fn search_for(edit app: App, turn: Duration) {
 
 pub fn show(edit app: App, advice: Advisor, screen_columns: Size) {
   width: Size = max(screen_columns - look.dialog_margin, 0)
+  if advice.has_moves_ready() { return wait_for_escape(edit app, advice, width) }
   ui.dialog("suggestions", "Suggestions", width: :fill, height: :fill, () => {
     show_heading(app, width)
     if not advice.is_done() {
@@ -69,6 +70,28 @@ fn handle_keys(edit app: App) {
   }
 
   if keyboard.is_escape_pressed() { app.close_suggestions() }
+}
+
+// Before a's moves are made, the keys that were typed during its search have to be read. If the
+// next is Esc, the moves are dropped. Any other key is meant for the main screen, which a dialog
+// would keep it from, so this only looks like one.
+fn wait_for_escape(edit app: App, advice: Advisor, width: Size) {
+  ui.overlay(:center, width: :fill, height: :fill, () => {
+    ui.panel("Suggestions", width: :fill, height: :fill, padding: (1, 0), () => {
+      show_heading(app, width)
+      ui.label("")
+      moves = advice.taken.size.with_noun("move", "moves")
+      ui.label(look.whole_words("Making {moves}", width), style: look.bold)
+    })
+  })
+
+  ui.intercept_keys(event => {
+    if event is :key(:char('a'), :plain) { return true }  // It may have been held down.
+    if keyboard.is_escape(event) { app.close_suggestions() } else { app.make_moves() }
+    false
+  })
+
+  if keyboard.has_caught_up() { app.make_moves() }
 }
 
 fn show_progress(advice: Advisor, width: Size) {

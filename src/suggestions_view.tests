@@ -296,7 +296,8 @@ test "an Esc that's typed during any turn of a changes no lane, and the next key
   var rng = random.new(seed)
   Clock.step_ms = [0, 2, 10, 30][rng.below(4)]
   var screen = Screen(with_long_names(edit rng, strained_network(edit rng), 1))
-  _ = screen.press(if rng.chance(0.5) { "fca" } else { "fa" })
+  screen.session.send_keys(if rng.chance(0.5) { "fca" } else { "fa" })
+  _ = screen.frame()
 
   // A key is read when the turn in which it was typed has ended.
   for _ in 0..rng.below(100) {
@@ -309,4 +310,17 @@ test "an Esc that's typed during any turn of a changes no lane, and the next key
   screen.session.advance(1m)
   expect screen.press("").contains("Outages") and screen.app.region == 1
   expect not screen.app.has_changes()
+}
+
+test "each a waits afresh for an Esc that the terminal may be holding back, even after a stall" {
+  var screen = Screen(sample())
+  for keys in ["fa", "{escape}fa", "{escape}fa"] {
+    screen.session.send_keys(keys, uses_alt: false)
+    for pause in [0ms, 1s] + List.filled(11, 5ms) {
+      screen.session.advance(pause)
+      expect screen.frame().text().contains("Making 3 moves") and not screen.app.has_changes()
+    }
+  }
+
+  expect screen.press("").contains("* Changed. Better: sjc, fra, sin.")
 }
