@@ -915,3 +915,51 @@ test "Esc stops a quick a, and an s that's typed ahead saves its moves" with sce
     expect rows[status_row] == "Saved."
   })
 }
+
+const replaced_heading =
+  "# A reload replaced these saved lanes. Their sites may have changed since:"
+
+fn printed_after_one_q(program: HostProcess) -> Text {
+  program.type_text("q")
+  expect program.wait_for_exit(1s) == 0
+  printed_at_end(program)
+}
+
+// Writes small.lanes as an editor would, presses r once, and returns the status line.
+fn status_after_edit(program: HostProcess, text: Str) -> Text {
+  write_file("small.lanes", text)
+  rows_after(program, "r")[status_row]
+}
+
+test "saved lanes that an editor's old text undoes are named, and printed at the end"
+    with scenarios {
+  with_files(() => {
+    program = open_big(0)
+    press(program, "fas", "Saved.")
+    write_file("big.lanes", sample.replace("46000", "45000"))
+    expect rows_after(program, "r")[status_row]
+      == "Reloaded. Lanes changed: us-west, east-eu, se-asia."
+    expect printed_after_one_q(program) == under_heading(
+      ["us-west: sjc ord sea nrt", "east-eu: fra lhr ams bom", "se-asia: sin nrt bom sjc"],
+      replaced_heading,
+    )
+  })
+}
+
+test "only a lane that I saved is printed, once a reload replaces it and until I save it again"
+    with scenarios {
+  with_files(() => {
+    last_step = each(1, 2, 3)
+    program = open_small()
+    press(program, ">s", "Saved.")
+    expect status_after_edit(program, small.replace("a b c", "b a c").replace("30 b c", "30 c b"))
+      == "Reloaded. Lanes changed: r2."
+    if last_step >= 2 {
+      expect status_after_edit(program, small) == "Reloaded. Lanes changed: r1, r2."
+    }
+
+    if last_step >= 3 { press(program, ">s", "Saved.") }
+    expect printed_after_one_q(program)
+      == if last_step == 2 { "{replaced_heading}\nr1: b a c\n" } else { "" }
+  })
+}
