@@ -17,13 +17,17 @@ pub table Key | typed: Str {
 
 pub data Desk { regions: List<Region>, region: Int = 0, place: Int = 0 }
 
-// `past` has the whole desk as it was before each move.
+// `past` has the whole desk as it was before each move. `mine` names the regions whose lane in
+// `saved` is my work, and `changed` those whose lane on the screen the last reload changed.
 pub data KeysModel {
   opened: Network,
   now: Desk,
   saved: List<Region>,
   past: List<Desk> = [],
   set_aside: List<Text> = [],
+  replaced: List<Text> = [],
+  mine: List<Text> = [],
+  changed: List<Text> = [],
 }
 
 pub fn KeysModel.new(opened: Network) -> KeysModel {
@@ -39,14 +43,25 @@ pub fn KeysModel.press(edit self, key: Key) {
     :later | :shift_right => @move_to(@now.place + 1)
     :earlier | :shift_left => @move_to(@now.place - 1)
     :undo => @now = @past.pop() else return
-    :save => {
-      @saved = @now.regions
-      @set_aside = @set_aside.filter(line => @saved.all(region => @printed_line(region) != line))
-    }
+    :save => @save()
   }
 
   @now.region = @now.region.clamp(0, @now.regions.size - 1)
   @now.place = @now.place.clamp(0, @now.regions[@now.region].lane.size - 1)
+}
+
+fn KeysModel.save(edit self) {
+  for region in copy @now.regions {
+    line = @printed_line(region)
+    if not @saved.has(region) or @set_aside.has(line) or @replaced.has(line) {
+      @mine.push_unique(region.name)
+    }
+
+    @set_aside.retain(each => each != line)
+    @replaced.retain(each => each != line)
+  }
+
+  @saved = @now.regions
 }
 
 fn KeysModel.move_to(edit self, place: Int) {
@@ -60,10 +75,23 @@ fn KeysModel.move_to(edit self, place: Int) {
 
 // r, pressed twice in case it asks, when the file describes this network.
 pub fn KeysModel.reload(edit self, fresh: Network) {
-  var next = KeysModel { ..KeysModel(fresh), set_aside: @set_aside }
-  for line in @unsaved_lines() {
-    if fresh.regions.all(region => next.printed_line(region) != line) {
-      next.set_aside.push_unique(line)
+  var next = KeysModel { ..KeysModel(fresh), set_aside: @set_aside, replaced: @replaced }
+  lines = fresh.regions.map(region => next.printed_line(region))
+  for at, region in @now.regions {
+    shown = @printed_line(region)
+    saved = @printed_line(@saved[at])
+    if shown != saved {
+      if lines.has(shown) { next.mine.push(region.name) } else { next.set_aside.push_unique(shown) }
+    }
+
+    if @mine.has(region.name) {
+      if lines.has(saved) { next.mine.push(region.name) } else { next.replaced.push_unique(saved) }
+    }
+  }
+
+  for at, region in fresh.regions {
+    if @now.regions.any(each => each.name == region.name and @printed_line(each) != lines[at]) {
+      next.changed.push(region.name)
     }
   }
 
@@ -109,6 +137,11 @@ pub fn KeysModel.file_line(self, region: Region) -> Text {
 }
 
 pub fn KeysModel.printed_line(self, region: Region) -> Text { "{region.name}:{@lane_of(region)}" }
+
+// What the status line says after a reload, if it has room.
+pub fn KeysModel.reload_status(self) -> Text {
+  if @changed.is_empty() { "Reloaded." } else { "Reloaded. Lanes changed: {@changed.join(", ")}." }
+}
 
 // The lines that should be printed if the program ended now.
 pub fn KeysModel.unsaved_lines(self) -> List<Text> {

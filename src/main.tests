@@ -821,12 +821,18 @@ test "among edits elsewhere and reloads, no edit is overwritten and no lane is l
       expect read_file("any.lanes") == untidy_file(model.saved_network(), layout)
     }
 
-    unsaved = model.unsaved_lines()
-    program.type_text(if unsaved.is_empty() { "q" } else { "qq" })
-    expect program.wait_for_exit(10s) == 0
-    expect printed_at_end(program)
-      == under_heading(model.set_aside, set_aside_heading) + under_heading(unsaved)
+    expect_printed(program, model)
   })
+}
+
+fn expect_printed(program: HostProcess, model: KeysModel) {
+  unsaved = model.unsaved_lines()
+  program.type_text(if unsaved.is_empty() { "q" } else { "qq" })
+  expect program.wait_for_exit(10s) == 0
+  expect printed_at_end(program)
+    == under_heading(model.replaced, replaced_heading)
+      + under_heading(model.set_aside, set_aside_heading)
+      + under_heading(unsaved)
 }
 
 test "an Esc that's typed ahead of the list counts, and so do the keys after it" with scenarios {
@@ -961,5 +967,33 @@ test "only a lane that I saved is printed, once a reload replaces it and until I
     if last_step >= 3 { press(program, ">s", "Saved.") }
     expect printed_after_one_q(program)
       == if last_step == 2 { "{replaced_heading}\nr1: b a c\n" } else { "" }
+  })
+}
+
+test "whichever old version an editor writes, a reload names what changed, and loses no lane" (
+  seed: u32,
+) with scenarios {
+  with_files(() => {
+    var rng = random.new(seed), model = KeysModel(lanes_file.parse(small))
+    var versions: List<Network> = [model.opened]
+    program = open_small()
+    for _ in 0..8 {
+      press_on_both(program, edit model, pair_moves[rng.below(2)].first_items(rng.below(6)))
+      if rng.chance(0.5) { press_on_both(program, edit model, [:save]) }
+      wait(1s)
+      versions.push(model.network())
+      if rng.chance(0.3) { continue }
+
+      old_version = versions[rng.below(versions.size)]
+      write_file("small.lanes", untidy_file(old_version, seed))
+      is_asked = model.now.regions.any(
+        region => not model.saved.has(region) and not old_version.regions.has(region)
+      )
+      model.reload(old_version)
+      expect rows_after(program, if is_asked { "rr" } else { "r" })[status_row]
+        == model.reload_status()
+    }
+
+    expect_printed(program, model)
   })
 }
