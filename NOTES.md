@@ -1,7 +1,7 @@
 # Notes
 
 ## Open questions
-- **What should r do with unsaved lanes?** The ticket doesn't say, and dropping them would break rule 7. So r asks first, as q does, and a second r reloads and sets them aside to be printed at the end. Would you rather have them carried over into the reloaded lanes?
+- **Which saved lanes count as mine?** A save writes every lane, but I count only those that you changed. So if a reload replaces your lane with somebody else's, and you then save other work, their lane isn't printed when it's replaced in turn. A lane of yours that reached the file another way, by a failed save or because an editor made the same change, does count, and is printed with the saved lanes, since rule 21 asks for that. Is that what you meant?
 
 ## Rules that must always hold
 1. A region's traffic all goes to the first surviving site in its lane, and is stranded only if none survives.
@@ -24,6 +24,7 @@
 18. A reload that fails changes nothing but the status line.
 19. Reloading never writes to the file.
 20. Once Esc has abandoned a search, that search changes no lane, and the keys after it aren't lost.
+21. If a reload takes away a lane that I changed, saved or not, it's printed at the end, unless a later save has written that same lane.
 
 ## Other rules
 - A site at exactly its limit stays up, with nothing spare.
@@ -38,14 +39,15 @@
 - A save changes only the order of the sites in each lane, so comments and spacing stay. The sample can't be saved.
 - A save is refused if the file has been changed or removed elsewhere since it was opened, reloaded or saved. The screen goes on showing the old figures until r reloads it, and nothing is ever merged.
 - If a reload would drop an unsaved lane, r has to be pressed twice. It doesn't ask about a lane that the file now has, except after a failed save that may have replaced the file, since a power loss could undo that. A file that can't be reloaded is reported at the first r.
-- The lanes that a reload drops are printed at the end, oldest first and each once, under a heading of their own, unless a later save has written that same lane. q doesn't ask about them again.
+- The saved and the unsaved lanes that reloads drop are printed under a heading each, oldest first and each once under its heading. Those of one reload are in the order that their regions had before it. q doesn't ask about them.
+- "Lanes changed" names only whole regions, so if the first is too long for the row, it just gives their number.
 - "Not reloaded" takes one row, so that the panels stay as they are. It leaves out the file's name, and a long reason is shortened by whole words. Only a regular file is reloaded, since reading a pipe again could wait forever.
 - A reload also keeps the site that's selected in the rounds, by name, or selects the first if it has gone.
 - Another editor's write in the instant before a save replaces the file can be lost, and there are no backups. Only copies of this program on one machine take turns.
 - A save follows a symbolic link. Any other hard link to the file keeps the old lanes.
 - If the disk fails during a save, the file is whole, but may hold the old lanes or the new. Until a save or a reload succeeds, a lane that differs from either counts as unsaved, even after an undo. If the file can't be read back after the failure, a later save replaces either version, whoever wrote it.
 - With unsaved changes, q has to be pressed twice. After that, Ctrl-C or SIGTERM, the unsaved lanes are printed, in the order of their regions in the file. With nothing unsaved or dropped by a reload, nothing is printed.
-- Unsaved lanes, and those that a reload dropped, are lost if the terminal closes, and there's no recovery file.
+- Unsaved lanes, and any that a reload dropped, are lost if the terminal closes, and there's no recovery file.
 - The program is for about a dozen sites, with names within README.md's limits. It doesn't refuse more, but the spare panel doesn't scroll, a site's name of over 24 columns is cut there and in the rounds' list of sites, and with hundreds of sites a move can take seconds.
 - At 80 by 24, the sample shows 13 lanes beside all 13 outages, and every site's spare capacity. Its rounds show all 12 sites with their gauges, beside 16 regions and where they came from.
 - Scrolling through the regions in the rounds also selects that region's lane on the main screen.

@@ -78,12 +78,19 @@ A lane's line isn't written as the file's lines are, so the file is refused if y
 ## Reloading
 On the main screen, r reads the file again and shows the network that it now describes. From then on, the status line compares with the reloaded lanes, a save keeps the reloaded figures, comments and spacing, and u goes back no further.
 
+The status line names each region that's in both networks and whose lane on the screen has changed, as in "Reloaded. Lanes changed: us-west, east-eu." If they don't all fit, it ends by saying how many more there are.
+
 The same region, site and outage stay selected, by name. For one that has gone, the first region, the lane's first site or "all sites up" is selected. If the file can't be read or has a mistake, the status line says why, and nothing else changes.
 
 A reload doesn't carry unsaved lanes over. If it would drop one, r has to be pressed twice, and that lane is printed when the program ends, unless you've saved the same lane by then:
 
     # A reload replaced these unsaved lanes. Their sites may have changed since:
     us-west: sjc ord sea nrt
+
+A reload can also replace or remove a lane that you changed and saved, as when an editor writes back its old text. Neither r nor q asks about that. The lane that you last saved is printed before any others, again unless you've saved the same lane by then:
+
+    # A reload replaced these saved lanes. Their sites may have changed since:
+    east-eu: fra lhr ams bom
 
 ## Suggestions
 A suggestion moves one site to another place in its lane, and the rest keep their order. Compared with the lanes as they are now, saved or not, it makes at least one outage better and none worse. "All sites up" counts as an outage.
@@ -155,9 +162,10 @@ Telling whether a save worked, and whether one that failed may have replaced the
 - A reload that fails, or that asks first, changes nothing but the status line's message.
 - Reloading never writes to a file.
 - A lane that's found to be unsaved, and not in the reloaded file, is replaced only after you've been asked. It's then set aside for printing, until a save writes that same lane.
+- A save remembers each lane that it writes and that was found to be unsaved or had been set aside. So does a reload, for an unsaved lane that the file has. When a reload takes a remembered lane out of the file, it's kept for printing, until a save writes that same lane.
 - Once the file has been read and accepted, the reload goes ahead if no lane is unsaved, or if you've been asked.
 
-Finding the unsaved lanes, telling whether the file has the same lane, and printing those that were set aside are only tested. It's also only tested that r accepts every good file, and that you stay in the same panel.
+Finding the unsaved lanes, telling whether the file has the same lane, remembering the lanes of a failed save, naming the regions that changed, and printing the lanes that were kept are only tested. It's also only tested that r accepts every good file, and that you stay in the same panel.
 
 **Suggestions**
 - Each one moves one site in one lane, makes an outage better and none worse, and changes a first choice only if that's allowed. Its new lane, its totals, the outages that it makes better and whether it changes a first choice are all right.
@@ -184,7 +192,7 @@ The rest of a save is only tested: that it starts from the text that was last op
 - **The keys** are compared with a plain model on random networks. So are the saved file, byte for byte, and the unsaved lanes that are printed at the end, on files with random spacing and comments. What's printed is the same whatever the demands and limits are, and pasting a line of it into a file never puts an old figure back.
 - **Keys that are typed ahead** are compared with the same keys typed slowly. Esc is tried with each character after it, and in each turn of a search, and a script types it during the built program's searches.
 - **The list of suggestions and `--suggest`** are compared with a slow model on random networks, and so are Enter and a among other moves, undos and saves. A script times the list on the built program, and stops a long search by Ctrl-C and by SIGTERM.
-- **Reloads** are mixed with random edits, moves and saves, and compared with the plain model and with the screen of a file that has just been opened. A script reloads 120,000 regions, a link and a named pipe in the built program.
+- **Reloads** are mixed with random edits, old versions of the file, moves and saves, and compared with the plain model and with the screen of a file that has just been opened. A script reloads 120,000 regions, a link and a named pipe in the built program.
 - **A save** is tried against a failing disk, a kill and a power loss at each step, another operator's save, and an edit or a removal elsewhere. What counts as unsaved after a failure is compared with what the file has held. Two copies of this program on one machine take turns, but another editor's write in the instant before the file is replaced would be lost.
 
 ## What's checked at run time

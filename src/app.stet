@@ -17,11 +17,12 @@ pub table Direction | step: Int {
 // anyway.
 pub data NotSaved { reason: Text, may_be_in_file: Bool = false }
 
-// What the status line has to say, until a lane changes again.
+// What the status line has to say, until a lane changes again. `changed` names the regions whose
+// lane on the screen a reload has changed.
 pub type Notice =
   | saved
   | not_saved(reason: Text)
-  | reloaded
+  | reloaded(changed: Frozen<List<Text>>)
   | not_reloaded(reason: Text)
   | confirm_reload
   | confirm_quit
@@ -33,8 +34,12 @@ pub type App {
   pub readonly baseline: Frozen<Survey>,
   // The lanes that failed saves since then may have left in the file.
   unsettled: List<Frozen<Survey>> = [],
-  // The unsaved lanes that reloads have replaced, as they'll be printed at the end.
+  // The unsaved lanes that reloads have replaced, and the saved ones, as they'll be printed at the
+  // end.
   pub readonly set_aside: List<Text> = [],
+  pub readonly replaced: List<Text> = [],
+  // The lanes that are this operator's work, and that the file has or may have.
+  own_lanes: List<Text> = [],
   // The selected region, the selected place in its lane, and the selected outage.
   pub readonly region: Size = 0,
   pub readonly place: Size = 0,
@@ -75,11 +80,15 @@ pub type App {
   claim @outage < @survey.outages.size and @site < @survey.network.sites.size
   // Neither "Saved." nor "Reloaded." is shown beside unsaved lanes, and only a save or a reload
   // changes which lanes count as saved or are set aside.
-  claim if @notice is some(:saved) | some(:reloaded) {
+  claim if @notice is some(:saved) | some(:reloaded(_)) {
     @survey.network == @baseline.network and @unsettled.is_empty()
   }
   claim every method except [save, reload] {
-    @baseline == old @baseline and @unsettled == old @unsettled and @set_aside == old @set_aside
+    @baseline == old @baseline
+      and @unsettled == old @unsettled
+      and @set_aside == old @set_aside
+      and @replaced == old @replaced
+      and @own_lanes == old @own_lanes
   }
   // Only a move, a suggestion, an undo or a reload changes the lanes. A search never does, since no
   // key can be read while it runs.
@@ -306,11 +315,22 @@ fn App.adopt(edit self, advice: Advisor) {
   @history = proof_only(@history + advice.history[1..])
 }
 
+spec fn is_own_work(app: App, line: Text) -> Bool {
+  app.own_lanes.has(line)
+    or app.set_aside.has(line)
+    or app.replaced.has(line)
+    or any at, region in app.survey.network.regions {
+      app.is_changed(at) and app.survey.network.lane_line(region) == line
+    }
+}
+
 pub fn App.save(edit self, write: fn(Network) fails NotSaved) {
   // A save always says how it went, and one that fails leaves every unsaved lane unsaved.
   claim @notice is some(:saved) | some(:not_saved(_))
   claim if @notice is some(:not_saved(_)) {
-    @baseline == old @baseline and every each in old @unsettled { @unsettled.has(each) }
+    @baseline == old @baseline
+      and (every each in old @unsettled { @unsettled.has(each) })
+      and every line in old @own_lanes { @own_lanes.has(line) }
   }
 
   // A lane that was set aside is forgotten only once it has been saved.
@@ -318,15 +338,34 @@ pub fn App.save(edit self, write: fn(Network) fails NotSaved) {
     @set_aside.has(line) or (@notice is some(:saved) and has_lane(@survey.network, line))
   }
 
+  claim every line in old @replaced {
+    @replaced.has(line) or (@notice is some(:saved) and has_lane(@survey.network, line))
+  }
+
+  // The operator's lanes that a save writes are remembered, in case a reload takes them away.
+  claim every line: Text {
+    if @notice is some(:saved) and has_lane(@survey.network, line) and is_own_work(old self, line) {
+      @own_lanes.has(line)
+    }
+  }
+
+  unsaved = @unsaved_lines()
   write(@network()) catch failure {
-    if failure.may_be_in_file { @unsettled.push(@survey) }
+    if failure.may_be_in_file {
+      @unsettled.push(@survey)
+      @own_lanes += unsaved
+    }
+
     @notice = :not_saved(failure.reason)
     return
   }
 
   @baseline = @survey
   @unsettled.clear()
+  @own_lanes += unsaved + @set_aside + @replaced
+  @own_lanes = @network().lanes_among(@own_lanes)
   @set_aside = @network().missing_lanes(@set_aside)
+  @replaced = @network().missing_lanes(@replaced)
   @notice = :saved
 }
 
@@ -370,7 +409,7 @@ pub fn App.reload(edit self, take fresh: Network) -> Bool {
     @survey.network == old fresh
       and @baseline == @survey
       and @history == [old fresh]
-      and @notice is some(:reloaded)
+      and @notice is some(:reloaded(_))
       and keeps_cursor(self, was)
       and keeps_outage(self, was)
   } else {
@@ -385,7 +424,26 @@ pub fn App.reload(edit self, take fresh: Network) -> Bool {
       or (was.notice is some(:confirm_reload) and @set_aside.has(line))
   }
 
+  // One that the file now has is remembered, in case a later reload takes it away.
+  claim every at, region in was.survey.network.regions {
+    line = was.survey.network.lane_line(region)
+    if result and was.is_changed(at) and has_lane(@survey.network, line) { @own_lanes.has(line) }
+  }
+
   claim every line in was.set_aside { @set_aside.has(line) }
+  claim every line in was.replaced { @replaced.has(line) }
+
+  // Each of the operator's saved lanes is either still in the file and remembered, or kept for
+  // printing. No other lane is printed as one of those.
+  claim every line in was.own_lanes {
+    if result and has_lane(was.baseline.network, line) {
+      if has_lane(@survey.network, line) { @own_lanes.has(line) } else { @replaced.has(line) }
+    }
+  }
+
+  claim every line in @replaced {
+    was.replaced.has(line) or (was.own_lanes.has(line) and not has_lane(@survey.network, line))
+  }
 
   dropped = @lanes_dropped_by(fresh)
   if not dropped.is_empty() and @notice is not some(:confirm_reload) {
@@ -393,22 +451,37 @@ pub fn App.reload(edit self, take fresh: Network) -> Bool {
     return false
   }
 
-  for line in dropped { @set_aside.push_unique(line) }
+  set_aside = with_new_lines(@set_aside, dropped)
+  saved_lanes = @baseline.network.lanes_among(@own_lanes)
+  replaced = with_new_lines(@replaced, fresh.missing_lanes(saved_lanes))
+  own_lanes = fresh.lanes_among(@own_lanes + @unsaved_lines())
+  changed = fresh.regions_changed_from(@network())
   (region, place) = @cursor_in(fresh)
   outage = @outage_in(fresh)
   site = @site_in(fresh, @site) else 0
   self = App {
     ..App(fresh),
-    set_aside: @set_aside,
+    set_aside,
+    replaced,
+    own_lanes,
     region,
     place,
     outage,
     site,
     first_choices: @first_choices,
-    notice: :reloaded,
+    notice: :reloaded(Frozen.of(changed)),
   }
 
   true
+}
+
+// Oldest first, and each once.
+fn with_new_lines(lines: [Text], added: [Text]) -> List<Text> {
+  claim every line: Text { result.has(line) == (lines.has(line) or added.has(line)) }
+
+  var all = copy lines
+  for line in added { all.push_unique(line) }
+  all
 }
 
 // After a failed save, a lane isn't safe even in the file, since a power loss could undo it.

@@ -70,7 +70,7 @@ fn reload(edit app: App, edit file: OpenFile?) {
     any OpenFile.read_again returned current { current.is_source_of(loaded) }
   }
 
-  claim if app.notice is some(:reloaded) {
+  claim if app.notice is some(:reloaded(_)) {
     file is some(source) and source.is_source_of(app.survey.network)
   } else {
     is_same_but_notice(app, old app) and identical(file, old file)
@@ -104,6 +104,12 @@ fn print_report(text: Str) -> u8 {
   0
 }
 
+fn print_lanes(heading: Str, lines: [Text]) {
+  if lines.is_empty() { return }
+  Console.print(heading)
+  for line in lines { Console.print(line) }
+}
+
 fn main() -> u8 {
   options = cli.read<Options>("lanes") catch e { return cli.report(e) }
   var state = load(options.file) catch e { return io.report(2, "lanes: {e}") }
@@ -121,15 +127,18 @@ fn main() -> u8 {
   }
 
   // However the program ended, the operator's work is left where it can be copied from.
-  if not state.app.set_aside.is_empty() {
-    Console.print("# A reload replaced these unsaved lanes. Their sites may have changed since:")
-    for line in state.app.set_aside { Console.print(line) }
-  }
-
-  if state.app.has_changes() {
-    Console.print("# These lanes weren't saved. Copy each one's sites into its region's line:")
-    for line in state.app.unsaved_lines() { Console.print(line) }
-  }
+  print_lanes(
+    "# A reload replaced these saved lanes. Their sites may have changed since:",
+    state.app.replaced,
+  )
+  print_lanes(
+    "# A reload replaced these unsaved lanes. Their sites may have changed since:",
+    state.app.set_aside,
+  )
+  print_lanes(
+    "# These lanes weren't saved. Copy each one's sites into its region's line:",
+    state.app.unsaved_lines(),
+  )
 
   exit_code
 }

@@ -740,7 +740,8 @@ test "a second r reloads, and the lanes that it drops are printed however the pr
     edited = small.replace("r1 60", "r1 50")
     write_file("small.lanes", edited)
     rows = rows_after(program, "ru")
-    expect rows[3].starts_with("│ r1 50 [a]b c ") and rows[status_row] == "Reloaded."
+    expect rows[3].starts_with("│ r1 50 [a]b c ")
+    expect rows[status_row] == "Reloaded. Lanes changed: r1."
 
     keys: Text? = each("q", "rq", "sq", "\x03", none)
     if keys is some(typed) { program.type_text(typed) } else { program.signal(:term) }
@@ -995,5 +996,23 @@ test "whichever old version an editor writes, a reload names what changed, and l
     }
 
     expect_printed(program, model)
+  })
+}
+
+test "my lane is printed when a reload takes it away, however it got into the file" with scenarios {
+  with_files(() => {
+    program = open_small()
+    mine = small.replace("a b c", "b a c")
+    press(program, ">", "* r1")
+    if each(false, true) {
+      save_with_fault(program, :error_after(1))
+      press(program, "urr", "Reloaded. Lanes changed: r1.")
+      press(program, "s", "Saved.")
+    } else {
+      expect status_after_edit(program, mine) == "Reloaded."
+    }
+
+    expect status_after_edit(program, small) == "Reloaded. Lanes changed: r1."
+    expect printed_after_one_q(program).starts_with("{replaced_heading}\nr1: b a c\n")
   })
 }

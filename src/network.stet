@@ -71,6 +71,31 @@ pub fn Network.missing_lanes(self, lines: [Text]) -> List<Text> {
   lines.filter(line => not own.has(line))
 }
 
+// Those that it does have, in the order of its regions.
+pub fn Network.lanes_among(self, lines: [Text]) -> List<Text> {
+  claim every line in lines { result.has(line) or not has_lane(self, line) }
+  claim every line in result { lines.has(line) and has_lane(self, line) }
+
+  if lines.is_empty() { return [] }
+  wanted = Set.of(lines)
+  @regions.map(region => @lane_line(region)).filter(line => wanted.has(line))
+}
+
+// The names of the regions that the other network has too, but with another lane.
+pub fn Network.regions_changed_from(self, other: Network) -> List<Text> {
+  other_lanes = Map.of(other.regions, region => (copy region.name, copy region.lane))
+  renumbered = @sites.map(site => other.find_site(site.name))
+  var names = List<Text>()
+  for region in @regions {
+    was = other_lanes.get(region.name) else continue
+    is_same = was.size == region.lane.size
+      and every place, site in region.lane { renumbered[site] == was[place] }
+    if not is_same { names.push(region.name) }
+  }
+
+  names
+}
+
 // No lane has gained, lost or repeated a site, and nothing but their order has changed.
 pub spec fn is_reordering(now: Network, was: Network) -> Bool {
   now.sites == was.sites

@@ -70,8 +70,11 @@ fn status_line(app: App) {
   match app.notice {
     some(:saved) => ui.label("Saved.", style: look.good)
     some(:not_saved(reason)) => ui.text("Not saved: {reason}", style: look.bad)
-    some(:reloaded) => ui.label("Reloaded.", style: look.good)
-    // This doesn't wrap, since a second row would be taken from the panels.
+    // These two don't wrap, since a second row would be taken from the panels.
+    some(:reloaded(changed)) => ui.with_size(height: :fixed(1), (width, _) => {
+      style = if changed.is_empty() { look.good } else { look.warning }
+      ui.label(reloaded_text(changed.value, width), style: style)
+    })
     some(:not_reloaded(reason)) => ui.with_size(height: :fixed(1), (width, _) => {
       ui.label(look.whole_words("Not reloaded: {reason}", width), style: look.bad)
     })
@@ -83,6 +86,24 @@ fn status_line(app: App) {
       ui.text("Some lanes aren't saved. Press s to save, or q again to quit.", style: look.warning)
     none => show_changes(app)
   }
+}
+
+// Names as many of the regions as fit whole, and says how many more there are.
+fn reloaded_text(changed: [Text], width: Size) -> Text {
+  if changed.is_empty() { return "Reloaded." }
+  var text = ""
+  for shown in reverse 0..=min(changed.size, width) {
+    var phrases = copy changed[..shown]
+    more = changed.size - shown
+    if more > 0 {
+      phrases.push("{if shown > 0 { "and " } else { "" }}{more.with_commas()} more")
+    }
+
+    text = "Reloaded. Lanes changed: {phrases.join(", ")}."
+    if tui.display_width(text) <= width { break }
+  }
+
+  look.whole_words(text, width)
 }
 
 // Says what the changes so far have done, with the bad news first in case the line is cut short.

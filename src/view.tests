@@ -300,10 +300,12 @@ test "after a reload, the screen is as if the file had just been opened at the s
     lost = screen.app.selected_outage().lost.map(site => copy model.opened.sites[site].name)
     fresh = edited_network(edit rng, model.network())
     screen.file = untidy_file(fresh, seed)
-    _ = screen.press("rr")
+    status = screen.press("r").lines()[22]
+    shown = if status.contains("r again") { screen.press("r") } else { screen.press("") }
     model.reload(fresh)
     expect_same(screen.app, model)
-    expect screen.app.set_aside == model.set_aside
+    expect shown.lines()[22] == model.reload_status().replace("\u{feff}", "")
+    expect screen.app.set_aside == model.set_aside and screen.app.replaced == model.replaced
 
     outage = 1 + (fresh.sites.find_where(site => lost == site.name) else -1)
     var reopened = Screen(screen.file)
@@ -311,4 +313,19 @@ test "after a reload, the screen is as if the file had just been opened at the s
     _ = reopened.press("\t{down.repeat(outage)}\t")
     expect screen.frame().runs()[..22] == reopened.frame().runs()[..22]
   }
+}
+
+test "the regions that don't fit on the status line are counted, and no count is cut" {
+  (prefix, count, columns, status) = each([
+    ("region-", 5, 80, "Lanes changed: region-0, region-1, region-2, region-3, region-4."),
+    ("region-", 5, 74, "Lanes changed: region-0, region-1, region-2, region-3, region-4."),
+    ("region-", 5, 73, "Lanes changed: region-0, region-1, region-2, and 2 more."),
+    ("region-", 1204, 80, "Lanes changed: region-0, region-1, region-2, region-3, and 1,200 more."),
+    ("東".repeat(27), 2, 80, "Lanes changed: 2 more."),
+    ("region-", 1204, 29, "Lanes changed: …"),
+  ])
+  regions = List.filled_by(count, at => "region {prefix}{at} 0 a b\n").join("")
+  var screen = Screen("site a 1\nsite b 1\n{regions}", (columns, 24))
+  screen.file = screen.file.replace("a b", "b a")
+  expect screen.press("r").lines().has("Reloaded. {status}")
 }

@@ -4,12 +4,12 @@ import contextlib, fcntl, os, pty, re, select, struct, subprocess, termios, time
 
 # The lanes form a ring, in which any loss topples all the other sites, one in each round. That's
 # the most work that a dozen sites can make.
-def write_ring(regions, demand=10):
+def write_ring(regions, demand=10, lane_size=6):
     with open("ring.lanes", "w") as file:
         for site in range(12):
             print(f"site s{site} {regions}", file=file)
         for region in range(regions):
-            lane = (f"s{(region + at) % 12}" for at in range(6))
+            lane = (f"s{(region + at) % 12}" for at in range(lane_size))
             print(f"region r{region} {demand}", *lane, file=file)
     return "ring.lanes"
 

@@ -15,6 +15,14 @@ with running(write_ring(120_000)) as (_, terminal):
     write_ring(120_000, demand=1)
     press(terminal, "r", "No single outage")
 
+# Every lane changes, and among them one that was saved.
+with running(write_ring(120_000)) as (program, terminal):
+    press(terminal, ">s", "Saved.")
+    write_ring(120_000, lane_size=5)
+    press(terminal, "r", "r7, r8, and 119,991 more.")
+    press(terminal, "q", "r0: s1 s0 s2 s3 s4 s5")
+    assert program.wait(10) == 0
+
 # Many editors save by renaming a new file over the old one.
 write("real.lanes", 1111)
 os.symlink("real.lanes", "link.lanes")
