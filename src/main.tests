@@ -1016,3 +1016,18 @@ test "my lane is printed when a reload takes it away, however it got into the fi
     expect printed_after_one_q(program).starts_with("{replaced_heading}\nr1: b a c\n")
   })
 }
+
+test "another key withdraws r's question or q's, and the next r or q asks afresh" with scenarios {
+  with_files(() => {
+    program = open_small()
+    rows = rows_after(program, ">r{down}")
+    expect rows[4].starts_with("│ r2 30 b[c]")
+    expect rows[status_row] == "* Changed. Each outage topples and strands as much as before."
+    expect rows_after(program, "r") == with_status(rows, reload_question)
+    expect rows[3].starts_with("│* r1 60 b a c ")
+
+    expect rows_after(program, "q{escape}q")[status_row].ends_with("q again to quit.")
+    expect rows_after(program, "rr")[status_row] == "Reloaded. Lanes changed: r1."
+    expect printed_after_one_q(program) == "{set_aside_heading}\nr1: b a c\n"
+  })
+}
