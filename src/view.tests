@@ -3,7 +3,7 @@ import ./keys_model { Key, KeysModel }
 import ./suggestion_model { strained_network }
 import ./survey { Survey }
 import ./untidy_files { edited_network, random_network, untidy_file }
-import ./screens { Screen, dominoes, down, europe, left, right, sample, small, up }
+import ./screens { Screen, dominoes, down, escape, europe, left, right, sample, small, up }
 
 // The words on the screen that are drawn in this style.
 fn words_in(edit screen: Screen, is_wanted: fn(Style) -> Bool) -> List<Text> {
@@ -328,4 +328,32 @@ test "the regions that don't fit on the status line are counted, and no count is
   var screen = Screen("site a 1\nsite b 1\n{regions}", (columns, 24))
   screen.file = screen.file.replace("a b", "b a")
   expect screen.press("r").lines().has("Reloaded. {status}")
+}
+
+// Every ASCII character, and then the codes of other keys, one of which the terminal library
+// doesn't know, a paste, a click on the second region, and the wheel over each panel.
+const all_inputs: List<Text> = List.filled_by(128, code => "{Char(u8(code))}")
+  + "A B C D H F Z 1;2C 1;2D 1;3B 2~ 3~ 5~ 6~ 15~ E 200~r\x1b[201~ <0;5;5M <65;5;5M <65;50;5M".split(
+    ' '
+  ).map(code => "{escape}[{code}")
+
+test "after any other input, it's as if r or q had never asked" {
+  asking: Text = each("r", "q")
+  input = each(all_inputs.filter(other => other != asking))
+  var asked = Screen(small), never_asked = Screen(small)
+  _ = asked.press(">{asking}")
+  _ = never_asked.press(">")
+  for keys in [input, asking] { expect asked.press(keys) == never_asked.press(keys) }
+  expect asked.app.survey == never_asked.app.survey and asked.app.set_aside.is_empty()
+  expect asked.session.has_quit() == never_asked.session.has_quit()
+}
+
+test "a resize withdraws no question" {
+  var screen = Screen(small)
+  asking: Text = each("r", "q")
+  _ = screen.press(">{asking}")
+  screen.session.resize(each((100, 30), (40, 12), (1, 1)))
+  _ = screen.frame()
+  _ = screen.press(asking)
+  expect if asking == "q" { screen.session.has_quit() } else { not screen.app.has_changes() }
 }
