@@ -25,6 +25,7 @@
 19. Reloading never writes to the file.
 20. Once Esc has abandoned a search, that search changes no lane, and the keys after it aren't lost.
 21. If a reload takes away a lane that I changed, saved or not, it's printed at the end, unless a later save has written that same lane.
+22. Unsaved lanes are dropped by r or q only when that same key has just asked me.
 
 ## Other rules
 - A site at exactly its limit stays up, with nothing spare.
@@ -46,6 +47,7 @@
 - Another editor's write in the instant before a save replaces the file can be lost, and there are no backups. Only copies of this program on one machine take turns.
 - A save follows a symbolic link. Any other hard link to the file keeps the old lanes.
 - If the disk fails during a save, the file is whole, but may hold the old lanes or the new. Until a save or a reload succeeds, a lane that differs from either counts as unsaved, even after an undo. If the file can't be read back after the failure, a later save replaces either version, whoever wrote it.
+- A paste withdraws r's question or q's as a key does, and so does selecting another row with the mouse.
 - With unsaved changes, q has to be pressed twice. After that, Ctrl-C or SIGTERM, the unsaved lanes are printed, in the order of their regions in the file. With nothing unsaved or dropped by a reload, nothing is printed.
 - Unsaved lanes, and any that a reload dropped, are lost if the terminal closes, and there's no recovery file.
 - The program is for about a dozen sites, with names within README.md's limits. It doesn't refuse more, but the spare panel doesn't scroll, a site's name of over 24 columns is cut there and in the rounds' list of sites, and with hundreds of sites a move can take seconds.

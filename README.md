@@ -73,6 +73,8 @@ A save is refused if the file has been changed elsewhere, until you reload it. I
 
 A lane's line isn't written as the file's lines are, so the file is refused if you paste one in whole.
 
+With unsaved lanes, q asks first, and so does an r that would drop one. Only the same key, pressed next, answers. Any other key withdraws the question and does its own job. Resizing withdraws nothing.
+
 **Unsaved lanes are lost if the terminal closes,** as it does when an SSH session drops. There's no recovery file, so save as you go.
 
 ## Reloading
@@ -154,7 +156,7 @@ The proofs stop at the answers. Putting them into words, in the right place on t
 - After any moves and undos, each lane has just the sites that it was opened or reloaded with, and the cursor is on one of them.
 - A first request to quit is refused just if the lanes differ from the saved ones, or from any that a failed save may have left in the file. Only a save or a reload changes which lanes count as saved.
 
-Telling whether a save worked, and whether one that failed may have replaced the file, is only tested. So is that q and r ask again if you've changed a lane since they last asked.
+Telling whether a save worked, and whether one that failed may have replaced the file, is only tested. So is that any other key withdraws q's question or r's.
 
 **Reloading**
 - After a reload, the lanes, the results and the lanes that count as saved are those of the text that was just read. There's nothing to undo.

@@ -17,8 +17,8 @@ pub table Direction | step: Int {
 // anyway.
 pub data NotSaved { reason: Text, may_be_in_file: Bool = false }
 
-// What the status line has to say, until a lane changes again. `changed` names the regions whose
-// lane on the screen a reload has changed.
+// What the status line has to say, until a lane changes again or a question is withdrawn. `changed`
+// names the regions whose lane on the screen a reload has changed.
 pub type Notice =
   | saved
   | not_saved(reason: Text)
@@ -146,6 +146,7 @@ fn App.lane_size(self) -> Size { @network().regions[@region].lane.size }
 pub fn App.select_region(edit self, region: Size) {
   require region < @network().regions.size
 
+  if region != @region { @withdraw_question() }
   @place = min(@place, @network().regions[region].lane.size - 1)
   @region = region
 }
@@ -153,6 +154,7 @@ pub fn App.select_region(edit self, region: Size) {
 pub fn App.select_outage(edit self, outage: Size) {
   require outage < @survey.outages.size
 
+  if outage != @outage { @withdraw_question() }
   @outage = outage
 }
 
@@ -521,6 +523,14 @@ pub fn App.ask_to_quit(edit self) -> Bool {
   if not @has_changes() or @notice is some(:confirm_quit) { return true }
   @notice = :confirm_quit
   false
+}
+
+// After this, a request to reload or to quit has to be made twice again.
+pub fn App.withdraw_question(edit self) {
+  claim @notice is not some(:confirm_reload) | some(:confirm_quit)
+  claim is_same_but_notice(self, old self)
+
+  if @notice is some(:confirm_reload) | some(:confirm_quit) { @notice = none }
 }
 
 // A line for each lane that hasn't been saved. It gives only the order, since the file's demands
