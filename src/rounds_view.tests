@@ -71,3 +71,18 @@ test "a resize that stacks the tables keeps the focus where it was" {
   _ = screen.frame()
   expect screen.session.focused_name() == before
 }
+
+const lookalikes = """
+  site resolver.frankfurt.example-1 100
+  site resolver.frankfurt.example-2 120
+  region r1 60 resolver.frankfurt.example-1 resolver.frankfurt.example-2
+  region r2 50 resolver.frankfurt.example-2 resolver.frankfurt.example-1
+  """
+
+test "two sites whose names differ only at the end can be told apart" {
+  var screen = Screen(lookalikes, each((80, 24), (96, 24), (100, 24), (120, 24)))
+  text = screen.press("\t{down}\r")
+  expect text.contains("│resolver.frankfurt.example-1 lost")
+  expect has_row(text, "resolver.frankfurt.example-2 110 120 10")
+  expect not text.contains("…")
+}
