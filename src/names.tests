@@ -2,6 +2,8 @@
 // each figure up to seven digits.
 import random
 import extra/tui
+import ./panels { is_shortened }
+import ./routing { Traffic }
 import ./screens { Screen, down, random_file, right }
 
 fn random_size(edit rng: random.Rng) -> (Int, Int) {
@@ -37,6 +39,19 @@ test "whatever the network and the keys, the selected site and region can be rea
   }
 }
 
+// A site's figures in this round, or why it's down.
+fn site_state(rounds: [Traffic], at: Int, id: Int, limit: Int) -> Text {
+  load = rounds[at].loads[id]
+  rounds_up = rounds.count(each => each.is_up[id])
+  if rounds[at].is_up[id] {
+    "{load.with_commas()} {limit.with_commas()} {(limit - load).with_commas()}"
+  } else if rounds_up == 0 {
+    "lost"
+  } else {
+    "out, round {rounds_up}"
+  }
+}
+
 test "in any round, each site's row is whole, and each region's says where it goes" (seed: u32) {
   var rng = random.new(seed)
   var screen = random_screen(edit rng)
@@ -48,16 +63,7 @@ test "in any round, each site's row is whole, and each region's says where it go
   _ = screen.press(right.repeat(at))
 
   for id, site in network.sites {
-    load = round.loads[id]
-    rounds_up = rounds.count(each => each.is_up[id])
-    state = if round.is_up[id] {
-      "{load.with_commas()} {site.limit.with_commas()} {(site.limit - load).with_commas()}"
-    } else if rounds_up == 0 {
-      "lost"
-    } else {
-      "out, round {rounds_up}"
-    }
-
+    state = site_state(rounds, at, id, site.limit)
     row = screen.selected_row(if id == 0 { "" } else { down }).replace("━", "").replace("·", "")
     expect row.words().list().join(" ") == "{site.name} {state}"
   }
@@ -68,5 +74,30 @@ test "in any round, each site's row is whole, and each region's says where it go
     expect row.words().last()
       == if serving is some(id) { network.sites[id].name } else { "stranded" }
     expect_selected_region(edit screen)
+  }
+}
+
+test "in the list of sites, a name is shortened only past 28 columns, and never beside a gauge" (
+  seed: u32,
+) {
+  var rng = random.new(seed)
+  longest = if rng.chance(0.5) { 28 } else { 120 }
+  var screen = Screen(random_file(edit rng, longest, 40, 7), random_size(edit rng))
+  network = copy screen.app.network()
+  _ = screen.press("\t{down.repeat(rng.below(network.sites.size + 1))}\r")
+  rounds = copy screen.app.selected_outage().rounds
+  at = rng.below(rounds.size)
+  _ = screen.press(right.repeat(at))
+
+  for id, site in network.sites {
+    row = screen.selected_row(if id == 0 { "" } else { down })
+    words = row.replace("━", "").replace("·", "").words().list()
+    expect is_shortened(words[0], site.name)
+    expect words[1..].join(" ") == site_state(rounds, at, id, site.limit)
+    if words[0] == site.name { continue }
+    expect not row.contains("━") and not row.contains("·")
+
+    // Demands of seven digits can add up to a load of more, which is past README.md's limit.
+    expect tui.display_width(site.name) > 28 or rounds[at].loads.any(load => load > 9_999_999)
   }
 }
