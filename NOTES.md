@@ -50,7 +50,7 @@
 - A paste withdraws r's question or q's as a key does, and so does selecting another row with the mouse.
 - With unsaved changes, q has to be pressed twice. After that, Ctrl-C or SIGTERM, the unsaved lanes are printed, in the order of their regions in the file. With nothing unsaved or dropped by a reload, nothing is printed.
 - Unsaved lanes, and any that a reload dropped, are lost if the terminal closes, and there's no recovery file.
-- The program is for about a dozen sites, with names within README.md's limits. It doesn't refuse more, but the spare panel doesn't scroll, a site's name of over 24 columns is cut there and in the rounds' list of sites, and with hundreds of sites a move can take seconds.
+- The program is for about a dozen sites, with names within README.md's limits. It doesn't refuse more, but the spare panel doesn't scroll, a site's name of over 24 columns is cut there, and with hundreds of sites a move can take seconds.
 - At 80 by 24, the sample shows 13 lanes beside all 13 outages, and every site's spare capacity. Its rounds show all 12 sites with their gauges, beside 16 regions and where they came from.
 - Scrolling through the regions in the rounds also selects that region's lane on the main screen.
 - Undo goes back through every move since the program started or last reloaded, even past a save. One u takes back all that one Enter or one a did in the list of suggestions, and leaves the cursor on the site that moved first.

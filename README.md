@@ -122,7 +122,7 @@ With 12 sites and 100 regions with lanes of six, the list opens within a second.
 ## What fits on the screen
 At 80 by 24 or larger, with site names of up to 16 columns, region names of any length, and figures of up to seven digits:
 - The selected site in the selected lane is shown whole. A region's name may be shortened, but the selected region's can be read whole if it has up to 40 columns.
-- In the rounds, each site's row shows its name whole, with its load, limit and spare, or why it's down. Each region's row shows whole the site that it goes to, or "stranded". The site that a region came from is shown if there's room.
+- In the rounds, each site's row shows its name whole, with its load, limit and spare, or why it's down. In that list, **a name is whole up to 28 columns,** or 42 while the site is up, and more with shorter figures or a wider screen. A long name takes the gauge's room before it's shortened. Each region's row shows whole the site that it goes to, or "stranded". The site that a region came from is shown if there's room.
 - In the suggestions, the selected row's region and the site that moves are shown whole, within those same limits. So is its lane before and after, if it has up to 14 sites. A longer lane, or a list of outages that doesn't fit, may end by saying how many more there are.
 
 To make room, the two panels may go one above the other, or the selected region and its lane may get a line above them. Long lists scroll.

@@ -16,11 +16,15 @@ pub const failed = Style { color: :red, strike: true }
 // A dialog takes this many columns for its border and padding.
 pub const dialog_margin = 4
 
-// A longer name is cut short, to leave room for the numbers beside it.
+// A longer name may be cut short, to leave room for the numbers beside it.
 const widest_site_name = 24
 
 pub fn site_name_width(network: Network) -> Size {
-  min(network.sites.map(site => tui.display_width(site.name)).max() else 0, widest_site_name)
+  min(whole_site_name_width(network), widest_site_name)
+}
+
+pub fn whole_site_name_width(network: Network) -> Size {
+  network.sites.map(site => tui.display_width(site.name)).max() else 0
 }
 
 pub fn region_name_width(network: Network) -> Size {

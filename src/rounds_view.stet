@@ -37,14 +37,17 @@ pub fn show(edit app: App, at: Size, screen_columns: Size) {
   })
 }
 
-// The two tables go side by side if all their columns fit, and are otherwise stacked. That's judged
-// by the widest round, so that they stay in place from one round to the next.
+// The two tables go side by side if all their columns fit with the sites' names whole, and are
+// otherwise stacked. That's judged by the widest round, so that they stay in place from one round
+// to the next.
 fn split_tables(app: App, area: Area) -> Split {
   network = app.network()
   round_count = app.selected_outage().rounds.size
   widths = List.filled_by(round_count, at => look.table_width(sites_columns(app, at)))
-  sites_width = widths.max() else 0
-  regions_width = look.table_width(regions_columns(network))
+  rest_of_name = look.whole_site_name_width(network) - look.site_name_width(network)
+  reason_width = look.failure_text(:withdrawn(round_count)).size
+  sites_width = (widths.max() else 0) + rest_of_name + 1 + reason_width
+  regions_width = look.table_width(regions_columns(network)) + rest_of_name
   usual_width = area.width * 3 / 5
   if sites_width + regions_width <= area.width {
     area.side_by_side(usual_width.clamp(sites_width, area.width - regions_width))
@@ -84,15 +87,13 @@ fn chain_runs(links: [Text], at: Size) -> List<Run> {
   runs
 }
 
-// The second column has a gauge, or says why the site is down.
+// The first column has the site's name, and then a gauge or why the site is down.
 fn sites_columns(app: App, at: Size) -> List<Column> {
   round = app.selected_outage().rounds[at]
   sites = app.network().sites
   name_width = max("Site".size, look.site_name_width(app.network()))
-  failure_width = look.failure_text(:withdrawn(app.selected_outage().rounds.size)).size
   [
-    Column { title: "Site", width: name_width, holds: :vital_text },
-    Column { title: "", width: failure_width, holds: :text, fills: true },
+    Column { title: "Site", width: name_width, holds: :vital_text, fills: true },
     look.number_column("Load", round.loads.map(load => Int(load))),
     look.number_column("Limit", sites.map(site => Int(site.limit))),
     look.number_column(
@@ -106,26 +107,47 @@ fn sites_table(app: App, at: Size, area: Area) -> SiteId {
   round = app.selected_outage().rounds[at]
   sites = app.network().sites
   columns = sites_columns(app, at)
+  widest_name = max(columns[0].width, look.whole_site_name_width(app.network()))
   look.show_table("Sites", area, columns, sites.size, app.site, (id, column, width) => {
     site = sites[id]
+    name_width = min(widest_name, width)
     if not round.is_up[id] and app.selected_outage().failure_of(id) is some(failure) {
-      match column {
-        0 => ui.label(site.name, style: look.failed)
-        1 => ui.label(look.whole_words(look.failure_text(failure), width), style: look.muted)
-        else => ui.label("")
-      }
+      if column > 0 { return ui.label("") }
 
-      return
+      // A long name leaves room for the reason.
+      reason = look.failure_text(failure)
+      kept_width = min(name_width, max(width - 1 - reason.size, columns[0].width))
+      return name_and_state(site.name, look.failed, kept_width, width, room => {
+        [Run { text: look.whole_words(reason, room), style: look.muted }]
+      })
     }
 
     spare = app.survey.site_spare(app.outage, at, id)
     style = if spare < 0 { look.bad } else { look.plain }
     match column {
-      0 => ui.label(site.name, style: style)
-      1 => ui.styled_text(look.gauge(round.loads[id], site.limit, width), wraps: false)
-      2 => look.show_number(round.loads[id], style)
-      3 => look.show_number(site.limit, style)
+      0 => name_and_state(site.name, style, name_width, width, room => {
+        look.gauge(round.loads[id], site.limit, room)
+      })
+      1 => look.show_number(round.loads[id], style)
+      2 => look.show_number(site.limit, style)
       else => look.show_number(spare, style)
+    }
+  })
+}
+
+// `state` is given the room that the name leaves, if there's any.
+fn name_and_state(
+  name: Str,
+  style: Style,
+  name_width: Size,
+  width: Size,
+  state: fn(Size) -> List<Run>,
+) {
+  ui.row(gap: 1, () => {
+    ui.label(name, style: style, width: :fixed(name_width))
+    room = width - name_width - 1
+    if room > 0 {
+      ui.styled_text(state(room), wraps: false, width: :fixed(room))
     }
   })
 }

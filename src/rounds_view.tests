@@ -83,6 +83,23 @@ test "two sites whose names differ only at the end can be told apart" {
   var screen = Screen(lookalikes, each((80, 24), (96, 24), (100, 24), (120, 24)))
   text = screen.press("\t{down}\r")
   expect text.contains("│resolver.frankfurt.example-1 lost")
-  expect has_row(text, "resolver.frankfurt.example-2 110 120 10")
   expect not text.contains("…")
+  row = screen.selected_row(down).replace("━", "").replace("·", "")
+  expect row.words().list() == ["resolver.frankfurt.example-2", "110", "120", "10"]
+}
+
+test "a name of 28 columns is whole beside the widest figures and reason, and longer ones give way" {
+  // Each site topples the next, and the last is far above its limit.
+  width = each(28, 42, 43)
+  names = List.filled_by(12, id => "{"x".repeat(width - 1)}{Char(u8('a' + id))}")
+  sites = names.map(name => "site {name} 1000000\n").join("")
+  var screen = Screen("{sites}region r 9999999 {names.join(" ")}")
+  _ = screen.press("\t{down}\r{right.repeat(10)}")
+  down_name = if width == 28 { copy names[10] } else { "{"x".repeat(27)}…" }
+  expect screen.selected_row(down.repeat(10)).trim() == "{down_name} out, round 10"
+
+  up_name = if width <= 42 { copy names[11] } else { "{"x".repeat(41)}…" }
+  row = screen.selected_row(down)
+  expect row.starts_with("{up_name} ") and row.trim().ends_with("9,999,999 1,000,000 -8,999,999")
+  expect row.contains("━") == (width == 28)
 }
