@@ -55,7 +55,7 @@ In the sample, losing sjc topples sea. Press → and then `>` to have us-west tr
 | r | Reload the file |
 | q | Quit |
 
-Esc counts however soon another key follows it. A terminal sends Alt with a key as Esc and then that key, so **Alt with a key is taken as those two keys:** Alt-s goes back, and then saves. The exception is that Esc, `[` or `O`, and a third key can't be told from a terminal's code for an arrow or a function key if they all arrive together, as they may in a search's first second. They're then read as that code.
+Esc counts however soon another key follows it. A terminal sends Alt with a key as Esc and then that key, so **Alt with a key is taken as those two keys:** Alt-s goes back, and then saves. The exception is Esc and two or more keys that spell one of a terminal's own codes, as Esc `[` `A` spells ↑. If they all arrive together, as they may during a search, they're read as that code.
 
 A file has a line for each site, with its limit, and one for each region, with its demand and its lane. The numbers are whole queries per second, and `#` begins a comment.
 
