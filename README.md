@@ -164,7 +164,7 @@ Telling whether a save worked, and whether one that failed may have replaced the
 - A reload that fails, or that asks first, changes nothing but the status line's message.
 - Reloading never writes to a file.
 - A lane that's found to be unsaved, and not in the reloaded file, is replaced only after you've been asked. It's then set aside for printing, until a save writes that same lane.
-- A save remembers each lane that it writes and that was found to be unsaved or had been set aside. So does a reload, for an unsaved lane that the file has. When a reload takes a remembered lane out of the file, it's kept for printing, until a save writes that same lane.
+- A save that works remembers each lane that it writes and that was found to be unsaved or had been set aside. So does a reload, for an unsaved lane that the file has. When a reload takes a remembered lane out of the file, it's kept for printing, until a save writes that same lane.
 - Once the file has been read and accepted, the reload goes ahead if no lane is unsaved, or if you've been asked.
 
 Finding the unsaved lanes, telling whether the file has the same lane, remembering the lanes of a failed save, naming the regions that changed, and printing the lanes that were kept are only tested. It's also only tested that r accepts every good file, and that you stay in the same panel.

@@ -241,7 +241,12 @@ pub fn App.open_suggestions(edit self) {
   @suggestion = 0
 }
 
-pub fn App.close_suggestions(edit self) { @advisor = none }
+pub fn App.close_suggestions(edit self) {
+  // Whatever a search has found is gone, so it can't change a lane later.
+  claim @advisor is none
+
+  @advisor = none
+}
 
 pub fn App.select_suggestion(edit self, row: Size) { @suggestion = row }
 
