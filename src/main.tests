@@ -1,10 +1,11 @@
 // These tests run the real main on a simulated machine, with a terminal emulator for its screen.
+import file_details
 import random
 import sim
 import extra/tui
 import server/scenarios {
-  CommandResult, DiskFault, HostProcess, becomes_true, power_loss, read_file, remove_file,
-  run_command, set_disk_fault, start_command, wait, write_file,
+  CommandResult, DiskFault, HostProcess, becomes_true, main_host, power_loss, read_file,
+  remove_file, run_command, set_disk_fault, start_command, wait, write_file,
 }
 import ./keys_model { Key, KeysModel }
 import ./network { Region, Site }
@@ -1029,5 +1030,85 @@ test "another key withdraws r's question or q's, and the next r or q asks afresh
     expect rows_after(program, "q{escape}q")[status_row].ends_with("q again to quit.")
     expect rows_after(program, "rr")[status_row] == "Reloaded. Lanes changed: r1."
     expect printed_after_one_q(program) == "{set_aside_heading}\nr1: b a c\n"
+  })
+}
+
+test "the saved lanes that were replaced come first, then the unsaved ones, then those on the screen"
+    with scenarios {
+  with_files(() => {
+    program = open_small()
+    press(program, ">s", "Saved.")
+    expect status_after_edit(program, small) == "Reloaded. Lanes changed: r1."
+    program.type_text(">rr>>q")
+    expect printed_after_one_q(program) == """
+      # A reload replaced these saved lanes. Their sites may have changed since:
+      r1: b a c
+      # A reload replaced these unsaved lanes. Their sites may have changed since:
+      r1: b a c
+      # These lanes weren't saved. Copy each one's sites into its region's line:
+      r1: b c a
+
+      """
+  })
+}
+
+test "my saved lane is printed if a reload renames its region, which isn't called changed"
+    with scenarios {
+  with_files(() => {
+    program = open_small()
+    press(program, ">s", "Saved.")
+    expect status_after_edit(program, small.replace("r1", "r9")) == "Reloaded."
+    expect printed_after_one_q(program) == "{replaced_heading}\nr1: b a c\n"
+  })
+}
+
+test "somebody else's lane doesn't become mine when I save beside it" with scenarios {
+  with_files(() => {
+    program = open_small()
+    theirs = small.replace("30 b c", "30 c b")
+    expect status_after_edit(program, theirs) == "Reloaded. Lanes changed: r2."
+    press(program, ">s", "Saved.")
+    expect read_file("small.lanes") == theirs.replace("a b c", "b a c")
+    expect status_after_edit(program, small) == "Reloaded. Lanes changed: r1, r2."
+    expect printed_after_one_q(program) == "{replaced_heading}\nr1: b a c\n"
+  })
+}
+
+test "a save follows a symbolic link, and leaves another hard link with the old lanes"
+    with scenarios {
+  with_files(() => {
+    write_file("small.lanes", small)
+    main_host().edit_disk(disk => with Fs, Disk, FileInfo, FileControl = edit disk {
+      file_details.make_symlink("small.lanes", "symbolic.lanes")
+      file_details.make_hard_link("small.lanes", "hard.lanes")
+    })
+
+    expect rows_after(open("symbolic.lanes"), ">s")[status_row] == "Saved."
+    expect read_file("small.lanes") == small.replace("a b c", "b a c")
+    expect read_file("hard.lanes") == small
+    main_host().edit_disk(disk => with Fs, Disk, FileInfo, FileControl = edit disk {
+      expect file_details.link_target("symbolic.lanes") == "small.lanes".bytes
+    })
+  })
+}
+
+test "a folder isn't reloaded, and my unsaved lane is still printed" with scenarios {
+  with_files(() => {
+    program = open_small()
+    moved = rows_after(program, ">")
+    remove_file("small.lanes")
+    write_file("small.lanes/inside", "")
+    expect rows_after(program, "r") == with_status(moved, "Not reloaded: it's a folder")
+    press(program, "q", "q again to quit")
+    expect printed_after_one_q(program) == "{unsaved_heading}\nr1: b a c\n"
+  })
+}
+
+test "q leaves the rounds, and only the next q quits" with scenarios {
+  with_files(() => {
+    program = open_small()
+    expect rows_after(program, "\r\t{down}q")[4].starts_with("│ r2 30 [b]c ")
+    expect program.wait_for_exit(1s) is none
+    expect printed_after_one_q(program) == ""
   })
 }

@@ -103,3 +103,11 @@ test "a name of 28 columns is whole beside the widest figures and reason, and lo
   expect row.starts_with("{up_name} ") and row.trim().ends_with("9,999,999 1,000,000 -8,999,999")
   expect row.contains("━") == (width == 28)
 }
+
+test "a gauge is green below 90% of the limit, and red only above the limit" {
+  (demand, color) = each((89, tui.Color.green), (90, :yellow), (100, :yellow), (101, :red))
+  var screen = Screen("site a 100\nregion r {demand} a")
+  _ = screen.press("\r")
+  filled = screen.frame().runs().flatten().filter(run => run.text.contains("━"))
+  expect filled.map(run => run.style.color) == [color]
+}
