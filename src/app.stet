@@ -1,8 +1,9 @@
 // The state of the interface, and what the operator can do to it. This module knows nothing about
 // the screen or the keys.
 import ./advisor { Advisor }
+import ./ledger { Ledger, has_lane }
 import ./network {
-  Move, Network, SiteId, has_lane, is_history, is_move, is_reordering, is_swap, reverse_undoes,
+  Move, Network, SiteId, is_history, is_move, is_reordering, is_swap, reverse_undoes,
 }
 import ./outage { Outage }
 import ./suggestion { FirstChoices, does_no_harm, no_move_helps }
@@ -28,18 +29,10 @@ pub type Notice =
   | confirm_quit
 
 pub type App {
-  // The lanes as they are now, and as they were when opened, reloaded or last saved. These are
-  // frozen because the whole App is copied for each key.
+  // The lanes as they are now. These are frozen because the whole App is copied for each key.
   pub readonly survey: Frozen<Survey>,
-  pub readonly baseline: Frozen<Survey>,
-  // The lanes that failed saves since then may have left in the file.
-  unsettled: List<Frozen<Survey>> = [],
-  // The unsaved lanes that reloads have replaced, and the saved ones, as they'll be printed at the
-  // end.
-  pub readonly set_aside: List<Text> = [],
-  pub readonly replaced: List<Text> = [],
-  // The lanes that are this operator's work, and that the file has or may have.
-  own_lanes: List<Text> = [],
+  // Which of the operator's lanes are saved, and which have to be printed at the end.
+  pub readonly ledger: Ledger,
   // The selected region, the selected place in its lane, and the selected outage.
   pub readonly region: Size = 0,
   pub readonly place: Size = 0,
@@ -72,24 +65,18 @@ pub type App {
       and (advice.is_taking_all or advice.taken.is_empty())
   }
   claim every method except [switch_first_choices] { @first_choices == old @first_choices }
-  claim is_reordering(@baseline.network, @history[0])
-  claim every each in @unsettled { is_reordering(each.network, @history[0]) }
+  claim is_reordering(@ledger.baseline.network, @history[0])
+  claim every each in @ledger.unsettled { is_reordering(each.network, @history[0]) }
   // The cursor is always on a site.
   claim @region < @survey.network.regions.size
     and @place < @survey.network.regions[@region].lane.size
   claim @outage < @survey.outages.size and @site < @survey.network.sites.size
   // Neither "Saved." nor "Reloaded." is shown beside unsaved lanes, and only a save or a reload
-  // changes which lanes count as saved or are set aside.
+  // changes which lanes count as saved or replaced.
   claim if @notice is some(:saved) | some(:reloaded(_)) {
-    @survey.network == @baseline.network and @unsettled.is_empty()
+    @survey.network == @ledger.baseline.network and @ledger.unsettled.is_empty()
   }
-  claim every method except [save, reload] {
-    @baseline == old @baseline
-      and @unsettled == old @unsettled
-      and @set_aside == old @set_aside
-      and @replaced == old @replaced
-      and @own_lanes == old @own_lanes
-  }
+  claim every method except [save, reload] { @ledger == old @ledger }
   // Only a move, a suggestion, an undo or a reload changes the lanes. A search never does, since no
   // key can be read while it runs.
   claim every method except [move_site, undo, take_suggestion, make_moves, adopt, reload] {
@@ -100,31 +87,23 @@ pub fn App.new(take network: Network) -> App {
   claim result.history == [old network] and result.first_choices is :forbidden
 
   start = Frozen.of(Survey(network))
-  App { survey: start, baseline: start, history: proof_only([start.network]) }
+  App { survey: start, ledger: Ledger(start), history: proof_only([start.network]) }
 }
 
 pub fn App.network(self) -> read Network { @survey.network }
 
 pub fn App.selected_outage(self) -> read Outage { @survey.outages[@outage] }
 
-// Whether the file may have another lane for this region.
-pub fn App.is_changed(self, region: Size) -> Bool {
-  lane = @network().regions[region].lane
-  lane != @baseline.network.regions[region].lane
-    or @unsettled.any(each => lane != each.network.regions[region].lane)
-}
+pub fn App.is_changed(self, region: Size) -> Bool { @ledger.is_unsaved(@network(), region) }
 
-// Whether the file may have other lanes than these.
-pub fn App.has_changes(self) -> Bool {
-  @network() != @baseline.network or @unsettled.any(each => @network() != each.network)
-}
+pub fn App.has_changes(self) -> Bool { @ledger.has_unsaved(@network()) }
 
 // The positions of the outages that the unsaved changes have made worse, and better.
 pub data Effect { worse: List<Size>, better: List<Size> }
 
 pub fn App.effect_of_changes(self) -> Effect {
   spec now = @survey.outages
-  spec was = @baseline.outages
+  spec was = @ledger.baseline.outages
   claim every at: Size {
     result.worse.has(at) == (at < now.size and is_worse(now[at], was[at]))
       and result.better.has(at) == (at < now.size and is_worse(was[at], now[at]))
@@ -137,7 +116,8 @@ pub fn App.effect_of_changes(self) -> Effect {
     }
   }
 
-  Effect { worse: @survey.worse_than(@baseline.value), better: @baseline.worse_than(@survey.value) }
+  saved = @ledger.baseline.value
+  Effect { worse: @survey.worse_than(saved), better: saved.worse_than(@survey.value) }
 }
 
 fn App.lane_size(self) -> Size { @network().regions[@region].lane.size }
@@ -322,57 +302,23 @@ fn App.adopt(edit self, advice: Advisor) {
   @history = proof_only(@history + advice.history[1..])
 }
 
-spec fn is_own_work(app: App, line: Text) -> Bool {
-  app.own_lanes.has(line)
-    or app.set_aside.has(line)
-    or app.replaced.has(line)
-    or any at, region in app.survey.network.regions {
-      app.is_changed(at) and app.survey.network.lane_line(region) == line
-    }
-}
-
 pub fn App.save(edit self, write: fn(Network) fails NotSaved) {
-  // A save always says how it went, and one that fails leaves every unsaved lane unsaved.
-  claim @notice is some(:saved) | some(:not_saved(_))
-  claim if @notice is some(:not_saved(_)) {
-    @baseline == old @baseline
-      and (every each in old @unsettled { @unsettled.has(each) })
-      and every line in old @own_lanes { @own_lanes.has(line) }
+  // A save always says how it went, and the ledger agrees with what it says.
+  spec was = old @ledger
+  claim if @notice is some(:saved) {
+    @ledger == was.after_save(@survey)
+  } else {
+    @notice is some(:not_saved(_))
+      and (@ledger == was or @ledger == was.after_unsettled_save(@survey))
   }
 
-  // A lane that was set aside is forgotten only once it has been saved.
-  claim every line in old @set_aside {
-    @set_aside.has(line) or (@notice is some(:saved) and has_lane(@survey.network, line))
-  }
-
-  claim every line in old @replaced {
-    @replaced.has(line) or (@notice is some(:saved) and has_lane(@survey.network, line))
-  }
-
-  // The operator's lanes that a save writes are remembered, in case a reload takes them away.
-  claim every line: Text {
-    if @notice is some(:saved) and has_lane(@survey.network, line) and is_own_work(old self, line) {
-      @own_lanes.has(line)
-    }
-  }
-
-  unsaved = @unsaved_lines()
   write(@network()) catch failure {
-    if failure.may_be_in_file {
-      @unsettled.push(@survey)
-      @own_lanes += unsaved
-    }
-
+    if failure.may_be_in_file { @ledger = @ledger.after_unsettled_save(@survey) }
     @notice = :not_saved(failure.reason)
     return
   }
 
-  @baseline = @survey
-  @unsettled.clear()
-  @own_lanes += unsaved + @set_aside + @replaced
-  @own_lanes = @network().lanes_among(@own_lanes)
-  @set_aside = @network().missing_lanes(@set_aside)
-  @replaced = @network().missing_lanes(@replaced)
+  @ledger = @ledger.after_save(@survey)
   @notice = :saved
 }
 
@@ -414,7 +360,7 @@ pub fn App.reload(edit self, take fresh: Network) -> Bool {
   claim if not was.has_changes() or was.notice is some(:confirm_reload) { result }
   claim if result {
     @survey.network == old fresh
-      and @baseline == @survey
+      and @ledger == was.ledger.after_reload(was.survey.network, @survey)
       and @history == [old fresh]
       and @notice is some(:reloaded(_))
       and keeps_cursor(self, was)
@@ -423,54 +369,30 @@ pub fn App.reload(edit self, take fresh: Network) -> Bool {
     @notice is some(:confirm_reload) and is_same_but_notice(self, was)
   }
 
-  // No unsaved lane leaves the screen unless the operator was asked, and it's then set aside.
+  // No unsaved lane leaves the screen unless the operator was asked, and it's then kept for
+  // printing.
   claim every at, region in was.survey.network.regions {
     line = was.survey.network.lane_line(region)
     not was.is_changed(at)
       or has_lane(@survey.network, line)
-      or (was.notice is some(:confirm_reload) and @set_aside.has(line))
+      or (was.notice is some(:confirm_reload) and @ledger.replaced_unsaved.has(line))
   }
 
-  // One that the file now has is remembered, in case a later reload takes it away.
-  claim every at, region in was.survey.network.regions {
-    line = was.survey.network.lane_line(region)
-    if result and was.is_changed(at) and has_lane(@survey.network, line) { @own_lanes.has(line) }
-  }
-
-  claim every line in was.set_aside { @set_aside.has(line) }
-  claim every line in was.replaced { @replaced.has(line) }
-
-  // Each of the operator's saved lanes is either still in the file and remembered, or kept for
-  // printing. No other lane is printed as one of those.
-  claim every line in was.own_lanes {
-    if result and has_lane(was.baseline.network, line) {
-      if has_lane(@survey.network, line) { @own_lanes.has(line) } else { @replaced.has(line) }
-    }
-  }
-
-  claim every line in @replaced {
-    was.replaced.has(line) or (was.own_lanes.has(line) and not has_lane(@survey.network, line))
-  }
-
-  dropped = @lanes_dropped_by(fresh)
-  if not dropped.is_empty() and @notice is not some(:confirm_reload) {
+  if @notice is not some(:confirm_reload)
+      and not @ledger.dropped_by_reload(@network(), fresh).is_empty() {
     @notice = :confirm_reload
     return false
   }
 
-  set_aside = with_new_lines(@set_aside, dropped)
-  saved_lanes = @baseline.network.lanes_among(@own_lanes)
-  replaced = with_new_lines(@replaced, fresh.missing_lanes(saved_lanes))
-  own_lanes = fresh.lanes_among(@own_lanes + @unsaved_lines())
   changed = fresh.regions_changed_from(@network())
   (region, place) = @cursor_in(fresh)
   outage = @outage_in(fresh)
   site = @site_in(fresh, @site) else 0
+  reopened = App(fresh)
+  ledger = @ledger.after_reload(@network(), reopened.survey)
   self = App {
-    ..App(fresh),
-    set_aside,
-    replaced,
-    own_lanes,
+    ..reopened,
+    ledger,
     region,
     place,
     outage,
@@ -480,20 +402,6 @@ pub fn App.reload(edit self, take fresh: Network) -> Bool {
   }
 
   true
-}
-
-// Oldest first, and each once.
-fn with_new_lines(lines: [Text], added: [Text]) -> List<Text> {
-  claim every line: Text { result.has(line) == (lines.has(line) or added.has(line)) }
-
-  var all = copy lines
-  for line in added { all.push_unique(line) }
-  all
-}
-
-// After a failed save, a lane isn't safe even in the file, since a power loss could undo it.
-fn App.lanes_dropped_by(self, fresh: Network) -> List<Text> {
-  if @unsettled.is_empty() { fresh.missing_lanes(@unsaved_lines()) } else { @unsaved_lines() }
 }
 
 // The position that one of these sites has in another network.
@@ -521,8 +429,8 @@ pub fn App.refuse_reload(edit self, take reason: Text) { @notice = :not_reloaded
 // Returns true if the program should end. With unsaved changes, the operator has to ask twice.
 pub fn App.ask_to_quit(edit self) -> Bool {
   spec lanes = old @survey.network
-  spec is_in_file = lanes == old @baseline.network
-    and every each in old @unsettled { lanes == each.network }
+  spec is_in_file = lanes == old @ledger.baseline.network
+    and every each in old @ledger.unsettled { lanes == each.network }
   claim result == (is_in_file or old @notice is some(:confirm_quit))
 
   if not @has_changes() or @notice is some(:confirm_quit) { return true }
@@ -536,21 +444,4 @@ pub fn App.withdraw_question(edit self) {
   claim is_same_but_notice(self, old self)
 
   if @notice is some(:confirm_reload) | some(:confirm_quit) { @notice = none }
-}
-
-// A line for each lane that hasn't been saved. It gives only the order, since the file's demands
-// may have changed since they were read.
-pub fn App.unsaved_lines(self) -> List<Text> {
-  claim every at, region in @survey.network.regions {
-    if @is_changed(at) { result.has(@survey.network.lane_line(region)) }
-  }
-
-  claim if not @has_changes() { result.is_empty() }
-
-  var lines = List<Text>()
-  for at, region in @network().regions {
-    if @is_changed(at) { lines.push(@network().lane_line(region)) }
-  }
-
-  lines
 }

@@ -24,8 +24,8 @@ pub data KeysModel {
   now: Desk,
   saved: List<Region>,
   past: List<Desk> = [],
-  set_aside: List<Text> = [],
-  replaced: List<Text> = [],
+  replaced_unsaved: List<Text> = [],
+  replaced_saved: List<Text> = [],
   mine: List<Text> = [],
   changed: List<Text> = [],
 }
@@ -53,12 +53,12 @@ pub fn KeysModel.press(edit self, key: Key) {
 fn KeysModel.save(edit self) {
   for region in copy @now.regions {
     line = @printed_line(region)
-    if not @saved.has(region) or @set_aside.has(line) or @replaced.has(line) {
+    if not @saved.has(region) or @replaced_unsaved.has(line) or @replaced_saved.has(line) {
       @mine.push_unique(region.name)
     }
 
-    @set_aside.retain(each => each != line)
-    @replaced.retain(each => each != line)
+    @replaced_unsaved.retain(each => each != line)
+    @replaced_saved.retain(each => each != line)
   }
 
   @saved = @now.regions
@@ -75,17 +75,30 @@ fn KeysModel.move_to(edit self, place: Int) {
 
 // r, pressed twice in case it asks, when the file describes this network.
 pub fn KeysModel.reload(edit self, fresh: Network) {
-  var next = KeysModel { ..KeysModel(fresh), set_aside: @set_aside, replaced: @replaced }
+  var next = KeysModel {
+    ..KeysModel(fresh),
+    replaced_unsaved: @replaced_unsaved,
+    replaced_saved: @replaced_saved,
+  }
+
   lines = fresh.regions.map(region => next.printed_line(region))
   for at, region in @now.regions {
     shown = @printed_line(region)
     saved = @printed_line(@saved[at])
     if shown != saved {
-      if lines.has(shown) { next.mine.push(region.name) } else { next.set_aside.push_unique(shown) }
+      if lines.has(shown) {
+        next.mine.push(region.name)
+      } else {
+        next.replaced_unsaved.push_unique(shown)
+      }
     }
 
     if @mine.has(region.name) {
-      if lines.has(saved) { next.mine.push(region.name) } else { next.replaced.push_unique(saved) }
+      if lines.has(saved) {
+        next.mine.push(region.name)
+      } else {
+        next.replaced_saved.push_unique(saved)
+      }
     }
   }
 

@@ -104,12 +104,6 @@ fn print_report(text: Str) -> u8 {
   0
 }
 
-fn print_lanes(heading: Str, lines: [Text]) {
-  if lines.is_empty() { return }
-  Console.print(heading)
-  for line in lines { Console.print(line) }
-}
-
 fn main() -> u8 {
   options = cli.read<Options>("lanes") catch e { return cli.report(e) }
   var state = load(options.file) catch e { return io.report(2, "lanes: {e}") }
@@ -127,18 +121,7 @@ fn main() -> u8 {
   }
 
   // However the program ended, the operator's work is left where it can be copied from.
-  print_lanes(
-    "# A reload replaced these saved lanes. Their sites may have changed since:",
-    state.app.replaced,
-  )
-  print_lanes(
-    "# A reload replaced these unsaved lanes. Their sites may have changed since:",
-    state.app.set_aside,
-  )
-  print_lanes(
-    "# These lanes weren't saved. Copy each one's sites into its region's line:",
-    state.app.unsaved_lines(),
-  )
+  for line in state.app.ledger.printout(state.app.network()) { Console.print(line) }
 
   exit_code
 }

@@ -718,7 +718,7 @@ test "the sample can't be reloaded" with scenarios {
 const reload_question =
   "Some lanes aren't saved. Press r again to reload, and print them when you quit."
 
-const set_aside_heading =
+const replaced_unsaved_heading =
   "# A reload replaced these unsaved lanes. Their sites may have changed since:"
 
 test "a first r doesn't drop an unsaved lane, or let a save overwrite the edit" with scenarios {
@@ -747,7 +747,7 @@ test "a second r reloads, and the lanes that it drops are printed however the pr
     keys: Text? = each("q", "rq", "sq", "\x03", none)
     if keys is some(typed) { program.type_text(typed) } else { program.signal(:term) }
     expect program.wait_for_exit(10s) is not none and read_file("small.lanes") == edited
-    expect printed_at_end(program) == "{set_aside_heading}\nr1: b a c\n"
+    expect printed_at_end(program) == "{replaced_unsaved_heading}\nr1: b a c\n"
   })
 }
 
@@ -758,7 +758,7 @@ test "a dropped lane is printed once, before the unsaved lanes, unless it has be
     program.type_text(">rr>rr>>rr\x1b[B>rr>s\x1b[A\x1b[D>qq")
     expect program.wait_for_exit(10s) == 0
     expect printed_at_end(program)
-      == "{set_aside_heading}\nr1: b a c\nr1: b c a\n{unsaved_heading}\nr1: b a c\n"
+      == "{replaced_unsaved_heading}\nr1: b a c\nr1: b c a\n{unsaved_heading}\nr1: b a c\n"
   })
 }
 
@@ -783,7 +783,7 @@ test "a lane that only a failed save has put in the file is set aside too" with 
     press(program, "r", "Reloaded.")
     program.type_text("q")
     expect program.wait_for_exit(1s) == 0
-    expect printed_at_end(program) == "{set_aside_heading}\nr1: b a c\n"
+    expect printed_at_end(program) == "{replaced_unsaved_heading}\nr1: b a c\n"
   })
 }
 
@@ -832,8 +832,8 @@ fn expect_printed(program: HostProcess, model: KeysModel) {
   program.type_text(if unsaved.is_empty() { "q" } else { "qq" })
   expect program.wait_for_exit(10s) == 0
   expect printed_at_end(program)
-    == under_heading(model.replaced, replaced_heading)
-      + under_heading(model.set_aside, set_aside_heading)
+    == under_heading(model.replaced_saved, replaced_saved_heading)
+      + under_heading(model.replaced_unsaved, replaced_unsaved_heading)
       + under_heading(unsaved)
 }
 
@@ -924,7 +924,7 @@ test "Esc stops a quick a, and an s that's typed ahead saves its moves" with sce
   })
 }
 
-const replaced_heading =
+const replaced_saved_heading =
   "# A reload replaced these saved lanes. Their sites may have changed since:"
 
 fn printed_after_one_q(program: HostProcess) -> Text {
@@ -949,7 +949,7 @@ test "saved lanes that an editor's old text undoes are named, and printed at the
       == "Reloaded. Lanes changed: us-west, east-eu, se-asia."
     expect printed_after_one_q(program) == under_heading(
       ["us-west: sjc ord sea nrt", "east-eu: fra lhr ams bom", "se-asia: sin nrt bom sjc"],
-      replaced_heading,
+      replaced_saved_heading,
     )
   })
 }
@@ -968,7 +968,7 @@ test "only a lane that I saved is printed, once a reload replaces it and until I
 
     if last_step >= 3 { press(program, ">s", "Saved.") }
     expect printed_after_one_q(program)
-      == if last_step == 2 { "{replaced_heading}\nr1: b a c\n" } else { "" }
+      == if last_step == 2 { "{replaced_saved_heading}\nr1: b a c\n" } else { "" }
   })
 }
 
@@ -1014,7 +1014,7 @@ test "my lane is printed when a reload takes it away, however it got into the fi
     }
 
     expect status_after_edit(program, small) == "Reloaded. Lanes changed: r1."
-    expect printed_after_one_q(program).starts_with("{replaced_heading}\nr1: b a c\n")
+    expect printed_after_one_q(program).starts_with("{replaced_saved_heading}\nr1: b a c\n")
   })
 }
 
@@ -1029,7 +1029,7 @@ test "another key withdraws r's question or q's, and the next r or q asks afresh
 
     expect rows_after(program, "q{escape}q")[status_row].ends_with("q again to quit.")
     expect rows_after(program, "rr")[status_row] == "Reloaded. Lanes changed: r1."
-    expect printed_after_one_q(program) == "{set_aside_heading}\nr1: b a c\n"
+    expect printed_after_one_q(program) == "{replaced_unsaved_heading}\nr1: b a c\n"
   })
 }
 
@@ -1058,7 +1058,7 @@ test "my saved lane is printed if a reload renames its region, which isn't calle
     program = open_small()
     press(program, ">s", "Saved.")
     expect status_after_edit(program, small.replace("r1", "r9")) == "Reloaded."
-    expect printed_after_one_q(program) == "{replaced_heading}\nr1: b a c\n"
+    expect printed_after_one_q(program) == "{replaced_saved_heading}\nr1: b a c\n"
   })
 }
 
@@ -1070,7 +1070,7 @@ test "somebody else's lane doesn't become mine when I save beside it" with scena
     press(program, ">s", "Saved.")
     expect read_file("small.lanes") == theirs.replace("a b c", "b a c")
     expect status_after_edit(program, small) == "Reloaded. Lanes changed: r1, r2."
-    expect printed_after_one_q(program) == "{replaced_heading}\nr1: b a c\n"
+    expect printed_after_one_q(program) == "{replaced_saved_heading}\nr1: b a c\n"
   })
 }
 

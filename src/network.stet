@@ -57,30 +57,6 @@ pub fn Network.lane_line(self, region: Region) -> Text {
   "{region.name}: {@site_names(region.lane).join(" ")}"
 }
 
-pub spec fn has_lane(network: Network, line: Text) -> Bool {
-  any region in network.regions { network.lane_line(region) == line }
-}
-
-// Those of the printed lanes that this network doesn't have.
-pub fn Network.missing_lanes(self, lines: [Text]) -> List<Text> {
-  claim every line in lines { result.has(line) or has_lane(self, line) }
-  claim every line in result { lines.has(line) and not has_lane(self, line) }
-
-  if lines.is_empty() { return [] }
-  own = Set.of(@regions.map(region => @lane_line(region)))
-  lines.filter(line => not own.has(line))
-}
-
-// Those that it does have, in the order of its regions.
-pub fn Network.lanes_among(self, lines: [Text]) -> List<Text> {
-  claim every line in lines { result.has(line) or not has_lane(self, line) }
-  claim every line in result { lines.has(line) and has_lane(self, line) }
-
-  if lines.is_empty() { return [] }
-  wanted = Set.of(lines)
-  @regions.map(region => @lane_line(region)).filter(line => wanted.has(line))
-}
-
 // The names of the regions that the other network has too, but with another lane.
 pub fn Network.regions_changed_from(self, other: Network) -> List<Text> {
   other_lanes = Map.of(other.regions, region => (copy region.name, copy region.lane))

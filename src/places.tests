@@ -31,7 +31,7 @@ fn random_size(edit rng: random.Rng, is_usual: Bool) -> (Int, Int) {
 // The row ends with the region's lane, in order. An ellipsis may stand for sites at either end.
 fn expect_lane(row: Row, app: App, at: Int) {
   region = app.network().regions[at]
-  expect row.text().starts_with("*") == (region != app.baseline.network.regions[at])
+  expect row.text().starts_with("*") == (region != app.ledger.baseline.network.regions[at])
 
   after_demand = row.text().cut_text(region.demand.with_commas()).1 else ""
   shown = after_demand.replace("[", " ").replace("]", " ").words().list().join(" ")

@@ -81,6 +81,8 @@ pub fn Screen.selected_row(edit self, keys: Str) -> Text {
   highlighted.lines().last() else ""
 }
 
+pub fn Screen.unsaved_lines(self) -> List<Text> { @app.ledger.unsaved_lines(@app.network()) }
+
 // Sends one of the keys or clicks that the screen is listening for.
 pub fn Screen.send_any(edit self, edit rng: random.Rng) {
   events = @session.active_events()

@@ -38,7 +38,7 @@ test "f lists each region's best move, whatever their order, and Esc changes not
   expect screen.selected_row(down).contains("germany")
   expect screen.press(escape) == before
   _ = screen.press("q")
-  expect screen.session.has_quit() and screen.app.unsaved_lines().is_empty()
+  expect screen.session.has_quit() and screen.unsaved_lines().is_empty()
 }
 
 test "c allows changes of first choice, which are marked, until it's pressed again" {
@@ -106,7 +106,7 @@ test "the main screen's keys do nothing in the list" {
   _ = screen.press(">f")
   before = copy screen.app
   _ = screen.press(each(">", "<", "u", "s", "qq"))
-  expect screen.app.survey == before.survey and screen.app.baseline == before.baseline
+  expect screen.app.survey == before.survey and screen.app.ledger.baseline == before.ledger.baseline
   expect not screen.session.has_quit()
 }
 
@@ -280,14 +280,14 @@ test "a long run of a changes the lanes only when it ends, and Esc drops it"
   var screen = Screen(sample())
   _ = screen.press("{right}>fa")
   wait_for_search(edit screen, text => text.contains("1 move so far"))
-  expect screen.app.unsaved_lines() == ["us-west: sjc ord sea nrt"]
+  expect screen.unsaved_lines() == ["us-west: sjc ord sea nrt"]
   if each(false, true) {
     _ = screen.press(escape)
     screen.session.advance(1m)
     expect screen.press("").contains("* Changed. Better: sjc.") and not screen.app.is_searching()
   } else {
     wait_for_search(edit screen, text => text.starts_with("No single outage"))
-    expect screen.app.unsaved_lines().size == 3
+    expect screen.unsaved_lines().size == 3
   }
 }
 

@@ -126,7 +126,7 @@ fn reloaded_text(changed: [Text], width: Size) -> Text {
 // Says what the changes so far have done, with the bad news first in case the line is cut short.
 fn show_changes(app: App) {
   if not app.has_changes() { return ui.label("") }
-  if app.network() == app.baseline.network {
+  if app.network() == app.ledger.baseline.network {
     warning = "* A failed save may have left other lanes in the file. Press s to save these."
     return ui.label(warning, style: look.warning)
   }

@@ -124,7 +124,7 @@ test "q quits at once if the changes were saved or taken back" {
 
 fn expect_same(app: App, model: KeysModel) {
   expect app.survey.value == Survey(model.network())
-  expect app.baseline.value == Survey(model.saved_network())
+  expect app.ledger.baseline.value == Survey(model.saved_network())
   expect (Int(app.region), Int(app.place)) == (model.now.region, model.now.place)
 }
 
@@ -305,7 +305,8 @@ test "after a reload, the screen is as if the file had just been opened at the s
     model.reload(fresh)
     expect_same(screen.app, model)
     expect shown.lines()[22] == model.reload_status().replace("\u{feff}", "")
-    expect screen.app.set_aside == model.set_aside and screen.app.replaced == model.replaced
+    expect screen.app.ledger.replaced_unsaved == model.replaced_unsaved
+    expect screen.app.ledger.replaced_saved == model.replaced_saved
 
     outage = 1 + (fresh.sites.find_where(site => lost == site.name) else -1)
     var reopened = Screen(screen.file)
@@ -344,7 +345,7 @@ test "after any other input, it's as if r or q had never asked" {
   _ = asked.press(">{asking}")
   _ = never_asked.press(">")
   for keys in [input, asking] { expect asked.press(keys) == never_asked.press(keys) }
-  expect asked.app.survey == never_asked.app.survey and asked.app.set_aside.is_empty()
+  expect asked.app.survey == never_asked.app.survey and asked.app.ledger.replaced_unsaved.is_empty()
   expect asked.session.has_quit() == never_asked.session.has_quit()
 }
 
