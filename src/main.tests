@@ -2,23 +2,19 @@
 import file_details
 import random
 import sim
-import extra/tui
 import server/scenarios {
   CommandResult, DiskFault, HostProcess, becomes_true, main_host, power_loss, read_file,
   remove_file, run_command, set_disk_fault, start_command, wait, write_file,
 }
 import ./keys_model { Key, KeysModel }
 import ./network { Region, Site }
-import ./screens { down, escape, small }
+import ./program {
+  expect_model_printed, has_save_ended, lane_changes, late_fault, open, open_text, pair, press,
+  press_on_both, printed_after, printout, reload_question, rows_after, save_and_wait,
+  save_with_fault, screen, status_after_edit, status_row, with_status,
+}
+import ./screens { ctrl_c, down, escape, left, right, sample, small, up }
 import ./untidy_files { edited_network, random_network, untidy_file }
-
-const pair = """
-  site a 20  # the larger one
-  site b 10
-  region north 8 a b
-  region south 5 b a
-
-  """
 
 fn with_files(scene: fn()) {
   scenarios.run(
@@ -27,24 +23,6 @@ fn with_files(scene: fn()) {
     files: [("pair.lanes", pair), ("bad.lanes", "site a 1\nregion r 1 b")],
     scene,
   )
-}
-
-fn screen(program: HostProcess) -> Text {
-  var pane = tui.Pane.new(80, 24, 0)
-  _ = pane.push(program.terminal_output().bytes)
-  pane.frame(0).text()
-}
-
-// Types the keys, and waits for the screen to show the text.
-fn press(program: HostProcess, keys: Str, expected: Str) {
-  program.type_text(keys)
-  expect becomes_true(1s, () => screen(program).contains(expected))
-}
-
-fn open(arguments: Str) -> HostProcess {
-  program = start_command(arguments, has_terminal: true)
-  expect becomes_true(1s, () => screen(program).contains("Outages"))
-  program
 }
 
 fn has_left_full_screen(program: HostProcess) -> Bool {
@@ -67,7 +45,7 @@ test "a named file is shown" with scenarios {
 test "Ctrl-C isn't a success" with scenarios {
   with_files(() => {
     program = open("")
-    program.type_text("\x03")
+    program.type_text(ctrl_c)
     expect program.wait_for_exit(1s) == 130
   })
 }
@@ -214,11 +192,10 @@ test "s saves the lanes, and can save again" with scenarios {
 test "a comment may end in carriage returns and spaces, which a save keeps" with scenarios {
   with_files(() => {
     text = "site a 100\r\nsite b 100\r\nregion r1 60 a b # x\r \r\nregion r2 60 b a # y\r"
-    write_file("windows.lanes", text)
-    program = open("windows.lanes")
+    program = open_text(text)
     press(program, "", "Of 2 outages, 2 would topple other sites and 2 would strand queries")
     press(program, ">s", "Saved.")
-    expect read_file("windows.lanes") == text.replace("r1 60 a b", "r1 60 b a")
+    expect read_file("my.lanes") == text.replace("r1 60 a b", "r1 60 b a")
   })
 }
 
@@ -243,9 +220,8 @@ test "lanes that were refused here, and then saved elsewhere, aren't overwritten
     press(program, ">s", "changed elsewhere")
 
     write_file("pair.lanes", north_reordered)
-    press(program, "u\x1b[B>", "* south")
-    program.type_text("s")
-    expect becomes_true(5s, () => screen(program).lower_ascii().contains("saved"))
+    press(program, "u{down}>", "* south")
+    expect save_and_wait(program)
     expect screen(program).contains("changed elsewhere")
     expect read_file("pair.lanes") == north_reordered
   })
@@ -260,8 +236,8 @@ test "lanes that a full disk refused, and somebody else then saved, aren't overw
     set_disk_fault(:ok)
 
     write_file("pair.lanes", north_reordered)
-    press(program, "u\x1b[B>", "* south")
-    save_and_wait(program)
+    press(program, "u{down}>", "* south")
+    expect save_and_wait(program)
     expect read_file("pair.lanes") == north_reordered
     expect screen(program).contains("changed elsewhere")
   })
@@ -272,13 +248,10 @@ test "if two operators save at once, one is saved and the other is told" with sc
     first = open("pair.lanes")
     second = open("pair.lanes")
     press(first, ">", "* north")
-    press(second, "\x1b[B>", "* south")
+    press(second, "{down}>", "* south")
     first.type_text("s")
     second.type_text("s")
-    expect becomes_true(
-      5s,
-      () => [first, second].all(program => screen(program).lower_ascii().contains("saved")),
-    )
+    expect becomes_true(5s, () => has_save_ended(first) and has_save_ended(second))
 
     is_first_saved = screen(first).contains("Saved.")
     expect screen(if is_first_saved { second } else { first }).contains("changed elsewhere")
@@ -292,8 +265,7 @@ test "wherever a save fails, the file is whole, and a later save works" with sce
     program = open("pair.lanes")
     press(program, ">", "* Changed.")
     set_disk_fault(:error_after(each(0..4)), optional: true)
-    program.type_text("s")
-    expect becomes_true(5s, () => screen(program).lower_ascii().contains("saved"))
+    expect save_and_wait(program)
     set_disk_fault(:ok)
     saved = read_file("pair.lanes")
     expect saved == north_reordered or (saved == pair and screen(program).contains("Not saved"))
@@ -304,27 +276,14 @@ test "wherever a save fails, the file is whole, and a later save works" with sce
   })
 }
 
-fn save_and_wait(program: HostProcess) {
-  program.type_text("s")
-  _ = becomes_true(5s, () => screen(program).lower_ascii().contains("saved"))
-}
-
-// The last of these comes after the new file has taken the old one's place.
-const disk_faults: List<DiskFault> = [:ok, :full, :error, :error_after(1)]
-
-fn save_with_fault(program: HostProcess, fault: DiskFault) {
-  set_disk_fault(fault, optional: true)
-  program.type_text("s")
-  wait(5s)
-  set_disk_fault(:ok)
-}
+const disk_faults: List<DiskFault> = [:ok, :full, :error, late_fault]
 
 test "q asks first if a failed save has left lanes in the file that were then undone"
     with scenarios {
   with_files(() => {
     program = open("pair.lanes")
     press(program, ">", "* Changed.")
-    save_with_fault(program, :error_after(1))
+    save_with_fault(program, late_fault)
     expect screen(program).contains("Not saved") and read_file("pair.lanes") == north_reordered
     expect screen(program).contains("so save again")
 
@@ -346,7 +305,7 @@ test "whatever has failed before, a save replaces just the file that this run le
     edited_before = each(1, 2)
 
     // Each of the three saves has different lanes.
-    for at, keys in [">", "\x1b[B<", "\x1b[A>"] {
+    for at, keys in [">", "{down}<", "{up}>"] {
       program.type_text(keys)
       if at == edited_before { write_file("pair.lanes", each(pair_versions)) }
 
@@ -375,7 +334,7 @@ test "wherever a save is cut off, the file is whole, and the next run can save" 
     (_, cut_off) = sim.pause_at_file_operation(
       operation,
       1m,
-      () => save_and_wait(program),
+      () => _ = save_and_wait(program),
       _ => {
         if is_power_lost { power_loss() } else { program.signal(:kill) }
       },
@@ -392,45 +351,30 @@ test "wherever a save is cut off, the file is whole, and the next run can save" 
       expect read_file("pair.lanes") == north_reordered
     }
 
-    press(open("pair.lanes"), "\x1b[B>s", "Saved.")
+    press(open("pair.lanes"), "{down}>s", "Saved.")
   })
-}
-
-const unsaved_heading = "# These lanes weren't saved. Copy each one's sites into its region's line:"
-
-// All that was printed once the terminal had been put back.
-fn printed_at_end(program: HostProcess) -> Text {
-  output = program.terminal_output()
-  (output.cut_last_text("\x1b[?1049l").1 else panic("it left the full screen")).replace("\r", "")
 }
 
 test "unsaved lanes are printed, however the program is stopped" with scenarios {
   with_files(() => {
     program = open("pair.lanes")
     press(program, ">", "* Changed.")
-    keys: Text? = each("qq", "\x03", none)
-    if keys is some(typed) { program.type_text(typed) } else { program.signal(:term) }
-    expect program.wait_for_exit(10s) is not none
-    expect printed_at_end(program) == "{unsaved_heading}\nnorth: b a\n"
+    expect printed_after(program, each("qq", ctrl_c, none)) == printout(unsaved: ["north: b a"])
     expect read_file("pair.lanes") == pair
   })
 }
 
-const sample_bytes: [u8] = embed "../examples/world.lanes"
-const sample = sample_bytes.utf8_lossy()
-
 test "a makes every move that helps, s saves them, and one u takes them all back" with scenarios {
   with_files(() => {
-    write_file("my.lanes", sample)
-    program = open("my.lanes")
-    press(program, "\x1b[C>fa", "No single outage topples a site or strands a query")
-    expect read_file("my.lanes") == sample
+    program = open_text(sample())
+    press(program, "{right}>fa", "No single outage topples a site or strands a query")
+    expect read_file("my.lanes") == sample()
 
-    by_hand = sample.replace("sjc sea ord nrt", "sjc ord sea nrt")
+    by_hand = sample().replace("sjc sea ord nrt", "sjc ord sea nrt")
     cured = by_hand
       .replace("fra ams lhr bom", "fra lhr ams bom")
       .replace("sin bom nrt sjc", "sin nrt bom sjc")
-    for (keys, saved) in [("s", cured), ("us", by_hand), ("us", sample)] {
+    for (keys, saved) in [("s", cured), ("us", by_hand), ("us", sample())] {
       program.type_text(keys)
       wait(1s)
       expect read_file("my.lanes") == saved
@@ -441,15 +385,13 @@ test "a makes every move that helps, s saves them, and one u takes them all back
 test "after a demand is raised elsewhere, my lane is printed without the old demand"
     with scenarios {
   with_files(() => {
-    write_file("my.lanes", sample)
-    program = open("my.lanes")
-    press(program, "\x1b[C>", "* us-west")
-    raised = sample.replace("46000", "80000")
+    program = open_text(sample())
+    press(program, "{right}>", "* us-west")
+    raised = sample().replace("46000", "80000")
     write_file("my.lanes", raised)
     press(program, "s", "Not saved: the file has been changed elsewhere")
-    program.type_text("qq")
-    expect program.wait_for_exit(1s) == 0 and read_file("my.lanes") == raised
-    expect printed_at_end(program) == "{unsaved_heading}\nus-west: sjc ord sea nrt\n"
+    expect printed_after(program, "qq") == printout(unsaved: ["us-west: sjc ord sea nrt"])
+    expect read_file("my.lanes") == raised
   })
 }
 
@@ -457,15 +399,13 @@ test "unsaved lanes are printed in the file's order, and are refused if they're 
     with scenarios {
   with_files(() => {
     program = open("")
-    press(program, "\x1b[B".repeat(9) + "\x1b[C".repeat(3) + "<<", "* germany")
-    press(program, "\x1b[A".repeat(9) + ">", "* us-west")
-    program.type_text("\x03")
-    expect program.wait_for_exit(1s) == 130
-    printed = printed_at_end(program)
-    expect printed == "{unsaved_heading}\nus-west: sjc ord sea nrt\ngermany: fra iad ams lhr\n"
+    press(program, down.repeat(9) + right.repeat(3) + "<<", "* germany")
+    press(program, up.repeat(9) + ">", "* us-west")
+    printed = printed_after(program, ctrl_c)
+    expect printed == printout(unsaved: ["us-west: sjc ord sea nrt", "germany: fra iad ams lhr"])
 
-    write_file("pasted.lanes", sample + printed)
-    line_number = sample.count("\n") + 2
+    write_file("pasted.lanes", sample() + printed)
+    line_number = sample().count("\n") + 2
     stderr = "lanes: line {line_number}: expected site or region, but found us-west:\n"
     expect run_command("pasted.lanes") == CommandResult { exit_code: 2, stderr }
   })
@@ -483,13 +423,10 @@ fn with_new_figures(was: Network) -> Network {
 
 // Moves a site in each lane that has two, and then ends the program with the keys, or by SIGTERM.
 fn printed_after_moves(opened: Network, layout: u32, ending: Text?) -> Text {
-  write_file("any.lanes", untidy_file(opened, layout))
-  program = open("any.lanes")
-  program.type_text("\x1b[D>\x1b[B".repeat(opened.regions.size))
+  program = open_text(untidy_file(opened, layout))
+  program.type_text("{left}>{down}".repeat(opened.regions.size))
   wait(1s)
-  if ending is some(keys) { program.type_text(keys) } else { program.signal(:term) }
-  expect program.wait_for_exit(10s) is not none
-  printed_at_end(program)
+  printed_after(program, ending)
 }
 
 test "nothing that's printed at the end can put an old demand or limit back" (seed: u32)
@@ -498,7 +435,7 @@ test "nothing that's printed at the end can put an old demand or limit back" (se
     var rng = random.new(seed)
     opened = random_network(edit rng)
     updated = with_new_figures(opened)
-    endings: List<Text?> = ["qq", "\x03", none]
+    endings: List<Text?> = ["qq", ctrl_c, none]
     ending = endings[rng.below(endings.size)]
     printed = printed_after_moves(opened, seed, ending)
     expect printed.is_empty() == opened.regions.all(region => region.lane.size == 1)
@@ -519,42 +456,18 @@ test "nothing that's printed at the end can put an old demand or limit back" (se
   })
 }
 
-fn under_heading(lines: [Text], heading: Str = unsaved_heading) -> Text {
-  if lines.is_empty() { "" } else { "{heading}\n{lines.join("\n")}\n" }
-}
-
 test "on any file, the saved lanes end up in it, and the others are printed" (seed: u32)
     with scenarios {
   with_files(() => {
     var rng = random.new(seed)
     opened = random_network(edit rng)
-    write_file("any.lanes", untidy_file(opened, seed))
-    program = open("any.lanes")
+    program = open_text(untidy_file(opened, seed))
     var model = KeysModel(opened)
-    for _ in 0..16 {
-      key = Key.all[rng.below(Key.all.size)]
-      program.type_text(key.typed)
-      model.press(key)
-    }
-
-    unsaved = model.unsaved_lines()
-    program.type_text(if unsaved.is_empty() { "q" } else { "qq" })
-    expect program.wait_for_exit(10s) == 0
-    expect read_file("any.lanes") == untidy_file(model.saved_network(), seed)
-
-    expect printed_at_end(program) == under_heading(unsaved)
+    press_on_both(program, edit model, List.filled_by(16, _ => Key.all[rng.below(Key.all.size)]))
+    expect_model_printed(program, model)
+    expect read_file("my.lanes") == untidy_file(model.saved_network(), seed)
   })
 }
-
-fn press_on_both(program: HostProcess, edit model: KeysModel, keys: [Key]) {
-  for key in keys {
-    program.type_text(key.typed)
-    model.press(key)
-  }
-}
-
-// Each of these changes one of the pair's lanes, wherever the cursor is.
-const pair_moves: List<List<Key>> = [[:up, :left, :later], [:down, :left, :later]]
 
 test "whatever saves fail, a lane counts as unsaved just if the file may not have it"
     with scenarios {
@@ -563,7 +476,7 @@ test "whatever saves fail, a lane counts as unsaved just if the file may not hav
     var model = KeysModel(lanes_file.parse(pair))
     var held = List<Text>.filled(1, pair)  // what the file has held, from the last good save on
     for _ in 0..2 {
-      press_on_both(program, edit model, each(pair_moves))
+      press_on_both(program, edit model, each(lane_changes))
       save_with_fault(program, each(disk_faults))
       if screen(program).contains("Saved.") { held.clear() }
       held.push(read_file("pair.lanes") else panic("the file is there"))
@@ -578,40 +491,20 @@ test "whatever saves fail, a lane counts as unsaved just if the file may not hav
       expect screen(program).contains("* {region.name}") == unsaved.has(region)
     }
 
-    program.type_text("q")
-    expect (program.wait_for_exit(1s) is none) == not unsaved.is_empty()
-    if not unsaved.is_empty() { program.type_text("q") }
-    expect program.wait_for_exit(1s) == 0
-    expect printed_at_end(program)
-      == under_heading(unsaved.map(region => model.printed_line(region)))
+    if not unsaved.is_empty() {
+      program.type_text("q")
+      expect program.wait_for_exit(1s) is none
+    }
+
+    expect printed_after(program, "q")
+      == printout(unsaved: unsaved.map(region => model.printed_line(region)))
   })
-}
-
-fn open_small() -> HostProcess {
-  write_file("small.lanes", small)
-  open("small.lanes")
-}
-
-// Types the keys, and returns the screen's rows once it has settled, with each run of spaces as
-// one.
-fn rows_after(program: HostProcess, keys: Str) -> List<Text> {
-  program.type_text(keys)
-  wait(1s)
-  screen(program).lines().map(line => line.words().list().join(" "))
-}
-
-const status_row = 22
-
-fn with_status(take rows: List<Text>, status: Str) -> List<Text> {
-  rows[status_row] = status
-  rows
 }
 
 test "r shows the results for an edited limit, and a save then keeps the edits" with scenarios {
   with_files(() => {
-    write_file("my.lanes", sample)
-    program = open("my.lanes")
-    edited = sample.replace("sea   60000", "sea   80000") + "# sea has grown\n"
+    program = open_text(sample())
+    edited = sample().replace("sea   60000", "sea   80000") + "# sea has grown\n"
     write_file("my.lanes", edited)
     rows = rows_after(program, "r")
     expect rows[status_row] == "Reloaded." and read_file("my.lanes") == edited
@@ -620,12 +513,12 @@ test "r shows the results for an edited limit, and a save then keeps the edits" 
 
     list = rows_after(program, "f").join("\n")
     expect list.contains("Now: 391,000 stranded and 11 toppled")
-    names = lanes_file.parse(sample).regions.map(region => copy region.name)
+    names = lanes_file.parse(sample()).regions.map(region => copy region.name)
     expect names.filter(name => list.contains("│{name} "))
       == ["germany", "east-eu", "gulf", "se-asia"]
 
-    expect rows_after(program, "\x1b")[status_row] == "Reloaded."
-    expect rows_after(program, "\x1b[C>")[status_row].starts_with("* Changed.")
+    expect rows_after(program, escape)[status_row] == "Reloaded."
+    expect rows_after(program, "{right}>")[status_row].starts_with("* Changed.")
     expect rows_after(program, "s")[status_row] == "Saved."
     expect read_file("my.lanes") == edited.replace("sjc sea ord nrt", "sjc ord sea nrt")
   })
@@ -633,31 +526,30 @@ test "r shows the results for an edited limit, and a save then keeps the edits" 
 
 test "u goes back no further than a reload, which leaves nothing unsaved" with scenarios {
   with_files(() => {
-    program = open_small()
+    program = open_text(small)
     press(program, ">s", "Saved.")
     saved = small.replace("a b c", "b a c")
-    expect read_file("small.lanes") == saved
-    write_file("small.lanes", saved.replace("r1 60", "r1 50"))
+    expect read_file("my.lanes") == saved
+    write_file("my.lanes", saved.replace("r1 60", "r1 50"))
     rows = rows_after(program, "ru")
     expect rows[3].starts_with("│ r1 50 b[a]c ") and rows[status_row] == "Reloaded."
-    program.type_text("q")
-    expect program.wait_for_exit(1s) == 0 and printed_at_end(program) == ""
+    expect printed_after(program, "q") == ""
   })
 }
 
 test "a file that has a mistake or has gone isn't reloaded, until it's put right" with scenarios {
   with_files(() => {
-    program = open_small()
+    program = open_text(small)
     before = rows_after(program, "")
-    write_file("small.lanes", small.replace("30 b c", "30 b x"))
+    write_file("my.lanes", small.replace("30 b c", "30 b x"))
     expect rows_after(program, "r")
       == with_status(before, "Not reloaded: line 5: there's no site named x")
 
-    remove_file("small.lanes")
+    remove_file("my.lanes")
     expect rows_after(program, "r") == with_status(before, "Not reloaded: no such file or folder")
-    expect read_file("small.lanes") is none
+    expect read_file("my.lanes") is none
 
-    write_file("small.lanes", small.replace("a 100", "a 120"))
+    write_file("my.lanes", small.replace("a 100", "a 120"))
     rows = rows_after(program, "r")
     expect rows[status_row] == "Reloaded." and rows[3].contains("all sites up 0 230")
   })
@@ -665,27 +557,26 @@ test "a file that has a mistake or has gone isn't reloaded, until it's put right
 
 test "after a reload fails, a save still spares the edit, and u still works" with scenarios {
   with_files(() => {
-    program = open_small()
+    program = open_text(small)
     opened = rows_after(program, "")
     moved = rows_after(program, ">")
     edited: List<u8> = each(copy "".bytes, concat([small, "site d"]), concat([small, [0xff]]))
-    write_file("small.lanes", edited)
+    write_file("my.lanes", edited)
     rows = rows_after(program, each("r", "rr"))
     expect rows[status_row].starts_with("Not reloaded: ")
     expect rows == with_status(moved, rows[status_row])
 
     press(program, "s", "Not saved: the file has been changed elsewhere")
-    expect scenarios.read_file_bytes("small.lanes") == edited
+    expect scenarios.read_file_bytes("my.lanes") == edited
     expect rows_after(program, "u") == opened
   })
 }
 
 test "a long reason takes no room from the panels, and no figure in it is cut" with scenarios {
   with_files(() => {
-    write_file("my.lanes", sample)
-    program = open("my.lanes")
+    program = open_text(sample())
     before = rows_after(program, "")
-    write_file("my.lanes", sample.replace("60000", "9".repeat(20)))
+    write_file("my.lanes", sample().replace("60000", "9".repeat(20)))
     expect rows_after(program, "r")
       == with_status(before, "Not reloaded: line 4: {"9".repeat(20)} takes the total past …")
   })
@@ -693,16 +584,16 @@ test "a long reason takes no room from the panels, and no figure in it is cut" w
 
 test "r does nothing in the rounds or the list of suggestions" with scenarios {
   with_files(() => {
-    program = open_small()
+    program = open_text(small)
     rounds = rows_after(program, "\r")
-    write_file("small.lanes", small.replace("a 100", "a 120"))
+    write_file("my.lanes", small.replace("a 100", "a 120"))
     expect rows_after(program, "r") == rounds
     expect rounds.any(row => row.contains("│a ") and row.contains(" 60 100 40"))
 
-    _ = rows_after(program, "\x1b")
+    _ = rows_after(program, escape)
     list = rows_after(program, "f")
     expect rows_after(program, "r") == list
-    expect rows_after(program, "\x1b")[3].contains("all sites up 0 210")
+    expect rows_after(program, escape)[3].contains("all sites up 0 210")
     expect rows_after(program, "r")[3].contains("all sites up 0 230")
   })
 }
@@ -710,95 +601,83 @@ test "r does nothing in the rounds or the list of suggestions" with scenarios {
 test "the sample can't be reloaded" with scenarios {
   with_files(() => {
     program = open("")
-    before = rows_after(program, each("", "\t\x1b[B>"))
+    before = rows_after(program, each("", "\t{down}>"))
     expect rows_after(program, "r") == with_status(before, "Not reloaded: this is the sample.")
   })
 }
 
-const reload_question =
-  "Some lanes aren't saved. Press r again to reload, and print them when you quit."
-
-const replaced_unsaved_heading =
-  "# A reload replaced these unsaved lanes. Their sites may have changed since:"
-
 test "a first r doesn't drop an unsaved lane, or let a save overwrite the edit" with scenarios {
   with_files(() => {
-    program = open_small()
+    program = open_text(small)
     moved = rows_after(program, ">")
     edited = small.replace("r1 60", "r1 50")
-    write_file("small.lanes", edited)
+    write_file("my.lanes", edited)
     expect rows_after(program, "r") == with_status(moved, reload_question)
     press(program, "s", "Not saved: the file has been changed elsewhere")
-    expect read_file("small.lanes") == edited
+    expect read_file("my.lanes") == edited
   })
 }
 
 test "a second r reloads, and the lanes that it drops are printed however the program ends"
     with scenarios {
   with_files(() => {
-    program = open_small()
+    program = open_text(small)
     press(program, ">r", reload_question)
     edited = small.replace("r1 60", "r1 50")
-    write_file("small.lanes", edited)
+    write_file("my.lanes", edited)
     rows = rows_after(program, "ru")
     expect rows[3].starts_with("│ r1 50 [a]b c ")
     expect rows[status_row] == "Reloaded. Lanes changed: r1."
 
-    keys: Text? = each("q", "rq", "sq", "\x03", none)
-    if keys is some(typed) { program.type_text(typed) } else { program.signal(:term) }
-    expect program.wait_for_exit(10s) is not none and read_file("small.lanes") == edited
-    expect printed_at_end(program) == "{replaced_unsaved_heading}\nr1: b a c\n"
+    expect printed_after(program, each("q", "rq", "sq", ctrl_c, none))
+      == printout(replaced_unsaved: ["r1: b a c"])
+    expect read_file("my.lanes") == edited
   })
 }
 
 test "a dropped lane is printed once, before the unsaved lanes, unless it has been saved since"
     with scenarios {
   with_files(() => {
-    program = open_small()
-    program.type_text(">rr>rr>>rr\x1b[B>rr>s\x1b[A\x1b[D>qq")
-    expect program.wait_for_exit(10s) == 0
-    expect printed_at_end(program)
-      == "{replaced_unsaved_heading}\nr1: b a c\nr1: b c a\n{unsaved_heading}\nr1: b a c\n"
+    program = open_text(small)
+    expect printed_after(program, ">rr>rr>>rr{down}>rr>s{up}{left}>qq")
+      == printout(replaced_unsaved: ["r1: b a c", "r1: b c a"], unsaved: ["r1: b a c"])
   })
 }
 
 test "r doesn't ask about an unsaved lane that the file now has" with scenarios {
   with_files(() => {
-    program = open_small()
+    program = open_text(small)
     press(program, ">", "* r1")
-    write_file("small.lanes", "site new 1\n" + small.replace("60 a b c", "50 b a c"))
+    write_file("my.lanes", "site new 1\n" + small.replace("60 a b c", "50 b a c"))
     press(program, "r", "Reloaded.")
-    program.type_text("q")
-    expect program.wait_for_exit(1s) == 0 and printed_at_end(program) == ""
+    expect printed_after(program, "q") == ""
   })
 }
 
 test "a lane that only a failed save has put in the file is set aside too" with scenarios {
   with_files(() => {
-    program = open_small()
+    program = open_text(small)
     press(program, ">", "* r1")
-    save_with_fault(program, :error_after(1))
-    expect read_file("small.lanes") == small.replace("a b c", "b a c")
+    save_with_fault(program, late_fault)
+    expect read_file("my.lanes") == small.replace("a b c", "b a c")
     press(program, "r", reload_question)
     press(program, "r", "Reloaded.")
-    program.type_text("q")
-    expect program.wait_for_exit(1s) == 0
-    expect printed_at_end(program) == "{replaced_unsaved_heading}\nr1: b a c\n"
+    expect printed_after(program, "q") == printout(replaced_unsaved: ["r1: b a c"])
   })
 }
 
 test "an operator whose save lost the race can reload, and then save beside the other's lane"
     with scenarios {
   with_files(() => {
-    first = open_small()
-    second = open("small.lanes")
+    first = open_text(small)
+    second = open("my.lanes")
     first.type_text(">s")
-    second.type_text("\x1b[B>s")
+    second.type_text("{down}>s")
     wait(5s)
     loser = if screen(first).contains("Saved.") { second } else { first }
     expect screen(loser).contains("changed elsewhere")
     press(loser, "rr>s", "Saved.")
-    expect read_file("small.lanes") == small.replace("60 a b", "60 b a").replace("30 b c", "30 c b")
+    expect read_file("my.lanes") == small.replace("60 a b", "60 b a").replace("30 b c", "30 c b")
   })
 }
 
@@ -807,34 +686,23 @@ test "among edits elsewhere and reloads, no edit is overwritten and no lane is l
   with_files(() => {
     var rng = random.new(seed)
     var model = KeysModel(random_network(edit rng)), layout = seed
-    write_file("any.lanes", untidy_file(model.opened, layout))
-    program = open("any.lanes")
+    program = open_text(untidy_file(model.opened, layout))
     for at in 0..3 {
       if at > 0 {
         fresh = edited_network(edit rng, model.network())
         layout +%= 1
-        write_file("any.lanes", untidy_file(fresh, layout))
+        write_file("my.lanes", untidy_file(fresh, layout))
         program.type_text("rr")
         model.reload(fresh)
       }
 
       press_on_both(program, edit model, List.filled_by(8, _ => Key.all[rng.below(Key.all.size)]))
       wait(1s)
-      expect read_file("any.lanes") == untidy_file(model.saved_network(), layout)
+      expect read_file("my.lanes") == untidy_file(model.saved_network(), layout)
     }
 
-    expect_printed(program, model)
+    expect_model_printed(program, model)
   })
-}
-
-fn expect_printed(program: HostProcess, model: KeysModel) {
-  unsaved = model.unsaved_lines()
-  program.type_text(if unsaved.is_empty() { "q" } else { "qq" })
-  expect program.wait_for_exit(10s) == 0
-  expect printed_at_end(program)
-    == under_heading(model.replaced_saved, replaced_saved_heading)
-      + under_heading(model.replaced_unsaved, replaced_unsaved_heading)
-      + under_heading(unsaved)
 }
 
 test "an Esc that's typed ahead of the list counts, and so do the keys after it" with scenarios {
@@ -842,8 +710,7 @@ test "an Esc that's typed ahead of the list counts, and so do the keys after it"
     program = open("")
     press(program, "f{escape}{down}\r", "Round 1 of 1")
     expect rows_after(program, escape)[4].starts_with("│ us-mid 31,000 [ord]")
-    program.type_text("q")
-    expect program.wait_for_exit(1s) == 0 and printed_at_end(program) == ""
+    expect printed_after(program, "q") == ""
   })
 }
 
@@ -866,8 +733,7 @@ const working_keys: List<Text> = [
 
 // The screen and the file, once the keys have been typed with this long between them.
 fn outcome_of(keys: [Text], gap: Duration) -> (List<Text>, Text?) {
-  write_file("my.lanes", sample)
-  program = open("my.lanes")
+  program = open_text(sample())
   for key in keys {
     program.type_text(key)
     if gap > 0s { wait(gap) }
@@ -897,22 +763,16 @@ const characters = List.filled_by(95, at => Char(u8(32 + at))).filter(char => ch
 
 test "Esc leaves the list and the rounds, whichever key arrives with it" with scenarios {
   with_files(() => {
-    program = open_small()
+    program = open_text(small)
     expect not rows_after(program, each("f", "\r"))[1].contains("Outages")
     expect rows_after(program, "{escape}{each(characters)}")[1].contains("Outages")
   })
 }
 
-// The sample, with this many more regions.
-fn open_big(added: Int) -> HostProcess {
-  regions = List.filled_by(added, at => "region x{at + 1} 1 sea sjc ord iad gru lhr\n")
-  write_file("big.lanes", sample + regions.join(""))
-  open("big.lanes")
-}
-
 test "Esc stops a quick a, and an s that's typed ahead saves its moves" with scenarios {
   with_files(() => {
-    program = open_big(200)
+    regions = List.filled_by(200, at => "region x{at + 1} 1 sea sjc ord iad gru lhr\n")
+    program = open_text(sample() + regions.join(""))
     before = rows_after(program, "")
     press(program, "f", "east-eu")
     expect rows_after(program, "a{escape}") == before
@@ -924,33 +784,19 @@ test "Esc stops a quick a, and an s that's typed ahead saves its moves" with sce
   })
 }
 
-const replaced_saved_heading =
-  "# A reload replaced these saved lanes. Their sites may have changed since:"
-
-fn printed_after_one_q(program: HostProcess) -> Text {
-  program.type_text("q")
-  expect program.wait_for_exit(1s) == 0
-  printed_at_end(program)
-}
-
-// Writes small.lanes as an editor would, presses r once, and returns the status line.
-fn status_after_edit(program: HostProcess, text: Str) -> Text {
-  write_file("small.lanes", text)
-  rows_after(program, "r")[status_row]
-}
-
 test "saved lanes that an editor's old text undoes are named, and printed at the end"
     with scenarios {
   with_files(() => {
-    program = open_big(0)
+    program = open_text(sample())
     press(program, "fas", "Saved.")
-    write_file("big.lanes", sample.replace("46000", "45000"))
+    write_file("my.lanes", sample().replace("46000", "45000"))
     expect rows_after(program, "r")[status_row]
       == "Reloaded. Lanes changed: us-west, east-eu, se-asia."
-    expect printed_after_one_q(program) == under_heading(
-      ["us-west: sjc ord sea nrt", "east-eu: fra lhr ams bom", "se-asia: sin nrt bom sjc"],
-      replaced_saved_heading,
-    )
+    expect printed_after(program, "q") == printout(replaced_saved: [
+      "us-west: sjc ord sea nrt",
+      "east-eu: fra lhr ams bom",
+      "se-asia: sin nrt bom sjc",
+    ])
   })
 }
 
@@ -958,7 +804,7 @@ test "only a lane that I saved is printed, once a reload replaces it and until I
     with scenarios {
   with_files(() => {
     last_step = each(1, 2, 3)
-    program = open_small()
+    program = open_text(small)
     press(program, ">s", "Saved.")
     expect status_after_edit(program, small.replace("a b c", "b a c").replace("30 b c", "30 c b"))
       == "Reloaded. Lanes changed: r2."
@@ -967,8 +813,8 @@ test "only a lane that I saved is printed, once a reload replaces it and until I
     }
 
     if last_step >= 3 { press(program, ">s", "Saved.") }
-    expect printed_after_one_q(program)
-      == if last_step == 2 { "{replaced_saved_heading}\nr1: b a c\n" } else { "" }
+    expect printed_after(program, "q")
+      == if last_step == 2 { printout(replaced_saved: ["r1: b a c"]) } else { "" }
   })
 }
 
@@ -978,16 +824,16 @@ test "whichever old version an editor writes, a reload names what changed, and l
   with_files(() => {
     var rng = random.new(seed), model = KeysModel(lanes_file.parse(small))
     var versions: List<Network> = [model.opened]
-    program = open_small()
+    program = open_text(small)
     for _ in 0..8 {
-      press_on_both(program, edit model, pair_moves[rng.below(2)].first_items(rng.below(6)))
+      press_on_both(program, edit model, lane_changes[rng.below(2)].first_items(rng.below(6)))
       if rng.chance(0.5) { press_on_both(program, edit model, [:save]) }
       wait(1s)
       versions.push(model.network())
       if rng.chance(0.3) { continue }
 
       old_version = versions[rng.below(versions.size)]
-      write_file("small.lanes", untidy_file(old_version, seed))
+      write_file("my.lanes", untidy_file(old_version, seed))
       is_asked = model.now.regions.any(
         region => not model.saved.has(region) and not old_version.regions.has(region)
       )
@@ -996,17 +842,17 @@ test "whichever old version an editor writes, a reload names what changed, and l
         == model.reload_status()
     }
 
-    expect_printed(program, model)
+    expect_model_printed(program, model)
   })
 }
 
 test "my lane is printed when a reload takes it away, however it got into the file" with scenarios {
   with_files(() => {
-    program = open_small()
+    program = open_text(small)
     mine = small.replace("a b c", "b a c")
     press(program, ">", "* r1")
     if each(false, true) {
-      save_with_fault(program, :error_after(1))
+      save_with_fault(program, late_fault)
       press(program, "urr", "Reloaded. Lanes changed: r1.")
       press(program, "s", "Saved.")
     } else {
@@ -1014,13 +860,13 @@ test "my lane is printed when a reload takes it away, however it got into the fi
     }
 
     expect status_after_edit(program, small) == "Reloaded. Lanes changed: r1."
-    expect printed_after_one_q(program).starts_with("{replaced_saved_heading}\nr1: b a c\n")
+    expect printed_after(program, "q").starts_with(printout(replaced_saved: ["r1: b a c"]))
   })
 }
 
 test "another key withdraws r's question or q's, and the next r or q asks afresh" with scenarios {
   with_files(() => {
-    program = open_small()
+    program = open_text(small)
     rows = rows_after(program, ">r{down}")
     expect rows[4].starts_with("│ r2 30 b[c]")
     expect rows[status_row] == "* Changed. Each outage topples and strands as much as before."
@@ -1029,18 +875,17 @@ test "another key withdraws r's question or q's, and the next r or q asks afresh
 
     expect rows_after(program, "q{escape}q")[status_row].ends_with("q again to quit.")
     expect rows_after(program, "rr")[status_row] == "Reloaded. Lanes changed: r1."
-    expect printed_after_one_q(program) == "{replaced_unsaved_heading}\nr1: b a c\n"
+    expect printed_after(program, "q") == printout(replaced_unsaved: ["r1: b a c"])
   })
 }
 
 test "the saved lanes that were replaced come first, then the unsaved ones, then those on the screen"
     with scenarios {
   with_files(() => {
-    program = open_small()
+    program = open_text(small)
     press(program, ">s", "Saved.")
     expect status_after_edit(program, small) == "Reloaded. Lanes changed: r1."
-    program.type_text(">rr>>q")
-    expect printed_after_one_q(program) == """
+    expect printed_after(program, ">rr>>qq") == """
       # A reload replaced these saved lanes. Their sites may have changed since:
       r1: b a c
       # A reload replaced these unsaved lanes. Their sites may have changed since:
@@ -1055,60 +900,60 @@ test "the saved lanes that were replaced come first, then the unsaved ones, then
 test "my saved lane is printed if a reload renames its region, which isn't called changed"
     with scenarios {
   with_files(() => {
-    program = open_small()
+    program = open_text(small)
     press(program, ">s", "Saved.")
     expect status_after_edit(program, small.replace("r1", "r9")) == "Reloaded."
-    expect printed_after_one_q(program) == "{replaced_saved_heading}\nr1: b a c\n"
+    expect printed_after(program, "q") == printout(replaced_saved: ["r1: b a c"])
   })
 }
 
 test "somebody else's lane doesn't become mine when I save beside it" with scenarios {
   with_files(() => {
-    program = open_small()
+    program = open_text(small)
     theirs = small.replace("30 b c", "30 c b")
     expect status_after_edit(program, theirs) == "Reloaded. Lanes changed: r2."
     press(program, ">s", "Saved.")
-    expect read_file("small.lanes") == theirs.replace("a b c", "b a c")
+    expect read_file("my.lanes") == theirs.replace("a b c", "b a c")
     expect status_after_edit(program, small) == "Reloaded. Lanes changed: r1, r2."
-    expect printed_after_one_q(program) == "{replaced_saved_heading}\nr1: b a c\n"
+    expect printed_after(program, "q") == printout(replaced_saved: ["r1: b a c"])
   })
 }
 
 test "a save follows a symbolic link, and leaves another hard link with the old lanes"
     with scenarios {
   with_files(() => {
-    write_file("small.lanes", small)
+    write_file("my.lanes", small)
     main_host().edit_disk(disk => with Fs, Disk, FileInfo, FileControl = edit disk {
-      file_details.make_symlink("small.lanes", "symbolic.lanes")
-      file_details.make_hard_link("small.lanes", "hard.lanes")
+      file_details.make_symlink("my.lanes", "symbolic.lanes")
+      file_details.make_hard_link("my.lanes", "hard.lanes")
     })
 
     expect rows_after(open("symbolic.lanes"), ">s")[status_row] == "Saved."
-    expect read_file("small.lanes") == small.replace("a b c", "b a c")
+    expect read_file("my.lanes") == small.replace("a b c", "b a c")
     expect read_file("hard.lanes") == small
     main_host().edit_disk(disk => with Fs, Disk, FileInfo, FileControl = edit disk {
-      expect file_details.link_target("symbolic.lanes") == "small.lanes".bytes
+      expect file_details.link_target("symbolic.lanes") == "my.lanes".bytes
     })
   })
 }
 
 test "a folder isn't reloaded, and my unsaved lane is still printed" with scenarios {
   with_files(() => {
-    program = open_small()
+    program = open_text(small)
     moved = rows_after(program, ">")
-    remove_file("small.lanes")
-    write_file("small.lanes/inside", "")
+    remove_file("my.lanes")
+    write_file("my.lanes/inside", "")
     expect rows_after(program, "r") == with_status(moved, "Not reloaded: it's a folder")
     press(program, "q", "q again to quit")
-    expect printed_after_one_q(program) == "{unsaved_heading}\nr1: b a c\n"
+    expect printed_after(program, "q") == printout(unsaved: ["r1: b a c"])
   })
 }
 
 test "q leaves the rounds, and only the next q quits" with scenarios {
   with_files(() => {
-    program = open_small()
+    program = open_text(small)
     expect rows_after(program, "\r\t{down}q")[4].starts_with("│ r2 30 [b]c ")
     expect program.wait_for_exit(1s) is none
-    expect printed_after_one_q(program) == ""
+    expect printed_after(program, "q") == ""
   })
 }

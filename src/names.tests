@@ -4,7 +4,7 @@ import random
 import extra/tui
 import ./panels { is_shortened }
 import ./routing { Traffic }
-import ./screens { Screen, down, random_file, right }
+import ./screens { Screen, down, escape, random_file, right }
 
 fn random_size(edit rng: random.Rng) -> (Int, Int) {
   if rng.chance(0.5) { (80, 24) } else { (80 + rng.below(80), 24 + rng.below(20)) }
@@ -35,7 +35,7 @@ test "whatever the network and the keys, the selected site and region can be rea
     expect_selected_region(edit screen)
 
     screen.send_any(edit rng)
-    screen.session.send_keys("\x1b")  // This leaves the rounds, if they were just opened.
+    screen.session.send_keys(escape)  // This leaves the rounds, if they were just opened.
   }
 }
 

@@ -4,7 +4,7 @@ import extra/tui
 import ./app { App }
 import ./outage_model { ModelOutage, model_headline, model_outages }
 import ./panels { Row, figures_in, is_shortened, panel_rows, read_table }
-import ./screens { Screen, down, random_file, right }
+import ./screens { Screen, down, random_file, right, up }
 
 // On a screen of 80 by 24 or larger, these figures are short enough that none may be left out.
 const usual_digits = 5
@@ -139,7 +139,7 @@ test "on the main screen, every figure is in its own row and column" (seed: u32,
   var rng = random.new(seed)
   var screen = random_screen(edit rng, is_usual)
   saved = model_outages(screen.app.network())
-  keys: List<Text> = ["\t", down, down.repeat(4), "\x1b[F", "\x1b[A", "\x1b[C", ">", ">", "<", "u"]
+  keys: List<Text> = ["\t", down, down.repeat(4), "\x1b[F", up, right, ">", ">", "<", "u"]
   for _ in 0..10 {
     screen.session.resize(random_size(edit rng, is_usual))
     screen.session.send_keys(keys[rng.below(keys.size)])

@@ -1,4 +1,4 @@
-// Helpers that run the view with no terminal.
+// The keys' codes and the files that tests share, and helpers that run the view with no terminal.
 import random
 import extra/term_ui as ui
 import extra/tui
@@ -12,6 +12,7 @@ pub const down = "\x1b[B"
 pub const right = "\x1b[C"
 pub const left = "\x1b[D"
 pub const escape = "\x1b"
+pub const ctrl_c = "\x03"
 
 // Losing a topples b and then c, unless north prefers d to b.
 pub const dominoes = """
@@ -42,6 +43,11 @@ const sample_bytes: [u8] = embed "../examples/world.lanes"
 
 pub fn sample() -> Text { sample_bytes.utf8_lossy() }
 
+// The rows of a screen, with each run of spaces as one.
+pub fn squeezed_rows(screen: Str) -> List<Text> {
+  screen.lines().map(line => line.words().list().join(" "))
+}
+
 // `file` is the text that r reloads.
 pub data Screen { app: App, session: ui.Session, file: Text }
 
@@ -59,8 +65,8 @@ pub fn Screen.frame(edit self) -> tui.Frame {
   })
 }
 
-// Types the keys, and returns what's on the screen, with each run of spaces as one. If a has found
-// its moves, time passes until they're made.
+// Types the keys, and returns the screen's squeezed rows. If a has found its moves, time passes
+// until they're made.
 pub fn Screen.press(edit self, keys: Str) -> Text {
   @session.send_keys(keys, keyboard.uses_alt)
   var frame = @frame()
@@ -69,7 +75,7 @@ pub fn Screen.press(edit self, keys: Str) -> Text {
     frame = @frame()
   }
 
-  frame.text().lines().map(line => line.words().list().join(" ")).join("\n")
+  squeezed_rows(frame.text()).join("\n")
 }
 
 // Types the keys, and returns the selected row of the panel that has the focus.

@@ -153,7 +153,7 @@ test "suggestions mix with moves, undos and saves as a plain model says" (seed: 
       row: Int? = if rng.chance(0.5) { rng.below(3) } else { none }
       _ = screen.press(if is_switched { "fc" } else { "f" })
       _ = screen.press(if row is some(at) { "{down.repeat(at)}\r" } else { "a" })
-      _ = screen.press("\x1b")  // An empty list is still open.
+      _ = screen.press(escape)  // An empty list is still open.
       if is_switched { is_allowed = not is_allowed }
       model.take_suggested(row, is_allowed)
     } else {
@@ -249,10 +249,10 @@ test "the cursor goes to the first site if its region has gone, or its lane has 
 
 test "a reload keeps the site in the rounds, and whether first choices may change" {
   var screen = Screen(small)
-  for keys in ["\r{down}", "\x1b", "fc", "\x1b"] { _ = screen.press(keys) }
+  for keys in ["\r{down}", escape, "fc", escape] { _ = screen.press(keys) }
   screen.file = rearranged
   expect screen.selected_row("r\r").starts_with("b ")
-  _ = screen.press("\x1b")
+  _ = screen.press(escape)
   expect screen.press("f").contains("Changes of first choice are allowed")
 }
 
