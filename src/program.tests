@@ -76,6 +76,8 @@ pub fn save_and_wait(program: HostProcess) -> Bool {
 // This comes after the new file has taken the old one's place.
 pub const late_fault = DiskFault.error_after(1)
 
+pub const disk_faults: List<DiskFault> = [:ok, :full, :error, late_fault]
+
 pub fn save_with_fault(program: HostProcess, fault: DiskFault) {
   set_disk_fault(fault, optional: true)
   program.type_text("s")
