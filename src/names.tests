@@ -6,15 +6,16 @@ import ./panels { is_shortened }
 import ./routing { Traffic }
 import ./screens { Screen, down, escape, random_file, right }
 
-fn random_size(edit rng: random.Rng) -> (Int, Int) {
+// A size, and then a whole screen, within the limits that README.md's promises are for.
+fn promised_size(edit rng: random.Rng) -> (Int, Int) {
   if rng.chance(0.5) { (80, 24) } else { (80 + rng.below(80), 24 + rng.below(20)) }
 }
 
-fn random_screen(edit rng: random.Rng) -> Screen {
+fn promised_screen(edit rng: random.Rng) -> Screen {
   region_name = if rng.chance(0.8) { 40 } else { 200 }
   Screen(
     random_file(edit rng, site_name: 16, region_name: region_name, digits: 7),
-    random_size(edit rng),
+    promised_size(edit rng),
   )
 }
 
@@ -25,9 +26,9 @@ fn expect_selected_region(edit screen: Screen) {
 
 test "whatever the network and the keys, the selected site and region can be read" (seed: u32) {
   var rng = random.new(seed)
-  var screen = random_screen(edit rng)
+  var screen = promised_screen(edit rng)
   for _ in 0..16 {
-    if rng.chance(0.2) { screen.session.resize(random_size(edit rng)) }
+    if rng.chance(0.2) { screen.session.resize(promised_size(edit rng)) }
     text = screen.press("")
     network = copy screen.app.network()
     site = network.sites[network.regions[screen.app.region].lane[screen.app.place]]
@@ -54,7 +55,7 @@ fn site_state(rounds: [Traffic], at: Int, id: Int, limit: Int) -> Text {
 
 test "in any round, each site's row is whole, and each region's says where it goes" (seed: u32) {
   var rng = random.new(seed)
-  var screen = random_screen(edit rng)
+  var screen = promised_screen(edit rng)
   network = copy screen.app.network()
   _ = screen.press("\t{down.repeat(rng.below(network.sites.size + 1))}\r")
   rounds = copy screen.app.selected_outage().rounds
@@ -82,7 +83,7 @@ test "in the list of sites, a name is shortened only past 28 columns, and never 
 ) {
   var rng = random.new(seed)
   longest = if rng.chance(0.5) { 28 } else { 120 }
-  var screen = Screen(random_file(edit rng, longest, 40, 7), random_size(edit rng))
+  var screen = Screen(random_file(edit rng, longest, 40, 7), promised_size(edit rng))
   network = copy screen.app.network()
   _ = screen.press("\t{down.repeat(rng.below(network.sites.size + 1))}\r")
   rounds = copy screen.app.selected_outage().rounds

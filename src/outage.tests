@@ -2,7 +2,7 @@ import random
 import ./lanes_file
 import ./outage_model { model_outage }
 
-const dominoes = """
+const chain_of_three = """
   site a 10
   site b 10
   site c 15
@@ -13,7 +13,7 @@ const dominoes = """
   """
 
 test "one loss topples other sites in turn" {
-  plan = lanes_file.parse(dominoes)
+  plan = lanes_file.parse(chain_of_three)
   outage = simulate_loss(plan, 0)
   expect outage.rounds.map(round => round.loads) == [[0, 16, 5, 0], [0, 0, 21, 0], [0, 0, 0, 16]]
   expect outage.chain() == [[1], [2]] and outage.toppled_count() == 2
@@ -44,7 +44,7 @@ test "losing the only site strands everything" {
 }
 
 // The numbers are small, so that loads often land just on or just past a limit.
-fn random_network(edit rng: random.Rng) -> Network {
+fn tight_network(edit rng: random.Rng) -> Network {
   sites = List.filled_by(1 + rng.below(6), id => Site { name: "s{id}", limit: rng.below(14) })
   regions = List.filled_by(1 + rng.below(8), id => {
     var lane = List<SiteId>.filled_by(sites.size, site => site)
@@ -58,7 +58,7 @@ fn random_network(edit rng: random.Rng) -> Network {
 
 test "every outage of a random network agrees with a slow model" (seed: u32) {
   var rng = random.new(seed)
-  plan = random_network(edit rng)
+  plan = tight_network(edit rng)
   for site in 0..=plan.sites.size {
     lost: SiteId? = if site < plan.sites.size { site } else { none }
     outage = simulate_loss(plan, lost)
@@ -70,7 +70,7 @@ test "every outage of a random network agrees with a slow model" (seed: u32) {
 
 test "shuffling the regions changes no round" (seed: u32) {
   var rng = random.new(seed)
-  plan = random_network(edit rng)
+  plan = tight_network(edit rng)
   var shuffled = copy plan.regions
   rng.shuffle(edit shuffled)
   lost = rng.below(plan.sites.size)

@@ -10,7 +10,7 @@ import ./screens { Screen, down, random_file, right, up }
 const usual_digits = 5
 
 // Limits that are larger than the demands give outages in which some sites survive.
-fn random_screen(edit rng: random.Rng, is_usual: Bool) -> Screen {
+fn screen_with_headroom(edit rng: random.Rng, is_usual: Bool) -> Screen {
   headroom = [1, 5, 30][rng.below(3)]
   text = if is_usual {
     random_file(edit rng, 16, 40, usual_digits, headroom)
@@ -22,7 +22,7 @@ fn random_screen(edit rng: random.Rng, is_usual: Bool) -> Screen {
   Screen(text)
 }
 
-fn random_size(edit rng: random.Rng, is_usual: Bool) -> (Int, Int) {
+fn usual_or_any_size(edit rng: random.Rng, is_usual: Bool) -> (Int, Int) {
   if is_usual { return (80 + rng.below(60), 24 + rng.below(20)) }
   widest = if rng.chance(0.5) { 30 } else { 130 }
   (1 + rng.below(widest), 1 + rng.below(40))
@@ -137,11 +137,11 @@ fn changes_line(now: [ModelOutage], saved: [ModelOutage]) -> Text {
 
 test "on the main screen, every figure is in its own row and column" (seed: u32, is_usual: Bool) {
   var rng = random.new(seed)
-  var screen = random_screen(edit rng, is_usual)
+  var screen = screen_with_headroom(edit rng, is_usual)
   saved = model_outages(screen.app.network())
   keys: List<Text> = ["\t", down, down.repeat(4), "\x1b[F", up, right, ">", ">", "<", "u"]
   for _ in 0..10 {
-    screen.session.resize(random_size(edit rng, is_usual))
+    screen.session.resize(usual_or_any_size(edit rng, is_usual))
     screen.session.send_keys(keys[rng.below(keys.size)])
     frame = screen.frame()
     model = model_outages(screen.app.network())
@@ -185,12 +185,12 @@ fn expect_sites(frame: tui.Frame, app: App, outage: ModelOutage, round: Int, is_
 
 test "in the rounds, every figure is in its own row and column" (seed: u32, is_usual: Bool) {
   var rng = random.new(seed)
-  var screen = random_screen(edit rng, is_usual)
+  var screen = screen_with_headroom(edit rng, is_usual)
   model = model_outages(screen.app.network())
   selected = rng.below(model.size)
   _ = screen.press("\t{down.repeat(selected)}\r")
   for at, round in model[selected].rounds {
-    screen.session.resize(random_size(edit rng, is_usual))
+    screen.session.resize(usual_or_any_size(edit rng, is_usual))
     screen.session.send_keys(down.repeat(rng.below(6)))
     frame = screen.frame()
     expect_sites(frame, screen.app, model[selected], at, is_usual)

@@ -9,7 +9,7 @@ import ./suggestion_model { ModelMove, model_list, strained_network }
 const table_title = "After each region's best move"
 
 // Types the keys, and returns the list's rows.
-fn rows_after(edit screen: Screen, keys: Str) -> List<Text> {
+fn list_after(edit screen: Screen, keys: Str) -> List<Text> {
   screen.session.send_keys(keys)
   rows = panel_rows(screen.frame(), table_title)[1..].map(row => row.words().join(" "))
   rows.filter(row => not row.is_empty())
@@ -33,7 +33,7 @@ test "f lists each region's best move, whatever their order, and Esc changes not
   var screen = Screen(each(sample(), with_regions_reversed(sample())))
   before = screen.press("")
   expect screen.press("f").contains("Now: 391,000 stranded and 12 toppled")
-  expect rows_after(edit screen, "") == sample_rows
+  expect list_after(edit screen, "") == sample_rows
   expect screen.selected_row("").contains("east-eu")
   expect screen.selected_row(down).contains("germany")
   expect screen.press(escape) == before
@@ -55,10 +55,10 @@ test "c allows changes of first choice, which are marked, until it's pressed aga
   var screen = Screen(sample())
   expect screen.press("f").contains("Changes of first choice are forbidden")
   expect screen.press("c").contains("Changes of first choice are allowed")
-  expect rows_after(edit screen, "") == rows
+  expect list_after(edit screen, "") == rows
   _ = screen.press(escape)
-  expect rows_after(edit screen, "f") == rows
-  expect rows_after(edit screen, "{down.repeat(7)}c") == sample_rows
+  expect list_after(edit screen, "f") == rows
+  expect list_after(edit screen, "{down.repeat(7)}c") == sample_rows
   expect screen.selected_row("").contains("east-eu")
 }
 
@@ -66,7 +66,7 @@ test "Enter makes the selected move, which one u takes back" {
   var screen = Screen(sample())
   text = screen.press("f{down}\r")
   expect text.contains("* germany 44,000 fra[iad]ams lhr") and text.contains("Better: fra, sin.")
-  expect rows_after(edit screen, "f") == ["se-asia 0 1", "gulf 0 2", "us-west 54,000 3"]
+  expect list_after(edit screen, "f") == ["se-asia 0 1", "gulf 0 2", "us-west 54,000 3"]
   _ = screen.press(escape)
   expect screen.press("u").contains("germany 44,000 fra ams lhr[iad]")
   expect not screen.app.has_changes()
@@ -203,9 +203,9 @@ test "on any network and screen, the list shows what a slow model finds, with ea
   is_usual: Bool,
 ) {
   var rng = random.new(seed)
-  small = strained_network(edit rng)
+  unscaled = strained_network(edit rng)
   scale = 10.pow(rng.below(if is_usual { 7 } else { 17 }))
-  var screen = Screen(with_long_names(edit rng, small, scale))
+  var screen = Screen(with_long_names(edit rng, unscaled, scale))
   plan = copy screen.app.network()
   moves = model_list(plan, may_change_first)
   stranded = model_outages(plan).sum(outage => outage.stranded)
@@ -272,7 +272,7 @@ test "a long search shows its progress, takes no Enter, and ends in the same lis
   var screen = Screen(sample())
   expect screen.press("f\r").contains("of 18 regions tried")
   wait_for_search(edit screen, text => text.contains(table_title))
-  expect rows_after(edit screen, "") == sample_rows and not screen.app.has_changes()
+  expect list_after(edit screen, "") == sample_rows and not screen.app.has_changes()
 }
 
 test "a long run of a changes the lanes only when it ends, and Esc drops it"
