@@ -62,7 +62,7 @@ pub type App {
   claim if @advisor is some(advice) {
     advice.start == @survey.value
       and advice.search.first_choices == @first_choices
-      and (advice.is_taking_all or advice.taken.is_empty())
+      and (advice.is_planning_all or advice.planned.is_empty())
   }
   claim every method except [switch_first_choices] { @first_choices == old @first_choices }
   claim is_reordering(@ledger.baseline.network, @history[0])
@@ -79,7 +79,14 @@ pub type App {
   claim every method except [save, reload] { @ledger == old @ledger }
   // Only a move, a suggestion, an undo or a reload changes the lanes. A search never does, since no
   // key can be read while it runs.
-  claim every method except [move_site, undo, take_suggestion, make_moves, adopt, reload] {
+  claim every method except [
+    move_site,
+    undo,
+    make_selected_move,
+    make_planned_moves,
+    apply_plan,
+    reload,
+  ] {
     @history == old @history and @undo_points == old @undo_points
   }
 
@@ -255,7 +262,7 @@ pub fn App.search_further(edit self) {
 }
 
 // Makes the selected move, once the list is complete.
-pub fn App.take_suggestion(edit self) {
+pub fn App.make_selected_move(edit self) {
   claim does_no_harm(@survey.value, old @survey.value, @first_choices)
   claim if old @advisor is some(shown)
       and shown.is_done()
@@ -267,38 +274,38 @@ pub fn App.take_suggestion(edit self) {
 
   var advice = copy (@advisor else return)
   if not advice.is_done() or advice.search.found.is_empty() { return }
-  advice.take_one(@suggestion)
-  @adopt(advice)
+  advice.plan_one(@suggestion)
+  @apply_plan(advice)
 }
 
-// The lanes change only at `make_moves`, once the last of the searches has ended.
-pub fn App.take_all_suggestions(edit self) {
-  if edit @advisor is some(advice) { advice.take_all() }
+// Has the search go on from each best move to the next. This changes no lane.
+pub fn App.plan_all_moves(edit self) {
+  if edit @advisor is some(advice) { advice.plan_all() }
 }
 
-// Makes all the moves that those searches found. Once the list has been closed, there are none.
-pub fn App.make_moves(edit self) {
+// Makes all those moves, once the last search has ended. If the list was closed, there are none.
+pub fn App.make_planned_moves(edit self) {
   claim does_no_harm(@survey.value, old @survey.value, @first_choices)
   claim if old @advisor is some(advice) and advice.has_moves_ready() {
-    advice.is_taking_all
+    advice.is_planning_all
       and is_one_change(self, old self)
       and no_move_helps(@survey.value, @first_choices)
   } else {
     is_no_change(self, old self)
   }
 
-  if @advisor is some(advice) and advice.has_moves_ready() { @adopt(advice) }
+  if @advisor is some(advice) and advice.has_moves_ready() { @apply_plan(advice) }
 }
 
-// Makes the moves that the advisor has taken, if there are any, as one change.
-fn App.adopt(edit self, advice: Advisor) {
+// Puts the advisor's planned moves into the lanes, if there are any, as one change.
+fn App.apply_plan(edit self, advice: Advisor) {
   proved require advice.start == @survey.value
 
-  last = advice.taken.last() else return
+  last = advice.planned.last() else return
   @follow(last.move)
   @survey = advice.search.survey
   @undo_points.push(@moves.size)
-  @moves += advice.taken.map(each => each.move)
+  @moves += advice.planned.map(each => each.move)
   @history = proof_only(@history + advice.history[1..])
 }
 

@@ -49,7 +49,7 @@ pub fn format_suggestions(survey: Frozen<Survey>, first_choices: FirstChoices) -
   advice = follow_all(survey, first_choices)
   var text = "{survey.verdict()}\n"
   if advice.has_found_nothing() { return "{text}{nothing_helps}\n" }
-  for each in advice.taken {
+  for each in advice.planned {
     better = survey.outage_names(each.better).join(", ")
     text.add("{survey.network.lane_line(each.region)} # better: {better}\n")
   }

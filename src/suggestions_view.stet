@@ -58,9 +58,9 @@ pub fn show(edit app: App, advice: Advisor, screen_columns: Size) {
 fn handle_keys(edit app: App) {
   // A key that's held during a long search mustn't pile up turns ahead of a Ctrl-C.
   turn = if app.is_searching() { 0s } else { first_turn }
-  if ui.is_pressed(:enter) { app.take_suggestion() }
+  if ui.is_pressed(:enter) { app.make_selected_move() }
   if ui.is_pressed(:char('a')) {
-    app.take_all_suggestions()
+    app.plan_all_moves()
     search_for(edit app, turn)
   }
 
@@ -80,18 +80,18 @@ fn wait_for_escape(edit app: App, advice: Advisor, width: Size) {
     ui.panel("Suggestions", width: :fill, height: :fill, padding: (1, 0), () => {
       show_heading(app, width)
       ui.label("")
-      moves = advice.taken.size.with_noun("move", "moves")
+      moves = advice.planned.size.with_noun("move", "moves")
       ui.label(look.whole_words("Making {moves}", width), style: look.bold)
     })
   })
 
   ui.intercept_keys(event => {
     if event is :key(:char('a'), :plain) { return true }  // It may have been held down.
-    if keyboard.is_escape(event) { app.close_suggestions() } else { app.make_moves() }
+    if keyboard.is_escape(event) { app.close_suggestions() } else { app.make_planned_moves() }
     false
   })
 
-  if keyboard.has_caught_up() { app.make_moves() }
+  if keyboard.has_caught_up() { app.make_planned_moves() }
 }
 
 fn show_progress(advice: Advisor, width: Size) {
@@ -99,8 +99,8 @@ fn show_progress(advice: Advisor, width: Size) {
   regions = advice.search.survey.network.regions.size.with_noun("region", "regions")
   ui.label("")
   ui.label(look.whole_words("Searching: {done} of {regions} tried", width), style: look.bold)
-  if advice.is_taking_all {
-    moves = advice.taken.size.with_noun("move", "moves")
+  if advice.is_planning_all {
+    moves = advice.planned.size.with_noun("move", "moves")
     ui.label(look.whole_words("{moves} so far. No lane changes until all are found.", width))
   }
 
