@@ -133,7 +133,6 @@ fn App.lane_size(self) -> Size { @network().regions[@region].lane.size }
 pub fn App.select_region(edit self, region: Size) {
   require region < @network().regions.size
 
-  if region != @region { @withdraw_question() }
   @place = min(@place, @network().regions[region].lane.size - 1)
   @region = region
 }
@@ -141,7 +140,6 @@ pub fn App.select_region(edit self, region: Size) {
 pub fn App.select_outage(edit self, outage: Size) {
   require outage < @survey.outages.size
 
-  if outage != @outage { @withdraw_question() }
   @outage = outage
 }
 
@@ -245,6 +243,8 @@ pub fn App.switch_first_choices(edit self) {
 }
 
 pub fn App.is_searching(self) -> Bool { @advisor is some(advice) and not advice.is_done() }
+
+pub fn App.has_moves_ready(self) -> Bool { @advisor is some(advice) and advice.has_moves_ready() }
 
 // One undo would restore the lanes as they were, and leave the same changes to undo.
 spec fn is_one_change(now: App, was: App) -> Bool {

@@ -70,7 +70,7 @@ pub fn Screen.frame(edit self) -> tui.Frame {
 pub fn Screen.press(edit self, keys: Str) -> Text {
   @session.send_keys(keys, keyboard.uses_alt)
   var frame = @frame()
-  while @app.advisor is some(advice) and advice.has_moves_ready() {
+  while @app.has_moves_ready() {
     @session.advance(5ms)
     frame = @frame()
   }

@@ -17,23 +17,23 @@ const later_turn = 100ms
 
 pub fn open(edit app: App) {
   app.open_suggestions()
-  search_for(edit app, first_turn)
+  search_one_turn(edit app, first_turn)
 }
 
-fn search_for(edit app: App, turn: Duration) {
+fn search_one_turn(edit app: App, turn: Duration) {
   deadline = Clock.monotonic() + turn
   while app.is_searching() and Clock.monotonic() < deadline { app.search_further() }
 }
 
 pub fn show(edit app: App, advice: Advisor, screen_columns: Size) {
   width: Size = max(screen_columns - look.dialog_margin, 0)
-  if advice.has_moves_ready() { return wait_for_escape(edit app, advice, width) }
+  if advice.has_moves_ready() { return show_moves_ready(app, advice, width) }
   ui.dialog("suggestions", "Suggestions", width: :fill, height: :fill, () => {
     show_heading(app, width)
     if not advice.is_done() {
       show_progress(advice, width)
       look.show_keys([("esc", "back"), ("ctrl-c", "quit")])
-      if ui.every("search", 1ms) { search_for(edit app, later_turn) }
+      if ui.every("search", 1ms) { search_one_turn(edit app, later_turn) }
     } else {
       if advice.has_found_nothing() {
         ui.text("\n{nothing_helps}", style: look.bold)
@@ -61,21 +61,20 @@ fn handle_keys(edit app: App) {
   if ui.is_pressed(:enter) { app.make_selected_move() }
   if ui.is_pressed(:char('a')) {
     app.plan_all_moves()
-    search_for(edit app, turn)
+    search_one_turn(edit app, turn)
   }
 
   if ui.is_pressed(:char('c')) {
     app.switch_first_choices()
-    search_for(edit app, turn)
+    search_one_turn(edit app, turn)
   }
 
   if keyboard.is_escape_pressed() { app.close_suggestions() }
 }
 
-// Before a's moves are made, the keys that were typed during its search have to be read. If the
-// next is Esc, the moves are dropped. Any other key is meant for the main screen, which a dialog
-// would keep it from, so this only looks like one.
-fn wait_for_escape(edit app: App, advice: Advisor, width: Size) {
+// This is shown until next_key.stet makes a's moves or drops them. The key that decides is also
+// meant for the main screen, which a dialog would keep it from, so this only looks like one.
+fn show_moves_ready(app: App, advice: Advisor, width: Size) {
   ui.overlay(:center, width: :fill, height: :fill, () => {
     ui.panel("Suggestions", width: :fill, height: :fill, padding: (1, 0), () => {
       show_heading(app, width)
@@ -84,14 +83,6 @@ fn wait_for_escape(edit app: App, advice: Advisor, width: Size) {
       ui.label(look.whole_words("Making {moves}", width), style: look.bold)
     })
   })
-
-  ui.intercept_keys(event => {
-    if event is :key(:char('a'), :plain) { return true }  // It may have been held down.
-    if keyboard.is_escape(event) { app.close_suggestions() } else { app.make_planned_moves() }
-    false
-  })
-
-  if keyboard.has_caught_up() { app.make_planned_moves() }
 }
 
 fn show_progress(advice: Advisor, width: Size) {

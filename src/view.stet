@@ -6,6 +6,7 @@ import ./app { App }
 import ./layout { Area, Column }
 import ./look
 import ./network { Region }
+import ./next_key
 import ./rounds_view
 import ./routing { serving_site }
 import ./spare_view
@@ -14,7 +15,10 @@ import ./suggestions_view
 pub type FileAction = save | reload
 
 pub fn show(edit app: App, use_file: fn(edit App, FileAction)) {
-  ui.intercept_keys(event => withdraw_unless_answered(edit app, event))
+  next_key.watch(edit app, (edit watched) => show_screens(edit watched, use_file))
+}
+
+fn show_screens(edit app: App, use_file: fn(edit App, FileAction)) {
   headline(app)
   ui.with_size((columns, rows) => {
     ui.with_size((width, height) => lanes_and_outages(edit app, Area { width, height }))
@@ -55,22 +59,6 @@ fn handle_keys(edit app: App, use_file: fn(edit App, FileAction)) {
   if ui.is_pressed(:char('s')) { use_file(edit app, :save) }
   if ui.is_pressed(:char('r')) { use_file(edit app, :reload) }
   if ui.is_pressed(:char('q')) and app.ask_to_quit() { ui.quit() }
-
-  // A key that the library doesn't know can't be intercepted.
-  ui.on_event(event => event is :unknown(_) and withdraw_unless_answered(edit app, event))
-}
-
-// Only the key that asked a question can answer it. This returns false, so that any key goes on to
-// do its own job.
-fn withdraw_unless_answered(edit app: App, event: tui.Event) -> Bool {
-  is_answer = match event {
-    :key(:char('r'), :plain) => app.notice is some(:confirm_reload)
-    :key(:char('q'), :plain) => app.notice is some(:confirm_quit)
-    else => false
-  }
-
-  if not is_answer { app.withdraw_question() }
-  false
 }
 
 fn headline(app: App) {
