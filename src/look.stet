@@ -16,15 +16,17 @@ pub const failed = Style { color: :red, strike: true }
 // A dialog takes this many columns for its border and padding.
 pub const dialog_margin = 4
 
-// A longer name may be cut short, to leave room for the numbers beside it.
-const widest_site_name = 24
-
+// The columns that the longest name takes.
 pub fn site_name_width(network: Network) -> Size {
-  min(whole_site_name_width(network), widest_site_name)
+  network.sites.map(site => tui.display_width(site.name)).max() else 0
 }
 
-pub fn whole_site_name_width(network: Network) -> Size {
-  network.sites.map(site => tui.display_width(site.name)).max() else 0
+// A site's name can count on this many columns. Past that, it may be cut short for what's beside
+// it.
+pub const site_name_cap = 24
+
+pub fn capped_site_name_width(network: Network) -> Size {
+  min(site_name_width(network), site_name_cap)
 }
 
 pub fn region_name_width(network: Network) -> Size {

@@ -5,7 +5,8 @@ import ./app { App }
 import ./keyboard
 import ./layout { Area, Column, Split }
 import ./look
-import ./network { Network, SiteId }
+import ./network { Network, Rate, Site, SiteId }
+import ./outage { Failure }
 import ./routing { Traffic, serving_site }
 import ./survey { link_arrow }
 
@@ -37,17 +38,17 @@ pub fn show(edit app: App, at: Size, screen_columns: Size) {
   })
 }
 
-// The two tables go side by side if all their columns fit with the sites' names whole, and are
-// otherwise stacked. That's judged by the widest round, so that they stay in place from one round
-// to the next.
+// The two tables go side by side if all their columns fit, with the sites' names whole in both, and
+// are otherwise stacked. That's judged by the widest round, so that they stay in place from one
+// round to the next.
 fn split_tables(app: App, area: Area) -> Split {
   network = app.network()
   round_count = app.selected_outage().rounds.size
-  widths = List.filled_by(round_count, at => look.table_width(sites_columns(app, at)))
-  rest_of_name = look.whole_site_name_width(network) - look.site_name_width(network)
+  whole_name = look.site_name_width(network)
+  widths = List.filled_by(round_count, at => look.table_width(sites_columns(app, at, whole_name)))
   reason_width = look.failure_text(:withdrawn(round_count)).size
-  sites_width = (widths.max() else 0) + rest_of_name + 1 + reason_width
-  regions_width = look.table_width(regions_columns(network)) + rest_of_name
+  sites_width = (widths.max() else 0) + 1 + reason_width
+  regions_width = look.table_width(regions_columns(network, whole_name))
   usual_width = area.width * 3 / 5
   if sites_width + regions_width <= area.width {
     area.side_by_side(usual_width.clamp(sites_width, area.width - regions_width))
@@ -87,13 +88,20 @@ fn chain_runs(links: [Text], at: Size) -> List<Run> {
   runs
 }
 
-// The first column has the site's name, and then a gauge or why the site is down.
-fn sites_columns(app: App, at: Size) -> List<Column> {
+const sites_heading = "Site"
+
+// The first column has the site's name, and then a gauge or why the site is down. It's given
+// `name_width` ahead of the figures, and then whatever they leave.
+fn sites_columns(app: App, at: Size, name_width: Size) -> List<Column> {
   round = app.selected_outage().rounds[at]
   sites = app.network().sites
-  name_width = max("Site".size, look.site_name_width(app.network()))
   [
-    Column { title: "Site", width: name_width, holds: :vital_text, fills: true },
+    Column {
+      title: sites_heading,
+      width: max(sites_heading.size, name_width),
+      holds: :vital_text,
+      fills: true,
+    },
     look.number_column("Load", round.loads.map(load => Int(load))),
     look.number_column("Limit", sites.map(site => Int(site.limit))),
     look.number_column(
@@ -104,38 +112,49 @@ fn sites_columns(app: App, at: Size) -> List<Column> {
 }
 
 fn sites_table(app: App, at: Size, area: Area) -> SiteId {
-  round = app.selected_outage().rounds[at]
-  sites = app.network().sites
-  columns = sites_columns(app, at)
-  widest_name = max(columns[0].width, look.whole_site_name_width(app.network()))
-  look.show_table("Sites", area, columns, sites.size, app.site, (id, column, width) => {
-    site = sites[id]
-    name_width = min(widest_name, width)
-    if not round.is_up[id] and app.selected_outage().failure_of(id) is some(failure) {
-      if column > 0 { return ui.label("") }
-
-      // A long name leaves room for the reason.
-      reason = look.failure_text(failure)
-      kept_width = min(name_width, max(width - 1 - reason.size, columns[0].width))
-      return name_and_state(site.name, look.failed, kept_width, width, room => {
-        [Run { text: look.whole_words(reason, room), style: look.muted }]
-      })
-    }
-
-    spare = app.survey.site_spare(app.outage, at, id)
-    style = if spare < 0 { look.bad } else { look.plain }
-    match column {
-      0 => name_and_state(site.name, style, name_width, width, room => {
-        look.gauge(round.loads[id], site.limit, room)
-      })
-      1 => look.show_number(round.loads[id], style)
-      2 => look.show_number(site.limit, style)
-      else => look.show_number(spare, style)
+  network = app.network()
+  outage = app.selected_outage()
+  columns = sites_columns(app, at, look.capped_site_name_width(network))
+  whole_name = max(sites_heading.size, look.site_name_width(network))
+  look.show_table("Sites", area, columns, network.sites.size, app.site, (id, column, width) => {
+    site = network.sites[id]
+    if not outage.rounds[at].is_up[id] and outage.failure_of(id) is some(failure) {
+      down_site_cell(site, failure, column, width, whole_name)
+    } else {
+      spare = app.survey.site_spare(app.outage, at, id)
+      up_site_cell(site, outage.rounds[at].loads[id], spare, column, width, whole_name)
     }
   })
 }
 
-// `state` is given the room that the name leaves, if there's any.
+// The gauge gives way first, and then the name.
+fn up_site_cell(site: Site, load: Rate, spare: Int, column: Size, width: Size, whole_name: Size) {
+  style = if spare < 0 { look.bad } else { look.plain }
+  match column {
+    0 => name_and_state(
+      site.name,
+      style,
+      whole_name,
+      width,
+      room => look.gauge(load, site.limit, room),
+    )
+    1 => look.show_number(load, style)
+    2 => look.show_number(site.limit, style)
+    else => look.show_number(spare, style)
+  }
+}
+
+// The name gives way to the reason, but only as far as the cap.
+fn down_site_cell(site: Site, failure: Failure, column: Size, width: Size, whole_name: Size) {
+  if column > 0 { return ui.label("") }
+  reason = look.failure_text(failure)
+  name_width = min(whole_name, max(width - 1 - reason.size, look.site_name_cap))
+  name_and_state(site.name, look.failed, name_width, width, room => {
+    [Run { text: look.whole_words(reason, room), style: look.muted }]
+  })
+}
+
+// The name gets its width, or else the whole cell. `state` is given the room that's left, if any.
 fn name_and_state(
   name: Str,
   style: Style,
@@ -144,7 +163,7 @@ fn name_and_state(
   state: fn(Size) -> List<Run>,
 ) {
   ui.row(gap: 1, () => {
-    ui.label(name, style: style, width: :fixed(name_width))
+    ui.label(name, style: style, width: :fixed(min(name_width, width)))
     room = width - name_width - 1
     if room > 0 {
       ui.styled_text(state(room), wraps: false, width: :fixed(room))
@@ -152,8 +171,8 @@ fn name_and_state(
   })
 }
 
-fn regions_columns(network: Network) -> List<Column> {
-  destination_width = max(look.site_name_width(network), destination(network, none).size)
+fn regions_columns(network: Network, site_name_width: Size) -> List<Column> {
+  destination_width = max(site_name_width, destination(network, none).size)
   [
     look.region_column(min(look.region_name_width(network), widest_region_name)),
     Column { title: "Goes to", width: destination_width, holds: :vital_text, fills: true },
@@ -165,7 +184,7 @@ fn regions_columns(network: Network) -> List<Column> {
 fn regions_table(app: App, at: Size, area: Area) -> Size {
   rounds = app.selected_outage().rounds
   regions = app.network().regions
-  columns = regions_columns(app.network())
+  columns = regions_columns(app.network(), look.capped_site_name_width(app.network()))
   look.show_table("Regions", area, columns, regions.size, app.region, (row, column, width) => {
     region = regions[row]
     now = serving_site(region.lane, rounds[at].is_up)

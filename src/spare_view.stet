@@ -13,7 +13,7 @@ const gap = 2
 pub fn show(survey: Survey, outage: Size, screen_columns: Size, max_rows: Size) {
   sites = survey.network.sites
   room = max(screen_columns - 2, 0)
-  widest_name = look.site_name_width(survey.network)
+  widest_name = look.capped_site_name_width(survey.network)
   number_width = sites.map(site => site.limit.with_commas().size).max() else 0
   widest_state = max(gauge_width + 1 + number_width, look.failure_text(:withdrawn(sites.size)).size)
   name_width = min(widest_name, max(room - 1 - number_width, 0))

@@ -187,7 +187,7 @@ fn show_selected_region(app: App, width: Size) {
 // panel, so that a single long one doesn't crowd out every lane.
 fn lanes_columns(app: App, widest_name: Size, area: Area) -> List<Column> {
   network = app.network()
-  lane_width = look.site_name_width(network) + "…[]…".char_count()
+  lane_width = look.capped_site_name_width(network) + "…[]…".char_count()
   [
     Column { title: "", width: 1, holds: :vital_text },
     look.region_column(min(widest_name, area.width / 3)),
