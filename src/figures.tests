@@ -1,10 +1,10 @@
 // A figure on the screen is never cut short, however small the screen is.
 import random
 import ./app { App }
-import ./look
 import ./panels { figures_in }
 import ./screens { Screen, down, europe, random_file, right }
 import ./suggestion { Totals }
+import ./tables
 
 test "the main screen and the rounds show each figure whole or not at all" {
   whole = """
@@ -39,7 +39,7 @@ fn true_figures(app: App) -> List<Text> {
     for each in totals { numbers.extend([each.stranded, each.toppled]) }
   }
 
-  numbers.map(number => look.with_commas(number))
+  numbers.map(number => tables.with_commas(number))
 }
 
 test "whatever the network, the size and the keys, every figure on the screen is whole" (

@@ -2,6 +2,7 @@
 import extra/term_ui as ui
 import extra/tui { Run, Style }
 import ./app { App }
+import ./fit
 import ./keyboard
 import ./layout { Area, Column, Split }
 import ./look
@@ -9,19 +10,21 @@ import ./network { Network, Rate, Site, SiteId }
 import ./outage { Failure }
 import ./routing { Traffic, serving_site }
 import ./survey { link_arrow }
+import ./tables
+import ./widgets
 
 // A longer name is cut short, to leave room for where the region's queries go.
 const widest_region_name = 40
 
 pub fn show(edit app: App, at: Size, screen_columns: Size) {
   width: Size = max(screen_columns - look.dialog_margin, 0)
-  title = look.whole_words("Round {at + 1} of {app.selected_outage().rounds.size}", width)
+  title = fit.whole_words("Round {at + 1} of {app.selected_outage().rounds.size}", width)
   ui.dialog("rounds", title, width: :fill, height: :fill, () => {
     chain = chain_runs(app.survey.links(app.selected_outage()), at)
     ui.column(height: :at_most(3), () => ui.styled_text(copy chain))
     ui.with_size((_, height) => {
       split = split_tables(app, Area { width, height })
-      look.show_split(split, () => {
+      tables.show_split(split, () => {
         app.select_site(sites_table(app, at, split.first))
         app.select_region(regions_table(app, at, split.second))
       })
@@ -29,7 +32,7 @@ pub fn show(edit app: App, at: Size, screen_columns: Size) {
 
     show_totals(app.network(), app.selected_outage().rounds[at], width)
 
-    look.show_keys([("←→", "round"), ("↑↓", "scroll"), ("tab", "panel"), ("esc", "back")])
+    widgets.show_keys([("←→", "round"), ("↑↓", "scroll"), ("tab", "panel"), ("esc", "back")])
     if ui.is_pressed(:left) { app.step_round(:earlier) }
     if ui.is_pressed(:right) { app.step_round(:later) }
     if keyboard.is_escape_pressed() or ui.is_pressed(:enter) or ui.is_pressed(:char('q')) {
@@ -45,15 +48,15 @@ fn split_tables(app: App, area: Area) -> Split {
   network = app.network()
   round_count = app.selected_outage().rounds.size
   whole_name = look.site_name_width(network)
-  widths = List.filled_by(round_count, at => look.table_width(sites_columns(app, at, whole_name)))
-  reason_width = look.failure_text(:withdrawn(round_count)).size
+  widths = List.filled_by(round_count, at => tables.table_width(sites_columns(app, at, whole_name)))
+  reason_width = widgets.failure_text(:withdrawn(round_count)).size
   sites_width = (widths.max() else 0) + 1 + reason_width
-  regions_width = look.table_width(regions_columns(network, whole_name))
+  regions_width = tables.table_width(regions_columns(network, whole_name))
   usual_width = area.width * 3 / 5
   if sites_width + regions_width <= area.width {
     area.side_by_side(usual_width.clamp(sites_width, area.width - regions_width))
-  } else if area.height >= 2 * look.table_height(1) {
-    area.stacked(look.table_height(network.sites.size), look.table_height(network.regions.size))
+  } else if area.height >= 2 * tables.table_height(1) {
+    area.stacked(tables.table_height(network.sites.size), tables.table_height(network.regions.size))
   } else {
     area.side_by_side(usual_width)
   }
@@ -102,9 +105,9 @@ fn sites_columns(app: App, at: Size, name_width: Size) -> List<Column> {
       holds: :vital_text,
       fills: true,
     },
-    look.number_column("Load", round.loads.map(load => Int(load))),
-    look.number_column("Limit", sites.map(site => Int(site.limit))),
-    look.number_column(
+    tables.number_column("Load", round.loads.map(load => Int(load))),
+    tables.number_column("Limit", sites.map(site => Int(site.limit))),
+    tables.number_column(
       "Spare",
       List.filled_by(sites.size, id => app.survey.site_spare(app.outage, at, id)),
     ),
@@ -116,7 +119,7 @@ fn sites_table(app: App, at: Size, area: Area) -> SiteId {
   outage = app.selected_outage()
   columns = sites_columns(app, at, look.capped_site_name_width(network))
   whole_name = max(sites_heading.size, look.site_name_width(network))
-  look.show_table("Sites", area, columns, network.sites.size, app.site, (id, column, width) => {
+  tables.show_table("Sites", area, columns, network.sites.size, app.site, (id, column, width) => {
     site = network.sites[id]
     if not outage.rounds[at].is_up[id] and outage.failure_of(id) is some(failure) {
       down_site_cell(site, failure, column, width, whole_name)
@@ -136,21 +139,21 @@ fn up_site_cell(site: Site, load: Rate, spare: Int, column: Size, width: Size, w
       style,
       whole_name,
       width,
-      room => look.gauge(load, site.limit, room),
+      room => widgets.gauge(load, site.limit, room),
     )
-    1 => look.show_number(load, style)
-    2 => look.show_number(site.limit, style)
-    else => look.show_number(spare, style)
+    1 => tables.show_number(load, style)
+    2 => tables.show_number(site.limit, style)
+    else => tables.show_number(spare, style)
   }
 }
 
 // The name gives way to the reason, but only as far as the cap.
 fn down_site_cell(site: Site, failure: Failure, column: Size, width: Size, whole_name: Size) {
   if column > 0 { return ui.label("") }
-  reason = look.failure_text(failure)
+  reason = widgets.failure_text(failure)
   name_width = min(whole_name, max(width - 1 - reason.size, look.site_name_cap))
   name_and_state(site.name, look.failed, name_width, width, room => {
-    [Run { text: look.whole_words(reason, room), style: look.muted }]
+    [Run { text: fit.whole_words(reason, room), style: look.muted }]
   })
 }
 
@@ -174,7 +177,7 @@ fn name_and_state(
 fn regions_columns(network: Network, site_name_width: Size) -> List<Column> {
   destination_width = max(site_name_width, destination(network, none).size)
   [
-    look.region_column(min(look.region_name_width(network), widest_region_name)),
+    tables.region_column(min(look.region_name_width(network), widest_region_name)),
     Column { title: "Goes to", width: destination_width, holds: :vital_text, fills: true },
   ]
 }
@@ -185,7 +188,7 @@ fn regions_table(app: App, at: Size, area: Area) -> Size {
   rounds = app.selected_outage().rounds
   regions = app.network().regions
   columns = regions_columns(app.network(), look.capped_site_name_width(app.network()))
-  look.show_table("Regions", area, columns, regions.size, app.region, (row, column, width) => {
+  tables.show_table("Regions", area, columns, regions.size, app.region, (row, column, width) => {
     region = regions[row]
     now = serving_site(region.lane, rounds[at].is_up)
     before = if at == 0 {

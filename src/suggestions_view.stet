@@ -3,12 +3,15 @@ import extra/term_ui as ui
 import extra/tui
 import ./advisor { Advisor, nothing_helps }
 import ./app { App }
+import ./fit
 import ./keyboard
 import ./layout { Area, Column }
 import ./look
 import ./search { Search }
 import ./suggestion { Suggestion, Totals, changes_first_choice }
 import ./survey { Survey }
+import ./tables
+import ./widgets
 
 // A search that ends within its first turn never shows, so keys that were typed ahead of it count.
 // After that, the screen and the keys are attended to between turns.
@@ -32,7 +35,7 @@ pub fn show(edit app: App, advice: Advisor, screen_columns: Size) {
     show_heading(app, width)
     if not advice.is_done() {
       show_progress(advice, width)
-      look.show_keys([("esc", "back"), ("ctrl-c", "quit")])
+      widgets.show_keys([("esc", "back"), ("ctrl-c", "quit")])
       if ui.every("search", 1ms) { search_one_turn(edit app, later_turn) }
     } else {
       if advice.has_found_nothing() {
@@ -42,7 +45,7 @@ pub fn show(edit app: App, advice: Advisor, screen_columns: Size) {
         ui.with_size((_, height) => show_list(edit app, advice.search, Area { width, height }))
       }
 
-      look.show_keys([
+      widgets.show_keys([
         ("↑↓", "select"),
         ("enter", "make this move"),
         ("a", "make all"),
@@ -80,7 +83,7 @@ fn show_moves_ready(app: App, advice: Advisor, width: Size) {
       show_heading(app, width)
       ui.label("")
       moves = advice.planned.size.with_noun("move", "moves")
-      ui.label(look.whole_words("Making {moves}", width), style: look.bold)
+      ui.label(fit.whole_words("Making {moves}", width), style: look.bold)
     })
   })
 }
@@ -89,10 +92,10 @@ fn show_progress(advice: Advisor, width: Size) {
   done = advice.search.regions_done().with_commas()
   regions = advice.search.survey.network.regions.size.with_noun("region", "regions")
   ui.label("")
-  ui.label(look.whole_words("Searching: {done} of {regions} tried", width), style: look.bold)
+  ui.label(fit.whole_words("Searching: {done} of {regions} tried", width), style: look.bold)
   if advice.is_planning_all {
     moves = advice.planned.size.with_noun("move", "moves")
-    ui.label(look.whole_words("{moves} so far. No lane changes until all are found.", width))
+    ui.label(fit.whole_words("{moves} so far. No lane changes until all are found.", width))
   }
 
   ui.spacer()
@@ -100,8 +103,8 @@ fn show_progress(advice: Advisor, width: Size) {
 
 fn show_heading(app: App, width: Size) {
   now = Totals(app.survey.value)
-  harm = "{look.with_commas(now.stranded)} stranded and {now.toppled.with_commas()} toppled"
-  ui.label(look.whole_words("Now: {harm}, added over all the outages", width))
+  harm = "{tables.with_commas(now.stranded)} stranded and {now.toppled.with_commas()} toppled"
+  ui.label(fit.whole_words("Now: {harm}, added over all the outages", width))
   ui.text(
     "Changes of first choice are {app.first_choices.name}",
     style: if app.first_choices is :allowed { look.warning } else { look.plain },
@@ -112,7 +115,11 @@ fn show_heading(app: App, width: Size) {
 const fewest_rows = 5
 
 fn show_list(edit app: App, search: Search, area: Area) {
-  room = Area { ..area, height: max(area.height - look.table_height(fewest_rows), area.height / 2) }
+  room = Area {
+    ..area,
+    height: max(area.height - tables.table_height(fewest_rows), area.height / 2),
+  }
+
   lines = details(search.survey.value, search.found[app.suggestion], room)
   rest = Area { ..area, height: area.height - lines.size }
   app.select_suggestion(moves_table(search.found, app.suggestion, rest))
@@ -139,7 +146,7 @@ fn details(survey: Survey, chosen: Suggestion, room: Area) -> List<Text> {
     "from place {move.from + 1}",
     "to place {move.to + 1}",
   ]
-  var lines = look.wrapped(phrases, room.width)
+  var lines = fit.wrapped(phrases, room.width)
   lane_room = Area { ..room, height: max((room.height - lines.size - 1) / 2, 1) }
   lines += labeled("Before:", before, lane_room) + labeled("After:", after, lane_room)
   lines += labeled("Better:", better, Area { ..room, height: max(room.height - lines.size, 1) })
@@ -147,10 +154,10 @@ fn details(survey: Survey, chosen: Suggestion, room: Area) -> List<Text> {
 }
 
 fn labeled(label: Str, items: [Text], room: Area) -> List<Text> {
-  rows = look.listed(items, Area { ..room, width: room.width - label_width })
+  rows = fit.listed(items, Area { ..room, width: room.width - label_width })
   List.filled_by(
     rows.size,
-    at => look.fitted(if at == 0 { label } else { "" }, label_width) + rows[at],
+    at => fit.to_width(if at == 0 { label } else { "" }, label_width) + rows[at],
   )
 }
 
@@ -161,13 +168,13 @@ fn moves_table(found: [Suggestion], selected: Size, area: Area) -> Size {
   most_stranded = found.map(each => each.totals.stranded).max() else 0
   has_marks = found.any(each => changes_first_choice(each.move))
   columns = [
-    look.region_column(name_width),
+    tables.region_column(name_width),
     Column {
       title: "Stranded",
-      width: max("Stranded".size, look.with_commas(most_stranded).size),
+      width: max("Stranded".size, tables.with_commas(most_stranded).size),
       holds: :figures,
     },
-    look.number_column("Toppled", found.map(each => each.totals.toppled)),
+    tables.number_column("Toppled", found.map(each => each.totals.toppled)),
     Column {
       title: "Changes",
       width: if has_marks { first_choice_mark.size } else { 0 },
@@ -175,7 +182,7 @@ fn moves_table(found: [Suggestion], selected: Size, area: Area) -> Size {
     },
   ]
 
-  look.show_table(
+  tables.show_table(
     "After each region's best move",
     area,
     columns,
@@ -185,8 +192,8 @@ fn moves_table(found: [Suggestion], selected: Size, area: Area) -> Size {
       each = found[row]
       match column {
         0 => ui.label(each.region.name)
-        1 => look.show_number(each.totals.stranded)
-        2 => look.show_number(each.totals.toppled)
+        1 => tables.show_number(each.totals.stranded)
+        2 => tables.show_number(each.totals.toppled)
         else => ui.label(
           if changes_first_choice(each.move) { first_choice_mark } else { "" },
           style: look.warning,

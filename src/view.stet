@@ -3,6 +3,7 @@
 import extra/term_ui as ui
 import extra/tui { Run, Style }
 import ./app { App }
+import ./fit
 import ./layout { Area, Column }
 import ./look
 import ./network { Region }
@@ -11,6 +12,8 @@ import ./rounds_view
 import ./routing { serving_site }
 import ./spare_view
 import ./suggestions_view
+import ./tables
+import ./widgets
 
 pub type FileAction = save | reload
 
@@ -30,7 +33,7 @@ fn show_screens(edit app: App, use_file: fn(edit App, FileAction)) {
   status_line(app)
 
   // With wider gaps or longer labels, these wouldn't fit on one row of 80 columns.
-  look.show_keys(
+  widgets.show_keys(
     [
       ("↑↓←→", "pick"),
       ("tab", "panel"),
@@ -64,7 +67,7 @@ fn handle_keys(edit app: App, use_file: fn(edit App, FileAction)) {
 fn headline(app: App) {
   style = if app.survey.is_safe() { look.good } else { look.warning }
   ui.with_size(height: :fixed(1), (width, _) => {
-    ui.label(look.whole_words(" {app.survey.verdict()}", width), style: Style {
+    ui.label(fit.whole_words(" {app.survey.verdict()}", width), style: Style {
       ..style,
       bold: true,
     })
@@ -81,7 +84,7 @@ fn status_line(app: App) {
       ui.label(reloaded_text(changed.value, width), style: style)
     })
     some(:not_reloaded(reason)) => ui.with_size(height: :fixed(1), (width, _) => {
-      ui.label(look.whole_words("Not reloaded: {reason}", width), style: look.bad)
+      ui.label(fit.whole_words("Not reloaded: {reason}", width), style: look.bad)
     })
     some(:confirm_reload) => ui.text(
       "Some lanes aren't saved. Press r again to reload, and print them when you quit.",
@@ -108,7 +111,7 @@ fn reloaded_text(changed: [Text], width: Size) -> Text {
     if tui.display_width(text) <= width { break }
   }
 
-  look.whole_words(text, width)
+  fit.whole_words(text, width)
 }
 
 // Says what the changes so far have done, with the bad news first in case the line is cut short.
@@ -145,10 +148,10 @@ const narrowest_side_by_side = 60
 // stack them. If a name is still shortened, the selected region gets a line of its own.
 fn lanes_and_outages(edit app: App, area: Area) {
   widest_name = look.region_name_width(app.network())
-  lanes_height = look.table_height(app.network().regions.size)
-  outages_height = look.table_height(app.survey.outages.size)
+  lanes_height = tables.table_height(app.network().regions.size)
+  outages_height = tables.table_height(app.survey.outages.size)
   height_to_stack = if area.width < narrowest_side_by_side {
-    2 * look.table_height(1)
+    2 * tables.table_height(1)
   } else {
     lanes_height + outages_height
   }
@@ -158,19 +161,19 @@ fn lanes_and_outages(edit app: App, area: Area) {
     and shortens_name(app, widest_name, Area { ..area, width: left_width })
   lanes_width = if is_stacked { area.width } else { left_width }
 
-  var tables = area
-  if tables.height > 0 and shortens_name(app, widest_name, Area { ..area, width: lanes_width }) {
+  var room = area
+  if room.height > 0 and shortens_name(app, widest_name, Area { ..area, width: lanes_width }) {
     show_selected_region(app, area.width)
-    tables.height -= 1
+    room.height -= 1
   }
 
   split = if is_stacked {
-    tables.stacked(lanes_height, outages_height)
+    room.stacked(lanes_height, outages_height)
   } else {
-    tables.side_by_side(left_width)
+    room.side_by_side(left_width)
   }
 
-  look.show_split(split, () => {
+  tables.show_split(split, () => {
     app.select_region(lanes_table(app, widest_name, split.first))
     app.select_outage(outages_table(app, split.second))
   })
@@ -190,25 +193,25 @@ fn lanes_columns(app: App, widest_name: Size, area: Area) -> List<Column> {
   lane_width = look.capped_site_name_width(network) + "…[]…".char_count()
   [
     Column { title: "", width: 1, holds: :vital_text },
-    look.region_column(min(widest_name, area.width / 3)),
-    look.number_column("Demand", network.regions.map(region => Int(region.demand))),
+    tables.region_column(min(widest_name, area.width / 3)),
+    tables.number_column("Demand", network.regions.map(region => Int(region.demand))),
     Column { title: " Lane", width: lane_width, holds: :vital_text, fills: true },
   ]
 }
 
 fn shortens_name(app: App, widest_name: Size, area: Area) -> Bool {
-  look.widths_in(area, lanes_columns(app, widest_name, area))[1] < widest_name
+  tables.widths_in(area, lanes_columns(app, widest_name, area))[1] < widest_name
 }
 
 fn lanes_table(app: App, widest_name: Size, area: Area) -> Size {
   regions = app.network().regions
   columns = lanes_columns(app, widest_name, area)
-  look.show_table("Lanes", area, columns, regions.size, app.region, (row, column, width) => {
+  tables.show_table("Lanes", area, columns, regions.size, app.region, (row, column, width) => {
     region = regions[row]
     match column {
       0 => ui.label(if app.is_changed(row) { "*" } else { "" })
       1 => ui.label(region.name)
-      2 => look.show_number(region.demand)
+      2 => tables.show_number(region.demand)
       else => {
         cursor: Size? = if row == app.region { app.place } else { none }
         ui.styled_text(lane_runs(app, region, cursor, width), wraps: false)
@@ -264,11 +267,11 @@ fn outages_table(app: App, area: Area) -> Size {
   stranded = outages.map(outage => Int(outage.settled().stranded))
   columns = [
     Column { title: "Chain of failure", width: 1, holds: :text, fills: true },
-    look.number_column("Stranded", stranded),
-    look.number_column("Spare", spare),
+    tables.number_column("Stranded", stranded),
+    tables.number_column("Spare", spare),
   ]
 
-  look.show_table("Outages", area, columns, outages.size, app.outage, (row, column, _) => {
+  tables.show_table("Outages", area, columns, outages.size, app.outage, (row, column, _) => {
     outage = outages[row]
     style = if stranded[row] > 0 {
       look.bad
@@ -280,8 +283,8 @@ fn outages_table(app: App, area: Area) -> Size {
 
     match column {
       0 => ui.label(app.survey.chain_text(outage), style: style)
-      1 => look.show_number(stranded[row], style)
-      else => look.show_number(spare[row], style)
+      1 => tables.show_number(stranded[row], style)
+      else => tables.show_number(spare[row], style)
     }
   })
 }
