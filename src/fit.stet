@@ -42,19 +42,28 @@ pub fn wrapped(phrases: [Text], width: Size) -> List<Text> {
   rows
 }
 
-// Wraps as many of the items as fit, and says how many more there are.
-pub fn listed(items: [Text], area: Area) -> List<Text> {
-  for shown in reverse 0..=min(items.size, area.width * area.height) {
-    var phrases = copy items[..shown]
+// As many of the first items as fit, and then "and N more" for any others. No more than `most` are
+// tried. If nothing fits, this is the count alone.
+pub fn abridged(items: [Text], most: Int, fits: fn([Text]) -> Bool) -> List<Text> {
+  var phrases = List<Text>()
+  for shown in reverse 0..=min(items.size, most) {
+    phrases = copy items[..shown]
     if shown < items.size {
       phrases.push("and {(items.size - shown).with_commas()} more")
     }
 
-    rows = wrapped(phrases, area.width)
-    if rows.size <= area.height { return rows }
+    if fits(phrases) { break }
   }
 
-  []
+  phrases
+}
+
+// Wraps as many of the items as fit, and says how many more there are.
+pub fn listed(items: [Text], area: Area) -> List<Text> {
+  most = area.width * area.height
+  phrases = abridged(items, most, tried => wrapped(tried, area.width).size <= area.height)
+  rows = wrapped(phrases, area.width)
+  if rows.size <= area.height { rows } else { [] }
 }
 
 test "a list says how many items didn't fit" {

@@ -78,7 +78,7 @@ fn chain_runs(links: [Text], at: Size) -> List<Run> {
   for index, link in links {
     if index > 0 { runs.push(Run { text: link_arrow, style: look.muted }) }
     style = if index <= at {
-      Style { bold: true }
+      look.bold
     } else if index == at + 1 {
       Style { ..look.bad, reverse: true }
     } else {
@@ -105,12 +105,9 @@ fn sites_columns(app: App, at: Size, name_width: Size) -> List<Column> {
       holds: :vital_text,
       fills: true,
     },
-    tables.number_column("Load", round.loads.map(load => Int(load))),
-    tables.number_column("Limit", sites.map(site => Int(site.limit))),
-    tables.number_column(
-      "Spare",
-      List.filled_by(sites.size, id => app.survey.site_spare(app.outage, at, id)),
-    ),
+    tables.number_column("Load", sites.size, id => round.loads[id]),
+    tables.number_column("Limit", sites.size, id => sites[id].limit),
+    tables.number_column("Spare", sites.size, id => app.survey.site_spare(app.outage, at, id)),
   ]
 }
 

@@ -165,16 +165,11 @@ const first_choice_mark = "first choice"
 
 fn moves_table(found: [Suggestion], selected: Size, area: Area) -> Size {
   name_width = found.map(each => tui.display_width(each.region.name)).max() else 0
-  most_stranded = found.map(each => each.totals.stranded).max() else 0
   has_marks = found.any(each => changes_first_choice(each.move))
   columns = [
     tables.region_column(name_width),
-    Column {
-      title: "Stranded",
-      width: max("Stranded".size, tables.with_commas(most_stranded).size),
-      holds: :figures,
-    },
-    tables.number_column("Toppled", found.map(each => each.totals.toppled)),
+    tables.number_column("Stranded", found.size, row => found[row].totals.stranded),
+    tables.number_column("Toppled", found.size, row => found[row].totals.toppled),
     Column {
       title: "Changes",
       width: if has_marks { first_choice_mark.size } else { 0 },

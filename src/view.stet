@@ -99,19 +99,13 @@ fn status_line(app: App) {
 // Names as many of the regions as fit whole, and says how many more there are.
 fn reloaded_text(changed: [Text], width: Size) -> Text {
   if changed.is_empty() { return "Reloaded." }
-  var text = ""
-  for shown in reverse 0..=min(changed.size, width) {
-    var phrases = copy changed[..shown]
-    more = changed.size - shown
-    if more > 0 {
-      phrases.push("{if shown > 0 { "and " } else { "" }}{more.with_commas()} more")
-    }
+  phrases = fit.abridged(changed, width, tried => tui.display_width(lanes_changed(tried)) <= width)
+  fit.whole_words(lanes_changed(phrases), width)
+}
 
-    text = "Reloaded. Lanes changed: {phrases.join(", ")}."
-    if tui.display_width(text) <= width { break }
-  }
-
-  fit.whole_words(text, width)
+// A count with no name before it needs no "and".
+fn lanes_changed(phrases: [Text]) -> Text {
+  "Reloaded. Lanes changed: {phrases.join(", ").trim_prefix("and ")}."
 }
 
 // Says what the changes so far have done, with the bad news first in case the line is cut short.
@@ -181,7 +175,7 @@ fn lanes_and_outages(edit app: App, area: Area) {
 
 fn show_selected_region(app: App, width: Size) {
   region = app.network().regions[app.region]
-  name = Run { text: " {tui.truncate(region.name, width / 2)} ", style: Style { bold: true } }
+  name = Run { text: " {tui.truncate(region.name, width / 2)} ", style: look.bold }
   lane = lane_runs(app, region, app.place, max(width - tui.display_width(name.text), 0))
   ui.styled_text([name] + lane, wraps: false)
 }
@@ -194,7 +188,7 @@ fn lanes_columns(app: App, widest_name: Size, area: Area) -> List<Column> {
   [
     Column { title: "", width: 1, holds: :vital_text },
     tables.region_column(min(widest_name, area.width / 3)),
-    tables.number_column("Demand", network.regions.map(region => Int(region.demand))),
+    tables.number_column("Demand", network.regions.size, row => network.regions[row].demand),
     Column { title: " Lane", width: lane_width, holds: :vital_text, fills: true },
   ]
 }
@@ -267,8 +261,8 @@ fn outages_table(app: App, area: Area) -> Size {
   stranded = outages.map(outage => Int(outage.settled().stranded))
   columns = [
     Column { title: "Chain of failure", width: 1, holds: :text, fills: true },
-    tables.number_column("Stranded", stranded),
-    tables.number_column("Spare", spare),
+    tables.number_column("Stranded", outages.size, row => stranded[row]),
+    tables.number_column("Spare", outages.size, row => spare[row]),
   ]
 
   tables.show_table("Outages", area, columns, outages.size, app.outage, (row, column, _) => {
