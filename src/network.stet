@@ -54,7 +54,9 @@ pub fn Network.find_region(self, name: Str) -> Size? {
 
 // A region's lane as it's printed, with no demand.
 pub fn Network.lane_line(self, region: Region) -> Text {
-  "{region.name}: {@site_names(region.lane).join(" ")}"
+  var line = "{region.name}:"
+  for site in region.lane { line.add(" {@sites[site].name}") }
+  line
 }
 
 // The names of the regions that the other network has too, but with another lane.

@@ -14,36 +14,30 @@ import ./keyboard
 
 // Shows the screens, and sees each key before they do.
 pub fn watch(edit app: App, show_screens: fn(edit App)) {
-  watch_question(edit app)
+  ui.intercept_keys(event => withdraw_unless_answered(edit app, event))
 
   // The tables handle the mouse themselves, so it's noticed only by the row that it selects.
   selected = (app.region, app.outage)
   show_screens(edit app)
   if (app.region, app.outage) != selected { app.withdraw_question() }
 
+  // A key that the library doesn't know can't be intercepted. This comes after the screens, since
+  // each key that's offered to it costs another pass of the view.
+  ui.on_event(event => event is :unknown(_) and withdraw_unless_answered(edit app, event))
+
   if app.has_moves_ready() { watch_plan(edit app) }
 }
 
-// These handlers return false, so that the key goes on to do its own job.
-fn watch_question(edit app: App) {
-  ui.intercept_keys(event => {
-    if not is_answer(app, event) { app.withdraw_question() }
-    false
-  })
-
-  // A key that the library doesn't know can't be intercepted.
-  ui.on_event(event => {
-    if event is :unknown(_) { app.withdraw_question() }
-    false
-  })
-}
-
-fn is_answer(app: App, event: tui.Event) -> Bool {
-  match event {
+// This returns false, so that any key goes on to do its own job.
+fn withdraw_unless_answered(edit app: App, event: tui.Event) -> Bool {
+  is_answer = match event {
     :key(:char('r'), :plain) => app.notice is some(:confirm_reload)
     :key(:char('q'), :plain) => app.notice is some(:confirm_quit)
     else => false
   }
+
+  if not is_answer { app.withdraw_question() }
+  false
 }
 
 fn watch_plan(edit app: App) {

@@ -98,6 +98,7 @@ const sites_heading = "Site"
 fn sites_columns(app: App, at: Size, name_width: Size) -> List<Column> {
   round = app.selected_outage().rounds[at]
   sites = app.network().sites
+  spare = List.filled_by(sites.size, id => app.survey.site_spare(app.outage, at, id))
   [
     Column {
       title: sites_heading,
@@ -105,9 +106,9 @@ fn sites_columns(app: App, at: Size, name_width: Size) -> List<Column> {
       holds: :vital_text,
       fills: true,
     },
-    tables.number_column("Load", sites.size, id => round.loads[id]),
-    tables.number_column("Limit", sites.size, id => sites[id].limit),
-    tables.number_column("Spare", sites.size, id => app.survey.site_spare(app.outage, at, id)),
+    tables.number_column("Load", round.loads.map(load => Int(load))),
+    tables.number_column("Limit", sites.map(site => Int(site.limit))),
+    tables.number_column("Spare", spare),
   ]
 }
 

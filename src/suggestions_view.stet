@@ -168,8 +168,8 @@ fn moves_table(found: [Suggestion], selected: Size, area: Area) -> Size {
   has_marks = found.any(each => changes_first_choice(each.move))
   columns = [
     tables.region_column(name_width),
-    tables.number_column("Stranded", found.size, row => found[row].totals.stranded),
-    tables.number_column("Toppled", found.size, row => found[row].totals.toppled),
+    tables.range_column("Stranded", 0, found.map(each => each.totals.stranded).max() else 0),
+    tables.number_column("Toppled", found.map(each => each.totals.toppled)),
     Column {
       title: "Changes",
       width: if has_marks { first_choice_mark.size } else { 0 },

@@ -8,15 +8,13 @@ pub fn region_column(name_width: Size) -> Column {
   Column { title: "Region", width: max("Region".size, name_width), holds: :text }
 }
 
-// A column that's just wide enough for the number in each row.
-pub fn number_column(title: Str, row_count: Size, number_in: fn(Size) -> i128) -> Column {
-  var lowest = i128(0), highest = i128(0)
-  for row in 0..row_count {
-    number = number_in(row)
-    lowest = min(lowest, number)
-    highest = max(highest, number)
-  }
+// A column that's just wide enough for these numbers.
+pub fn number_column(title: Str, numbers: [Int]) -> Column {
+  range_column(title, numbers.min() else 0, numbers.max() else 0)
+}
 
+// The same, for numbers that may not fit in an Int.
+pub fn range_column(title: Str, lowest: i128, highest: i128) -> Column {
   widest = max(with_commas(lowest).size, with_commas(highest).size)
   Column { title, width: max(title.size, widest), holds: :figures }
 }

@@ -188,7 +188,7 @@ fn lanes_columns(app: App, widest_name: Size, area: Area) -> List<Column> {
   [
     Column { title: "", width: 1, holds: :vital_text },
     tables.region_column(min(widest_name, area.width / 3)),
-    tables.number_column("Demand", network.regions.size, row => network.regions[row].demand),
+    tables.number_column("Demand", network.regions.map(region => Int(region.demand))),
     Column { title: " Lane", width: lane_width, holds: :vital_text, fills: true },
   ]
 }
@@ -261,8 +261,8 @@ fn outages_table(app: App, area: Area) -> Size {
   stranded = outages.map(outage => Int(outage.settled().stranded))
   columns = [
     Column { title: "Chain of failure", width: 1, holds: :text, fills: true },
-    tables.number_column("Stranded", outages.size, row => stranded[row]),
-    tables.number_column("Spare", outages.size, row => spare[row]),
+    tables.number_column("Stranded", stranded),
+    tables.number_column("Spare", spare),
   ]
 
   tables.show_table("Outages", area, columns, outages.size, app.outage, (row, column, _) => {
