@@ -29,10 +29,11 @@ These are the ones that neither SPEC.md nor README.md gives.
 ### The file
 - Its lines may come in any order, and any byte order marks at its start are ignored and kept.
 - A name is one word with no `#` or control character, and case matters.
+- The stray line breaks are a carriage return, a vertical tab, a form feed, U+0085, U+2028 and U+2029. Once one has come in a comment, the rest of the line may hold only spaces, tabs and more of those six. A refusal gives the line's number, counted by line feeds.
 - Outside a comment, a carriage return or a form feed is a space, and the other four stray line breaks are refused as control characters.
 
 ### Saving
-- A save is refused if the file has been removed, as it is if it has been changed. The screen goes on showing the old figures until r reloads it, and nothing is ever merged. The sample can't be saved.
+- A save is refused if the file has been removed, as it is if it has been changed. The screen goes on showing the old figures until r reloads it, and nothing is ever merged.
 - A save follows a symbolic link. Any other hard link to the file keeps the old lanes.
 - If the disk fails during a save, the file is whole, but may hold the old lanes or the new. Until a save or a reload succeeds, a lane that differs from either counts as unsaved, even after an undo.
 - Somebody else's work can be overwritten in two cases, and there are no backups. One is another editor's write in the instant before a save replaces the file, since only copies of this program on one machine take turns. The other follows a failed save whose file couldn't be read back, when a later save replaces either version, whoever wrote it.
@@ -51,10 +52,17 @@ These are the ones that neither SPEC.md nor README.md gives.
 - A paste withdraws r's question or q's as a key does, and so does selecting another row with the mouse.
 - Undo goes back through every move since the program started or last reloaded, even past a save. It leaves the cursor on the site that moved first.
 - Scrolling through the regions in the rounds also selects that region's lane on the main screen.
-- The main screen's keys, including s and q, do nothing in the list of suggestions. Selecting a row there doesn't move the main screen's cursor, and c selects the top row again.
-- When two neighbors change places, the suggestion names the one that moves earlier, since that's the earlier new place.
-- Keys that are typed ahead of a search count if it ends within a second. During a longer one, the list isn't shown, and of its keys only Esc, a and c count. Others, such as Enter or s, are dropped.
+
+### Suggestions
+- Moves are ranked by the stranded queries that they'd leave, and then by the toppled sites, keeping the first choice, the fewest places moved, the region's name by code points, the earliest new place and the earliest old place. So when two neighbors change places, the suggestion names the one that moves earlier.
+- The main screen's keys, including s and q, do nothing in the list. Selecting a row there doesn't move the main screen's cursor, and c selects the top row again.
+- Keys that are typed ahead of a search count if it ends within a second. During a longer one, the list isn't shown, and of its keys only Esc, a and c count. Others, such as Enter or s, are dropped. Esc and Ctrl-C wait for the move that's being tried, which takes about as long as a move by hand.
 - a changes no lane until its last search has ended and the next key has been read, or about 75 ms have passed with none. Another a is ignored, and any other key but Esc makes the moves and then counts on the main screen. During a search of over a second, c and Ctrl-C drop the moves as Esc does, and SIGTERM always drops them.
+
+### Making room
+- The two panels may go one above the other, or the selected region and its lane may get a line above them. Regions' names may be shortened, and long lists scroll.
+- In the rounds, a site's gauge gives way before its name is shortened, and shorter figures or a wider screen leave room for longer names. The site that a region came from is shown only if there's room.
+- In the suggestions, a lane or a list of outages that doesn't fit ends by saying how many more there are.
 
 ### Limits and exit codes
 - The program is for about a dozen sites. It doesn't refuse more, but the spare panel doesn't scroll, a site's name of over 24 columns is cut there, and with hundreds of sites a move can take seconds.

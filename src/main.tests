@@ -2,8 +2,8 @@
 import server/scenarios {
   CommandResult, HostProcess, read_file, run_command, start_command, write_file,
 }
-import ./program { open, open_text, pair, press, printed_after, rows_after, screen }
-import ./screens { ctrl_c, down, small }
+import ./program { open, open_text, pair, press, printed_after, rows_after, screen, status_row }
+import ./screens { ctrl_c, down, right, sample, small }
 
 // Runs the scene on a machine that has main, and these two files.
 pub fn with_files(scene: fn()) {
@@ -30,6 +30,20 @@ test "the sample opens if no file is named, q quits, and the terminal is put bac
 
 test "a named file is shown" with scenarios {
   with_files(() => press(open("pair.lanes"), "", "a → b"))
+}
+
+test "README.md's example shows a chain, breaks it and saves" with scenarios {
+  with_files(() => {
+    program = open_text(sample())
+    rows = rows_after(program, "")
+    expect rows[0] == "Of 12 outages, 3 would topple other sites and 2 would strand queries"
+    expect rows[5].contains("│sjc → sea ")
+
+    moved = rows_after(program, "{right}>")
+    expect moved[status_row] == "* Changed. Better: sjc." and moved[5].contains("│sjc 0 ")
+    expect rows_after(program, "s")[status_row] == "Saved." and printed_after(program, "q") == ""
+    expect read_file("my.lanes") == sample().replace("sjc sea ord nrt", "sjc ord sea nrt")
+  })
 }
 
 test "q leaves the rounds, and only the next q quits" with scenarios {
